@@ -1,14 +1,28 @@
-// Logging in and out. Nobody joins by themselves, and customers have no accounts.
-import server/http { Anyone, NoLimit, Request, Response, SignedIn }
-import server/members
+// The routes for accounts. Staff make them, since nobody joins by themselves, and customers have
+// none.
+import error
+import json { Json }
+import server/account
+import server/http { Anyone, Created, NoLimit, Reply, Request, Response, SignedIn, Staff }
+import server/members { Member }
 import server/verbs { Verbs }
+import ./access { Role }
 import ./state { database }
 
 pub fn add_routes(edit router: http.Router<Text>) {
   router.write("POST /logout", log_out)
+  router.read("GET /accounts", list)
+  router.write("POST /accounts/:id/disable", disable)
+  router.write("POST /accounts/:id/enable", enable)
+  router.read("GET /shops", list_shops)
 
   // These hash a password, so they get a longer time limit.
-  router.with(members.slow, group => { group.write("POST /login", log_in) })
+  router.with(members.slow, group => {
+    group.write("POST /login", log_in)
+    group.write("PUT /me/password", change_password)
+    group.write("POST /accounts", add)
+    group.write("PUT /accounts/:id/password", reset_password)
+  })
 }
 
 // server/members limits the rate of logins itself.
@@ -18,4 +32,76 @@ fn log_in(_: Anyone<NoLimit>, request: Request) -> Response {
 
 fn log_out(caller: SignedIn<Text>, request: Request) -> Response {
   members.log_out(request, caller, database)
+}
+
+data PasswordChange is Json { old_password: account.Password, password: account.Password }
+
+fn change_password(caller: SignedIn<Text>, request: Request, change: PasswordChange) -> Response {
+  members.new_password(
+    request,
+    caller,
+    change.old_password,
+    change.password,
+    database,
+    (_, member) => { member.to_response() },
+  )
+}
+
+data AccountView is Json { id: Text, name: Text, role: Role, is_disabled: Bool }
+data Accounts is Json { accounts: List<AccountView> }
+
+fn view(member: Member) -> AccountView {
+  role = access.role_of(member.role)
+  AccountView { id: member.id, name: member.name, role, is_disabled: member.disabled }
+}
+
+fn list(_: Staff<Text>) -> Accounts {
+  Accounts { accounts: database.members().list().items.map(view) }
+}
+
+data NewAccount is Json { name: Text, password: Text, role: Role }
+
+fn add(staff: Staff<Text>, request: Request, new: NewAccount) -> Response {
+  hash = members.hash_password(new.password, database)
+  database.write(request, staff, (_, tx) => {
+    added = members.add_account(edit tx, new.name, hash, database)
+    members.set_role(edit tx, added.id, new.role.rank, members.as_staff(staff), database)
+    Created(view(error.found(tx.members.get(added.id)))).respond()
+  })
+}
+
+data NewPassword is Json { password: Text }
+
+fn reset_password(staff: Staff<Text>, request: Request, id: Str, new: NewPassword) -> Response {
+  hash = members.hash_password(new.password, database)
+  database.write(request, staff, (_, tx) => {
+    members.set_password(edit tx, id, hash, members.as_staff(staff), database)
+    http.empty(204)
+  })
+}
+
+fn disable(staff: Staff<Text>, request: Request, id: Str) -> Response {
+  database.write(request, staff, (_, tx) => {
+    members.disable(edit tx, id, members.as_staff(staff), database)
+    http.empty(204)
+  })
+}
+
+fn enable(staff: Staff<Text>, request: Request, id: Str) -> Response {
+  database.write(request, staff, (_, tx) => {
+    members.enable(edit tx, id, members.as_staff(staff), database)
+    http.empty(204)
+  })
+}
+
+data ShopView is Json { id: Text, name: Text }
+data Shops is Json { shops: List<ShopView> }
+
+fn is_open_shop(member: Member) -> Bool { member.role == Role.shop.rank and not member.disabled }
+
+// A shop finds here the id of another that it wants to pass a sheet to.
+fn list_shops(caller: SignedIn<Text>) -> Shops {
+  access.require_shop_or_staff(caller.role)
+  shops = database.members().list().items.filter(is_open_shop)
+  Shops { shops: shops.map(shop => ShopView { id: shop.id, name: shop.name }) }
 }

@@ -1,11 +1,11 @@
 import server/scenarios { anonymous, kill, start }
-import ./scenes { add_mast, log_in, with_server }
+import ./scenes { add_mast, signed_in, with_server }
 
 with scenarios
 
 test "a mast's id stays taken after a crash" {
   with_server(() => {
-    owner = log_in("owner")
+    owner = signed_in("owner")
     add_mast(owner, "kibera")
     kill()
     start([])
@@ -15,7 +15,7 @@ test "a mast's id stays taken after a crash" {
 
 test "a mast needs a plain id, and someone signed in to add it" {
   with_server(() => {
-    expect log_in("owner").post("/masts", `{"id":"Kibera 2","place":"School"}`).status() == 400
+    expect signed_in("owner").post("/masts", `{"id":"Kibera 2","place":"School"}`).status() == 400
     expect anonymous().post("/masts", `{"id":"kibera","place":"School"}`).status() == 401
   })
 }

@@ -7,7 +7,7 @@ pub fn with_server(scene: fn()) {
   scenarios.run(main.main, settings: ["ADMIN_NAME=owner", "ADMIN_PASSWORD=owner password"], scene)
 }
 
-pub fn log_in(name: Str) -> TestClient {
+pub fn signed_in(name: Str) -> TestClient {
   as_user(name)
     .with_login(anonymous().post("/login", "name={name}&password={name}+password", :form))
 }
@@ -15,4 +15,12 @@ pub fn log_in(name: Str) -> TestClient {
 pub fn add_mast(staff: TestClient, id: Str) {
   body = json.object().put("id", id).put("place", "Market roof").finish()
   expect staff.post("/masts", body).status() == 201
+}
+
+pub data Account { id: Text, client: TestClient }
+
+pub fn add_account(staff: TestClient, name: Str, role: Str) -> Account {
+  body = json.object().put("name", name).put("password", "{name} password").put("role", role)
+  id = staff.post("/accounts", body.finish()).text_at("id")
+  Account { id, client: signed_in(name) }
 }

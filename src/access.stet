@@ -1,0 +1,27 @@
+// Who may do what. Handlers ask here, and don't test a caller's role themselves.
+import error
+import json { Json }
+
+// `rank` is the role that server/members saves with an account, so never renumber one. Someone can
+// manage only the accounts of a lower rank. Otherwise, a higher rank doesn't include a lower one.
+pub table Role | rank: Int {
+  shop         | 1
+  technician   | 2
+  gateway      | 3
+  staff        | 4
+  admin        | 5
+}
+
+pub Role is Json
+
+pub fn role_of(rank: Int) -> Role {
+  Role.all.first_where(role => role.rank == rank) else panic("every account is given a role")
+}
+
+pub fn is_staff(rank: Int) -> Bool { rank >= Role.staff.rank }
+
+pub fn require_shop_or_staff(rank: Int) { require_role(rank, :shop) }
+
+fn require_role(rank: Int, role: Role) {
+  if rank != role.rank and not is_staff(rank) { fail error.forbidden(code: "not_allowed") }
+}

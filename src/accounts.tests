@@ -1,0 +1,53 @@
+import server/scenarios { anonymous }
+import ./scenes { add_account, signed_in, with_server }
+
+with scenarios
+
+test "only staff make accounts, and none above their own" {
+  with_server(() => {
+    owner = signed_in("owner")
+    body = `{"name":"eve","password":"eve password","role":"admin"}`
+    for role in ["shop", "technician", "gateway", "staff"] {
+      expect add_account(owner, "a_{role}", role).client.post("/accounts", body).status() == 403
+    }
+
+    accounts = owner.get("/accounts")
+    expect accounts.int_at("accounts.size") == 5 and not accounts.contains("eve")
+  })
+}
+
+test "a disabled shop is signed out, and leaves the list of shops until it's enabled" {
+  with_server(() => {
+    owner = signed_in("owner")
+    (ann, bo) = (add_account(owner, "ann", "shop"), add_account(owner, "bo", "shop"))
+    expect owner.post("/accounts/{ann.id}/disable", "").status() == 204
+    expect ann.client.get("/shops").status() == 401
+    expect bo.client.get("/shops").json_at("shops") == `[{"id":"` + bo.id + `","name":"bo"}]`
+
+    expect owner.post("/accounts/{ann.id}/enable", "").status() == 204
+    expect signed_in("ann").get("/shops").int_at("shops.size") == 2
+  })
+}
+
+test "a shop changes its password, and staff reset one that's forgotten" {
+  with_server(() => {
+    owner = signed_in("owner")
+    ann = add_account(owner, "ann", "shop")
+    change = `{"old_password":"ann password","password":"one of my own"}`
+    expect ann.client.put("/me/password", change).status() == 200
+    expect anonymous().post("/login", `{"name":"ann","password":"ann password"}`).status() == 401
+
+    expect owner.put("/accounts/{ann.id}/password", `{"password":"ann password"}`).status() == 204
+    expect signed_in("ann").get("/shops").status() == 200
+  })
+}
+
+test "staff can't take over or disable the admin's account" {
+  with_server(() => {
+    owner = signed_in("owner")
+    id = owner.get("/accounts").text_at("accounts.0.id")
+    staff = add_account(owner, "sam", "staff").client
+    expect staff.put("/accounts/{id}/password", `{"password":"taken over now"}`).status() == 403
+    expect staff.post("/accounts/{id}/disable", "").status() == 403
+  })
+}
