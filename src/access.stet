@@ -22,6 +22,12 @@ pub fn is_staff(rank: Int) -> Bool { rank >= Role.staff.rank }
 
 pub fn require_shop_or_staff(rank: Int) { require_role(rank, :shop) }
 
+// A shop acts for itself. Staff act for any shop, as they must when its phone was stolen too.
+pub fn require_acts_for(shop: Str, user_id: Str, rank: Int) {
+  require_shop_or_staff(rank)
+  if user_id != shop and not is_staff(rank) { fail error.not_found() }
+}
+
 fn require_role(rank: Int, role: Role) {
   if rank != role.rank and not is_staff(rank) { fail error.forbidden(code: "not_allowed") }
 }

@@ -99,6 +99,17 @@ data Shops is Json { shops: List<ShopView> }
 
 fn is_open_shop(member: Member) -> Bool { member.role == Role.shop.rank and not member.disabled }
 
+// For a shop that's named in a path, which may be disabled.
+pub fn require_shop(everyone: members.Members, id: Str) {
+  if everyone.get(id)?.role != Role.shop.rank { fail error.not_found() }
+}
+
+// For a shop that's to be given a sheet.
+pub fn require_open_shop(everyone: members.Members, id: Str) {
+  is_open = everyone.get(id) is some(member) and is_open_shop(member)
+  error.check(is_open, "no open shop has that id", code: "unknown_shop")
+}
+
 // A shop finds here the id of another that it wants to pass a sheet to.
 fn list_shops(caller: SignedIn<Text>) -> Shops {
   access.require_shop_or_staff(caller.role)

@@ -24,3 +24,26 @@ pub fn add_account(staff: TestClient, name: Str, role: Str) -> Account {
   id = staff.post("/accounts", body.finish()).text_at("id")
   Account { id, client: signed_in(name) }
 }
+
+// Two shops, a technician, and the masts "kibera" and "mathare".
+pub data Town { staff: TestClient, ann: Account, bo: Account, technician: Account }
+
+pub fn set_up() -> Town {
+  staff = signed_in("owner")
+  for id in ["kibera", "mathare"] { add_mast(staff, id) }
+
+  ann = add_account(staff, "ann", "shop")
+  bo = add_account(staff, "bo", "shop")
+  technician = add_account(staff, "tom", "technician")
+  Town { staff, ann, bo, technician }
+}
+
+// Returns the sheet's id.
+pub fn new_sheet(town: Town, shop: Account, minutes: Int = 60, size: Int = 3) -> Text {
+  body = json.object().put("shop", shop.id).put("minutes", minutes).put("size", size).finish()
+  town.staff.post("/sheets", body).text_at("id")
+}
+
+pub fn code_on(town: Town, sheet: Str, number: Int) -> Text {
+  town.staff.get("/sheets/{sheet}/codes").text_at("vouchers.{number - 1}.code")
+}

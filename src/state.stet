@@ -1,6 +1,7 @@
 // The stored data, and the rules that every change to it follows.
 import server/saved_state { Tx }
 import server/store
+import ./access
 
 // Staff choose a mast's id, such as "kibera-2", since technicians and sign-in pages have to know
 // it.
@@ -12,7 +13,33 @@ pub type Place = Text where not it.is_blank() and it.size <= 200, "must be 1 to 
 
 pub data Mast { place: Place }
 
-pub type State { pub masts: store.Table<Text, Mast> = store.Table() }
+pub type Minutes = Int where 1 <= it <= 366 * 24 * 60
+pub type SheetSize = Int where 1 <= it <= 500
+
+// A printed sheet of `size` vouchers, each worth `minutes`. `holder` is a shop's account.
+pub data Sheet { minutes: Minutes, size: SheetSize, issued_at: Moment, holder: Text }
+
+pub data SheetIndexes { holder: store.Index<Text> }
+
+pub SheetIndexes is store.Indexes<Text, Sheet> {
+  fn add_keys(edit self, _id: Text, sheet: Sheet) { @holder.add(sheet.holder) }
+}
+
+// A sheet's id, and a voucher's number on it, counting from 1. Unlike its code, this isn't secret.
+pub type VoucherId = (Text, Int)
+
+pub data CodeIndexes { code: store.Index<Text> }
+
+pub CodeIndexes is store.Indexes<VoucherId, Text> {
+  fn add_keys(edit self, _id: VoucherId, code: Text) { @code.add_unique(code) }
+}
+
+pub type State {
+  pub masts: store.Table<Text, Mast> = store.Table(),
+  pub sheets: store.Table<Text, Sheet, store.InMemory, SheetIndexes> = store.Table(),
+  pub codes: store.Table<VoucherId, Text, store.InMemory, CodeIndexes> = store.Table(),
+}
+
 pub State is store.Tables
 
 pub const database = saved_state.Database<State>.new()
@@ -22,11 +49,14 @@ pub State is saved_state.Stored {
 
   fn rules(before: State, after: State, edit tx: Tx) {
     // A new table won't compile until it's listed here.
-    State { masts } = after
+    State { masts, sheets, codes } = after
 
-    tx.guard_rule(
-      "a mast is never changed or removed",
-      masts.all_old_rows(before.masts, _ => false),
-    )
+    records_are_final =
+      masts.all_old_rows(before.masts, _ => false) and codes.all_old_rows(before.codes, _ => false)
+    tx.guard_rule("what's on record is never changed or removed", records_are_final)
+
+    staff_issue = access.is_staff(tx.role)
+      or sheets.all_changes(before.sheets, (_, old_sheet, _) => old_sheet is not none)
+    tx.guard_rule("only staff issue a sheet", staff_issue)
   }
 }

@@ -1,0 +1,84 @@
+// Issuing sheets of vouchers, and finding which shop holds them.
+import error
+import json { Json }
+import server/http { Created, Reply, Request, Response, SignedIn, Staff }
+import server/verbs { Verbs }
+import ./access
+import ./accounts
+import ./codes
+import ./paging { Wanted }
+import ./state { database, Minutes, Sheet, SheetSize, State }
+
+pub fn add_routes(edit router: http.Router<Text>) {
+  router.write("POST /sheets", issue)
+  router.read("GET /sheets/:id", show)
+  router.read("GET /sheets/:id/codes", print)
+  router.read("GET /shops/:shop/sheets", list)
+}
+
+// Another shop's sheet gets 404, as if it didn't exist.
+pub fn find(state: State, id: Str, user_id: Str, rank: Int) -> Sheet {
+  access.require_shop_or_staff(rank)
+  sheet = error.found(state.sheets.get(id))
+  access.require_acts_for(sheet.holder, user_id, rank)
+  sheet
+}
+
+data SheetView is Json { id: Text, shop: Text, minutes: Int, size: Int, issued_at: Moment }
+
+fn view(id: Str, sheet: Sheet) -> SheetView {
+  Sheet { holder, minutes, size, issued_at, .. } = sheet
+  SheetView { id, shop: holder, minutes, size, issued_at }
+}
+
+data NewSheet is Json { shop: Text, minutes: Minutes, size: SheetSize }
+
+// The reply has no codes, since replies are stored in case a request is repeated.
+fn issue(staff: Staff<Text>, request: Request, new: NewSheet) -> Response {
+  database.write(request, staff, (state, tx) => {
+    accounts.require_open_shop(tx.members, new.shop)
+    id = tx.new_id()
+    sheet = Sheet { minutes: new.minutes, size: new.size, issued_at: tx.now, holder: new.shop }
+    state.sheets.insert(id, sheet)
+    for number in 1..=new.size { state.codes.insert((id, number), unused_code(state)) }
+
+    Created(view(id, sheet)).respond()
+  })
+}
+
+fn unused_code(state: State) -> Text {
+  loop {
+    code = codes.random()
+    if state.codes.count_by(it => it.code, code) == 0 { return code }
+  }
+}
+
+fn show(caller: SignedIn<Text>, request: Request, id: Str) -> SheetView {
+  database.read(request, state => view(id, find(state, id, caller.id, caller.role)))
+}
+
+data PrintedVoucher is Json { number: Int, code: Text }
+data Printout is Json { sheet: Text, minutes: Int, vouchers: List<PrintedVoucher> }
+
+// This is the only reply that has codes in it. Otherwise a shop could keep those of a sheet that it
+// passes on.
+fn print(staff: Staff<Text>, request: Request, id: Str) -> Printout {
+  database.read(request, state => {
+    sheet = find(state, id, staff.id, staff.role)
+    rows = state.codes.all().under(id).to_list()
+    vouchers = rows.map((((_, number), code)) => PrintedVoucher { number, code })
+    Printout { sheet: id, minutes: sheet.minutes, vouchers }
+  })
+}
+
+data SheetPage is Json { sheets: List<SheetView>, next: Text? }
+
+fn list(caller: SignedIn<Text>, request: Request, shop: Str, wanted: Wanted) -> SheetPage {
+  access.require_acts_for(shop, caller.id, caller.role)
+  accounts.require_shop(database.members(), shop)
+  database.read(request, state => {
+    held = state.sheets.all_with_key(it => it.holder, shop)
+    page = held.page(wanted.from, wanted.limit, (id, sheet) => view(id, sheet))
+    SheetPage { sheets: page.items, next: page.next }
+  })
+}
