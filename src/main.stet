@@ -13,12 +13,14 @@ import ./access { Role }
 import ./accounts
 import ./masts
 import ./sheets
+import ./handovers
 import ./state { database }
 
 fn add_routes(edit router: http.Router<Text>) {
   accounts.add_routes(edit router)
   masts.add_routes(edit router)
   sheets.add_routes(edit router)
+  handovers.add_routes(edit router)
   router.health("/healthz", () => true)
 }
 

@@ -1,6 +1,6 @@
 // Steps that the scenes share. A scene runs the real server on a simulated network, disk and clock.
 import json
-import server/scenarios { TestClient, anonymous, as_user }
+import server/scenarios { Reply, TestClient, anonymous, as_user }
 import ./main
 
 pub fn with_server(scene: fn()) {
@@ -46,4 +46,8 @@ pub fn new_sheet(town: Town, shop: Account, minutes: Int = 60, size: Int = 3) ->
 
 pub fn code_on(town: Town, sheet: Str, number: Int) -> Text {
   town.staff.get("/sheets/{sheet}/codes").text_at("vouchers.{number - 1}.code")
+}
+
+pub fn pass_on(client: TestClient, sheet: Str, to: Account) -> Reply {
+  client.post("/sheets/{sheet}/handovers", json.object().put("to", to.id).finish())
 }

@@ -25,6 +25,8 @@ pub SheetIndexes is store.Indexes<Text, Sheet> {
   fn add_keys(edit self, _id: Text, sheet: Sheet) { @holder.add(sheet.holder) }
 }
 
+pub data Handover { from: Text, to: Text, recorded_by: Text, at: Moment }
+
 // A sheet's id, and a voucher's number on it, counting from 1. Unlike its code, this isn't secret.
 pub type VoucherId = (Text, Int)
 
@@ -37,6 +39,7 @@ pub CodeIndexes is store.Indexes<VoucherId, Text> {
 pub type State {
   pub masts: store.Table<Text, Mast> = store.Table(),
   pub sheets: store.Table<Text, Sheet, store.InMemory, SheetIndexes> = store.Table(),
+  pub handovers: store.Table<(Text, Int), Handover> = store.Table(),  // by sheet, in order
   pub codes: store.Table<VoucherId, Text, store.InMemory, CodeIndexes> = store.Table(),
 }
 
@@ -49,14 +52,21 @@ pub State is saved_state.Stored {
 
   fn rules(before: State, after: State, edit tx: Tx) {
     // A new table won't compile until it's listed here.
-    State { masts, sheets, codes } = after
+    State { masts, sheets, handovers, codes } = after
 
-    records_are_final =
-      masts.all_old_rows(before.masts, _ => false) and codes.all_old_rows(before.codes, _ => false)
+    records_are_final = masts.all_old_rows(before.masts, _ => false)
+      and handovers.all_old_rows(before.handovers, _ => false)
+      and codes.all_old_rows(before.codes, _ => false)
     tx.guard_rule("what's on record is never changed or removed", records_are_final)
 
     staff_issue = access.is_staff(tx.role)
       or sheets.all_changes(before.sheets, (_, old_sheet, _) => old_sheet is not none)
     tx.guard_rule("only staff issue a sheet", staff_issue)
+
+    holder_changes = sheets.all_old_rows(before.sheets, sheet => {
+      sheet.holder == tx.user_id or access.is_staff(tx.role)
+    })
+
+    tx.guard_rule("only its shop or staff change a sheet", holder_changes)
   }
 }
