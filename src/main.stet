@@ -14,6 +14,7 @@ import ./accounts
 import ./masts
 import ./sheets
 import ./handovers
+import ./vouchers
 import ./state { database }
 
 fn add_routes(edit router: http.Router<Text>) {
@@ -21,6 +22,7 @@ fn add_routes(edit router: http.Router<Text>) {
   masts.add_routes(edit router)
   sheets.add_routes(edit router)
   handovers.add_routes(edit router)
+  vouchers.add_routes(edit router)
   router.health("/healthz", () => true)
 }
 

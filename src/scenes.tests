@@ -51,3 +51,14 @@ pub fn code_on(town: Town, sheet: Str, number: Int) -> Text {
 pub fn pass_on(client: TestClient, sheet: Str, to: Account) -> Reply {
   client.post("/sheets/{sheet}/handovers", json.object().put("to", to.id).finish())
 }
+
+pub fn sell(shop: Account, sheet: Str, number: Int) -> Reply {
+  shop.client.put("/sheets/{sheet}/vouchers/{number}/sale", "")
+}
+
+// Returns the status of each voucher on the sheet, as in "sold unsold unsold".
+pub fn statuses(town: Town, sheet: Str) -> Text {
+  reply = town.staff.get("/sheets/{sheet}/vouchers")
+  size = reply.int_at("vouchers.size")
+  List.filled_by(size, at => reply.text_at("vouchers.{at}.status")).join(" ")
+}

@@ -1,4 +1,5 @@
 // The stored data, and the rules that every change to it follows.
+import json { Json }
 import server/saved_state { Tx }
 import server/store
 import ./access
@@ -36,26 +37,37 @@ pub CodeIndexes is store.Indexes<VoucherId, Text> {
   fn add_keys(edit self, _id: VoucherId, code: Text) { @code.add_unique(code) }
 }
 
+pub data Sale { shop: Text, at: Moment }
+
 pub type State {
   pub masts: store.Table<Text, Mast> = store.Table(),
   pub sheets: store.Table<Text, Sheet, store.InMemory, SheetIndexes> = store.Table(),
   pub handovers: store.Table<(Text, Int), Handover> = store.Table(),  // by sheet, in order
   pub codes: store.Table<VoucherId, Text, store.InMemory, CodeIndexes> = store.Table(),
+  pub sales: store.Table<VoucherId, Sale> = store.Table(),
 }
 
 pub State is store.Tables
 
 pub const database = saved_state.Database<State>.new()
 
+pub type Status = unsold | sold
+pub Status is Json
+
+pub fn State.status(self, id: VoucherId) -> Status {
+  if @sales.has(id) { :sold } else { :unsold }
+}
+
 pub State is saved_state.Stored {
   keeps_members = true
 
   fn rules(before: State, after: State, edit tx: Tx) {
     // A new table won't compile until it's listed here.
-    State { masts, sheets, handovers, codes } = after
+    State { masts, sheets, handovers, codes, sales } = after
 
     records_are_final = masts.all_old_rows(before.masts, _ => false)
       and handovers.all_old_rows(before.handovers, _ => false)
+      and sales.all_old_rows(before.sales, _ => false)
       and codes.all_old_rows(before.codes, _ => false)
     tx.guard_rule("what's on record is never changed or removed", records_are_final)
 
