@@ -25,6 +25,10 @@ data NewHandover is Json { to: Text }
 fn hand_over(caller: SignedIn<Text>, request: Request, id: Str, new: NewHandover) -> Response {
   database.write(request, caller, (state, tx) => {
     var sheet = sheets.find(state, id, tx.user_id, tx.role)
+    if sheet.theft is not none {
+      fail error.conflict("this sheet was reported stolen", code: "stolen")
+    }
+
     accounts.require_open_shop(tx.members, new.to)
     if new.to == sheet.holder {
       fail error.conflict("that shop has the sheet", code: "same_shop")

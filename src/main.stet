@@ -15,6 +15,7 @@ import ./masts
 import ./sheets
 import ./handovers
 import ./vouchers
+import ./thefts
 import ./state { database }
 
 fn add_routes(edit router: http.Router<Text>) {
@@ -23,6 +24,7 @@ fn add_routes(edit router: http.Router<Text>) {
   sheets.add_routes(edit router)
   handovers.add_routes(edit router)
   vouchers.add_routes(edit router)
+  thefts.add_routes(edit router)
   router.health("/healthz", () => true)
 }
 

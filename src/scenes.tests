@@ -62,3 +62,7 @@ pub fn statuses(town: Town, sheet: Str) -> Text {
   size = reply.int_at("vouchers.size")
   List.filled_by(size, at => reply.text_at("vouchers.{at}.status")).join(" ")
 }
+
+pub fn report_theft(client: TestClient, shop: Account) -> Reply {
+  client.post("/shops/{shop.id}/thefts", "")
+}

@@ -24,11 +24,18 @@ pub fn find(state: State, id: Str, user_id: Str, rank: Int) -> Sheet {
   sheet
 }
 
-data SheetView is Json { id: Text, shop: Text, minutes: Int, size: Int, issued_at: Moment }
+data SheetView is Json {
+  id: Text,
+  shop: Text,
+  minutes: Int,
+  size: Int,
+  issued_at: Moment,
+  theft: Text?,
+}
 
 fn view(id: Str, sheet: Sheet) -> SheetView {
-  Sheet { holder, minutes, size, issued_at, .. } = sheet
-  SheetView { id, shop: holder, minutes, size, issued_at }
+  Sheet { holder, minutes, size, issued_at, theft } = sheet
+  SheetView { id, shop: holder, minutes, size, issued_at, theft }
 }
 
 data NewSheet is Json { shop: Text, minutes: Minutes, size: SheetSize }

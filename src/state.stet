@@ -17,8 +17,15 @@ pub data Mast { place: Place }
 pub type Minutes = Int where 1 <= it <= 366 * 24 * 60
 pub type SheetSize = Int where 1 <= it <= 500
 
-// A printed sheet of `size` vouchers, each worth `minutes`. `holder` is a shop's account.
-pub data Sheet { minutes: Minutes, size: SheetSize, issued_at: Moment, holder: Text }
+// A printed sheet of `size` vouchers, each worth `minutes`. `holder` is a shop's account, and
+// `theft` is the id of the report that the shop made while it held the sheet.
+pub data Sheet {
+  minutes: Minutes,
+  size: SheetSize,
+  issued_at: Moment,
+  holder: Text,
+  theft: Text? = none,
+}
 
 pub data SheetIndexes { holder: store.Index<Text> }
 
@@ -39,23 +46,29 @@ pub CodeIndexes is store.Indexes<VoucherId, Text> {
 
 pub data Sale { shop: Text, at: Moment }
 
+// `canceled` is a number of vouchers.
+pub data Theft { canceled: Int, reported_by: Text, at: Moment }
+
 pub type State {
   pub masts: store.Table<Text, Mast> = store.Table(),
   pub sheets: store.Table<Text, Sheet, store.InMemory, SheetIndexes> = store.Table(),
   pub handovers: store.Table<(Text, Int), Handover> = store.Table(),  // by sheet, in order
   pub codes: store.Table<VoucherId, Text, store.InMemory, CodeIndexes> = store.Table(),
   pub sales: store.Table<VoucherId, Sale> = store.Table(),
+  pub thefts: store.Table<(Text, Text), Theft> = store.Table(),  // by shop and id
 }
 
 pub State is store.Tables
 
 pub const database = saved_state.Database<State>.new()
 
-pub type Status = unsold | sold
+pub type Status = unsold | sold | canceled
 pub Status is Json
 
+// A status isn't stored. A sale comes before a theft here, so a report has no way to undo one.
 pub fn State.status(self, id: VoucherId) -> Status {
-  if @sales.has(id) { :sold } else { :unsold }
+  if @sales.has(id) { return :sold }
+  if @sheets.get(id.0)?.theft is none { :unsold } else { :canceled }
 }
 
 pub State is saved_state.Stored {
@@ -63,11 +76,12 @@ pub State is saved_state.Stored {
 
   fn rules(before: State, after: State, edit tx: Tx) {
     // A new table won't compile until it's listed here.
-    State { masts, sheets, handovers, codes, sales } = after
+    State { masts, sheets, handovers, codes, sales, thefts } = after
 
     records_are_final = masts.all_old_rows(before.masts, _ => false)
       and handovers.all_old_rows(before.handovers, _ => false)
       and sales.all_old_rows(before.sales, _ => false)
+      and thefts.all_old_rows(before.thefts, _ => false)
       and codes.all_old_rows(before.codes, _ => false)
     tx.guard_rule("what's on record is never changed or removed", records_are_final)
 
@@ -80,5 +94,9 @@ pub State is saved_state.Stored {
     })
 
     tx.guard_rule("only its shop or staff change a sheet", holder_changes)
+
+    theft_is_final = sheets.all_old_rows(before.sheets, sheet => sheet.theft is none)
+      and sales.all_changes(before.sales, (id, _, _) => before.status(id) is :unsold)
+    tx.guard_rule("a stolen sheet stays as it is, and nothing more on it is sold", theft_is_final)
   }
 }

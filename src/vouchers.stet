@@ -16,6 +16,7 @@ pub fn record_sale(edit state: State, id: VoucherId, sheet: Sheet, now: Moment) 
   match state.status(id) {
     :unsold => state.sales.insert(id, Sale { shop: sheet.holder, at: now })
     :sold => {}
+    :canceled => fail error.conflict("this voucher was reported stolen", code: "canceled")
   }
 }
 

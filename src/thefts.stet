@@ -1,0 +1,82 @@
+// A shop's report of a theft, which cancels the unsold vouchers that it holds.
+import json { Json }
+import server/http { Created, Reply, Request, Response, SignedIn }
+import server/verbs { Verbs }
+import ./access
+import ./accounts
+import ./paging { Wanted }
+import ./state { database, State, Theft }
+
+pub fn add_routes(edit router: http.Router<Text>) {
+  router.write("POST /shops/:shop/thefts", report)
+  router.read("GET /shops/:shop/thefts", list)
+}
+
+// Returns how many vouchers were canceled. It only marks the sheets, so that a large stock doesn't
+// make a large change (see `State.status`).
+fn cancel_stock(edit state: State, shop: Str, theft_id: Str) -> Int {
+  // Nobody loses a voucher that's recorded as sold.
+  claim every id: Text, number: Int {
+    if (old state).sales.has((id, number)) { state.status((id, number)) is :sold }
+  }
+
+  // The thief is left with nothing to sell, and other shops lose nothing.
+  claim every id: Text, number: Int {
+    if (old state).sheets.row(id) is some(sheet) {
+      if sheet.holder == shop {
+        state.status((id, number)) is not :unsold
+      } else {
+        state.status((id, number)) == (old state).status((id, number))
+      }
+    }
+  }
+
+  var canceled = 0
+  held = state.sheets.all_with_key(it => it.holder, shop).keys()
+  for done, id in held {
+    invariant every earlier in held[..done] { state.sheets.row(earlier)?.theft is not none }
+    invariant every other: Text {
+      held.has(other) or state.sheets.row(other) == (old state).sheets.row(other)
+    }
+
+    var sheet = state.sheets.get(id) else panic("the index has just given its id")
+    if sheet.theft is not none { continue }
+    canceled += sheet.size - state.sales.count_under(id)
+    sheet.theft = theft_id
+    state.sheets.put(id, sheet)
+  }
+
+  canceled
+}
+
+data TheftView is Json { id: Text, canceled: Int, reported_by: Text, at: Moment }
+
+fn view(id: Str, theft: Theft) -> TheftView {
+  TheftView { id, canceled: theft.canceled, reported_by: theft.reported_by, at: theft.at }
+}
+
+fn report(caller: SignedIn<Text>, request: Request, shop: Str) -> Response {
+  database.write(request, caller, (state, tx) => {
+    access.require_acts_for(shop, tx.user_id, tx.role)
+    accounts.require_shop(tx.members, shop)
+    tx.allow_when_full()
+
+    id = tx.new_id()
+    canceled = cancel_stock(edit state, shop, id)
+    theft = Theft { canceled, reported_by: tx.user_id, at: tx.now }
+    state.thefts.insert((shop, id), theft)
+    Created(view(id, theft)).respond()
+  })
+}
+
+data TheftPage is Json { thefts: List<TheftView>, next: Text? }
+
+fn list(caller: SignedIn<Text>, request: Request, shop: Str, wanted: Wanted) -> TheftPage {
+  access.require_acts_for(shop, caller.id, caller.role)
+  accounts.require_shop(database.members(), shop)
+  database.read(request, state => {
+    reports = state.thefts.all().under(shop)
+    page = reports.page(wanted.from, wanted.limit, ((_, id), theft) => view(id, theft))
+    TheftPage { thefts: page.items, next: page.next }
+  })
+}

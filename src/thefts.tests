@@ -1,0 +1,67 @@
+import tasks
+import server/scenarios
+import ./scenes { new_sheet, pass_on, report_theft, sell, set_up, statuses, with_server }
+
+with scenarios
+
+test "a theft cancels what the shop holds unsold, and nothing else" {
+  with_server(() => {
+    town = set_up()
+    kept = new_sheet(town, town.ann)
+    sent = new_sheet(town, town.ann)
+    received = new_sheet(town, town.bo)
+    expect sell(town.ann, kept, 1).status() == 200 and sell(town.bo, received, 3).status() == 200
+    expect pass_on(town.ann.client, sent, town.bo).status() == 201
+    expect pass_on(town.bo.client, received, town.ann).status() == 201
+
+    theft = report_theft(town.ann.client, town.ann)
+    expect theft.int_at("canceled") == 4
+    expect statuses(town, kept) == "sold canceled canceled"
+    expect statuses(town, received) == "canceled canceled sold"
+    expect statuses(town, sent) == "unsold unsold unsold"
+    expect town.ann.client.get("/sheets/{kept}").text_at("theft") == theft.text_at("id")
+    expect town.ann.client.get("/shops/{town.ann.id}/thefts").json_at("thefts.0") == theft.body
+  })
+}
+
+test "a stolen sheet can't be sold from or passed on, and new stock is good" {
+  with_server(() => {
+    town = set_up()
+    stolen = new_sheet(town, town.ann)
+    expect report_theft(town.ann.client, town.ann).int_at("canceled") == 3
+    expect sell(town.ann, stolen, 1).text_at("error") == "canceled"
+    expect pass_on(town.ann.client, stolen, town.bo).text_at("error") == "stolen"
+
+    expect sell(town.ann, new_sheet(town, town.ann), 1).status() == 200
+    expect report_theft(town.ann.client, town.ann).int_at("canceled") == 2
+  })
+}
+
+test "staff can report for a shop that they've shut out, and nobody else can" {
+  with_server(() => {
+    town = set_up()
+    _ = new_sheet(town, town.ann)
+    expect town.staff.post("/accounts/{town.ann.id}/disable", "").status() == 204
+    expect report_theft(town.bo.client, town.ann).status() == 404
+    expect report_theft(town.technician.client, town.ann).status() == 403
+    expect report_theft(town.staff, town.technician).status() == 404
+    expect report_theft(town.staff, town.ann).int_at("canceled") == 3
+  })
+}
+
+test "a sale or a handover that races a theft report either stands or is refused" {
+  with_server(() => {
+    town = set_up()
+    (kept, sent) = (new_sheet(town, town.ann, size: 1), new_sheet(town, town.ann, size: 1))
+    replies = simulate(only: [], () => tasks.map_index(3, at => match at {
+      0 => report_theft(town.staff, town.ann)
+      1 => sell(town.ann, kept, 1)
+      else => pass_on(town.ann.client, sent, town.bo)
+    }))
+
+    (was_sold, was_sent) = (replies[1].status() == 200, replies[2].status() == 201)
+    expect statuses(town, kept) == if was_sold { "sold" } else { "canceled" }
+    expect statuses(town, sent) == if was_sent { "unsold" } else { "canceled" }
+    expect replies[0].int_at("canceled") == [was_sold, was_sent].count(escaped => not escaped)
+  })
+}
