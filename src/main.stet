@@ -16,6 +16,7 @@ import ./sheets
 import ./handovers
 import ./vouchers
 import ./thefts
+import ./passes
 import ./state { database }
 
 fn add_routes(edit router: http.Router<Text>) {
@@ -25,6 +26,7 @@ fn add_routes(edit router: http.Router<Text>) {
   handovers.add_routes(edit router)
   vouchers.add_routes(edit router)
   thefts.add_routes(edit router)
+  passes.add_routes(edit router)
   router.health("/healthz", () => true)
 }
 

@@ -66,3 +66,15 @@ pub fn statuses(town: Town, sheet: Str) -> Text {
 pub fn report_theft(client: TestClient, shop: Account) -> Reply {
   client.post("/shops/{shop.id}/thefts", "")
 }
+
+pub fn enter(code: Str, device: Str = "phone", mast: Str = "kibera") -> Reply {
+  body = json.object().put("code", code).put("device", device).put("mast", mast).finish()
+  anonymous().post("/pass/connect", body)
+}
+
+pub fn inquire(code: Str) -> Reply {
+  anonymous().post("/pass/status", json.object().put("code", code).finish())
+}
+
+// Returns the code of a new voucher for an hour.
+pub fn new_code(town: Town) -> Text { code_on(town, new_sheet(town, town.ann, size: 1), 1) }

@@ -3,6 +3,7 @@ import json { Json }
 import server/saved_state { Tx }
 import server/store
 import ./access
+import ./meter { Meter, Time }
 
 // Staff choose a mast's id, such as "kibera-2", since technicians and sign-in pages have to know
 // it.
@@ -49,6 +50,19 @@ pub data Sale { shop: Text, at: Moment }
 // `canceled` is a number of vouchers.
 pub data Theft { canceled: Int, reported_by: Text, at: Moment }
 
+// What the network knows a phone by, such as its MAC address. It's saved in lower case.
+pub type Device = Text
+  where 1 <= it.size <= 64
+      and it.bytes.all(byte => byte.is_letter() or byte.is_digit() or byte is ':' | '-'),
+    "must be 1 to 64 letters, digits, colons and hyphens"
+
+// A voucher that has been activated. It has room for just one device.
+pub data Pass { device: Text, meter: Meter }
+
+pub fn Pass.admits(self, device: Str, mast: Str, now: Time) -> Bool {
+  @device == device and @meter.is_running_at(mast, now)
+}
+
 pub type State {
   pub masts: store.Table<Text, Mast> = store.Table(),
   pub sheets: store.Table<Text, Sheet, store.InMemory, SheetIndexes> = store.Table(),
@@ -56,6 +70,7 @@ pub type State {
   pub codes: store.Table<VoucherId, Text, store.InMemory, CodeIndexes> = store.Table(),
   pub sales: store.Table<VoucherId, Sale> = store.Table(),
   pub thefts: store.Table<(Text, Text), Theft> = store.Table(),  // by shop and id
+  pub passes: store.Table<VoucherId, Pass> = store.Table(),
 }
 
 pub State is store.Tables
@@ -76,7 +91,7 @@ pub State is saved_state.Stored {
 
   fn rules(before: State, after: State, edit tx: Tx) {
     // A new table won't compile until it's listed here.
-    State { masts, sheets, handovers, codes, sales, thefts } = after
+    State { masts, sheets, handovers, codes, sales, thefts, passes } = after
 
     records_are_final = masts.all_old_rows(before.masts, _ => false)
       and handovers.all_old_rows(before.handovers, _ => false)
@@ -98,5 +113,14 @@ pub State is saved_state.Stored {
     theft_is_final = sheets.all_old_rows(before.sheets, sheet => sheet.theft is none)
       and sales.all_changes(before.sales, (id, _, _) => before.status(id) is :unsold)
     tx.guard_rule("a stolen sheet stays as it is, and nothing more on it is sold", theft_is_final)
+
+    passes_are_paid_for = passes.all_changes(before.passes, (id, _, pass) => {
+      sales.has(id)
+        and pass is some(saved)
+        and sheets.get(id.0) is some(sheet)
+        and saved.meter.bought == sheet.minutes * 60
+    })
+
+    tx.guard_rule("a pass is for a sold voucher, and has its sheet's minutes", passes_are_paid_for)
   }
 }

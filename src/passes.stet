@@ -1,0 +1,111 @@
+// The customer's routes. A customer has no account, and the code is all that they need. It's sent
+// in a body, to keep it out of addresses and logs.
+import error
+import json { Json }
+import server/http { Anyone, NoLimit, Request, Response }
+import server/rate
+import server/rules
+import server/verbs { Verbs }
+import ./codes
+import ./meter { Meter }
+import ./state { database, Device, MastId, Pass, State, VoucherId }
+import ./vouchers
+
+pub fn add_routes(edit router: http.Router<Text>) {
+  router.write("POST /pass/connect", enter_code)
+  router.read("POST /pass/status", show)
+}
+
+// A mast's customers may all share one address, so this counts by voucher. Someone without a good
+// code can't save anything.
+const connections = rate.Rate { name: "connections", n: 120, per: 1h }
+
+// This keeps a pass's row from growing without end.
+const max_stays = 5_000
+
+pub fn find_voucher(state: State, typed: Str) -> VoucherId {
+  code = codes.parse(typed) else fail error.bad_request("check the code", code: "mistyped")
+  (id, _) = state.codes.find(it => it.code, code)
+    else fail error.new(404, "no voucher has this code", code: "unknown_code")
+  id
+}
+
+// Starts, moves or resumes a voucher's pass, so that it runs on this device at this mast.
+pub fn connect(edit state: State, id: VoucherId, device: Str, mast: Str, now: Moment) {
+  // It works there, and so nowhere else.
+  claim if succeeds {
+    state.passes.row(id) is some(pass) and pass.admits(device, mast, now.seconds())
+  }
+
+  // A canceled code never works, and one that has worked is safe from theft reports.
+  claim if succeeds {
+    (old state).status(id) is not :canceled and state.sales.has(id)
+  }
+
+  // Entering a code again never adds time, or takes any away.
+  claim if succeeds and (old state).passes.row(id) is some(before) {
+    state.passes.row(id)?.meter.seconds_left(now.seconds())
+      == before.meter.seconds_left(now.seconds())
+  }
+
+  error.check(state.masts.has(mast), "no mast has that id", code: "unknown_mast")
+  sheet = state.sheets.get(id.0) else panic("every voucher is on a sheet")
+  vouchers.record_sale(edit state, id, sheet, now)
+
+  time = now.seconds()
+  var meter = state.passes.get(id)?.meter else Meter(sheet.minutes * 60, time)
+  if meter.seconds_left(time) == 0 {
+    fail error.conflict("this pass has expired", code: "expired")
+  }
+
+  if meter.stays.size >= max_stays and meter.mast is some(current) and current != mast {
+    fail error.conflict("this pass has changed masts too often", code: "too_many_moves")
+  }
+
+  meter.connect(mast, time)
+  state.passes.put(id, Pass { device, meter })
+}
+
+type PassStatus = unused | canceled | running | expired
+
+// This leaves out the device and the mast, which would tell whoever sold the code where its
+// customer is.
+data PassView is Json {
+  status: PassStatus,
+  minutes: Int,
+  seconds_left: Int,
+  ends_at: Moment? = none,
+}
+
+fn view(state: State, id: VoucherId, now: Moment) -> PassView {
+  minutes = state.sheets.get(id.0)?.minutes else panic("every voucher is on a sheet")
+  if state.status(id) is :canceled {
+    return PassView { status: :canceled, minutes, seconds_left: 0 }
+  }
+
+  pass = state.passes.get(id)
+    else return PassView { status: :unused, minutes, seconds_left: minutes * 60 }
+
+  seconds_left = pass.meter.seconds_left(now.seconds())
+  status: PassStatus = if seconds_left == 0 { :expired } else { :running }
+  PassView { status, minutes, seconds_left, ends_at: pass.meter.ends_at().map(Moment.from_seconds) }
+}
+
+data Connection is Json { code: Text, device: Device, mast: MastId }
+
+fn enter_code(_: Anyone<NoLimit>, request: Request, wanted: Connection) -> Response {
+  // A code never changes its voucher, so it's safe to look it up before the change.
+  id = find_voucher(database.state(), wanted.code)
+  rate.enforce(connections, "{id.0}/{id.1}")
+  database.write(request, rules.no_caller(), (state, tx) => {
+    connect(edit state, id, wanted.device.lower_ascii(), wanted.mast, tx.now)
+    http.json_of(200, view(state, id, tx.now))
+  })
+}
+
+data Inquiry is Json { code: Text }
+
+fn show(_: Anyone, request: Request, inquiry: Inquiry) -> PassView {
+  now = Clock.now()
+  database.read(request, state => view(state, find_voucher(state, inquiry.code), now))
+}

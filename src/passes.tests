@@ -1,0 +1,97 @@
+import tasks
+import server/scenarios { wait }
+import ./state { Mast, Sheet }
+import ./scenes {
+  code_on, enter, inquire, new_code, new_sheet, report_theft, sell, set_up, statuses, with_server,
+}
+
+test "a pass runs from when its code is first entered, and then expires" with scenarios {
+  with_server(() => {
+    code = new_code(set_up())
+    wait(3h)
+    expect inquire(code).body == `{"status":"unused","minutes":60,"seconds_left":3600}`
+    started = enter(code.lower_ascii().replace("-", " "))
+    expect started.text_at("status") == "running" and started.int_at("seconds_left") == 3600
+    expect started.is_time_near("ends_at", 1h)
+
+    wait(59m)
+    expect enter(code, "laptop", "mathare").text_at("ends_at") == started.text_at("ends_at")
+    wait(1m)
+    expect inquire(code).text_at("status") == "expired"
+    expect enter(code).text_at("error") == "expired"
+  })
+}
+
+test "a wrong code, mast or device is refused, and spends nothing" with scenarios {
+  with_server(() => {
+    code = new_code(set_up())
+    expect enter("32222-22222-222FK").text_at("error") == "mistyped"
+    expect enter("32222-22222-222KF").text_at("error") == "unknown_code"
+    expect enter(code, mast: "kisumu").text_at("error") == "unknown_mast"
+    expect enter(code, device: "").status() == 400
+    expect inquire(code).text_at("status") == "unused"
+  })
+}
+
+test "after a theft, a code works only if it was sold or already entered" with scenarios {
+  with_server(() => {
+    town = set_up()
+    id = new_sheet(town, town.ann)
+    printed = [1, 2, 3].map(number => code_on(town, id, number))
+    expect sell(town.ann, id, 1).status() == 200 and enter(printed[1]).status() == 200
+    expect report_theft(town.ann.client, town.ann).int_at("canceled") == 1
+
+    expect printed.map(code => enter(code).status()) == [200, 200, 409]
+    expect inquire(printed[2]).body == `{"status":"canceled","minutes":60,"seconds_left":0}`
+  })
+}
+
+test "a code that's entered during a theft report is either sold or refused" with scenarios {
+  with_server(() => {
+    town = set_up()
+    id = new_sheet(town, town.ann, size: 1)
+    code = code_on(town, id, 1)
+    replies = simulate(only: [], () => {
+      tasks.map_index(2, at => if at == 0 {
+        enter(code)
+      } else {
+        report_theft(town.staff, town.ann)
+      })
+    })
+
+    outcome = (replies[0].status(), replies[1].int_at("canceled"), statuses(town, id))
+    expect outcome is (200, 0, "sold") | (409, 1, "canceled")
+  })
+}
+
+test "one customer's flood doesn't shut out another at the same address" with scenarios {
+  with_server(() => {
+    town = set_up()
+    (flooded, other) = (new_code(town), new_code(town))
+    for _ in 0..120 { expect enter(flooded).status() == 200 }
+
+    expect enter(flooded).status() == 429 and enter(other).status() == 200
+  })
+}
+
+test "a pass that has moved too often goes on working where it is" {
+  var state = State {}, meter = Meter(6000, 0)
+  for mast in ["a", "b"] { state.masts.insert(mast, Mast { place: "Roof" }) }
+
+  state.sheets.insert("s", Sheet {
+    minutes: 100,
+    size: 1,
+    issued_at: Moment.epoch(),
+    holder: "ann",
+  })
+
+  for time in 0..max_stays {
+    meter.connect(if time % 2 == 0 { "a" } else { "b" }, time)
+  }
+
+  state.passes.insert(("s", 1), Pass { device: "phone", meter })
+  connect(edit state, ("s", 1), "phone", "a", Moment.from_seconds(5000))
+  later = Moment.from_seconds(5001)
+  connect(edit state, ("s", 1), "laptop", "a", later)
+  expect connect(edit state, ("s", 1), "laptop", "b", later) fails error.Error { status: 409, .. }
+}
