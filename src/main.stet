@@ -17,6 +17,7 @@ import ./handovers
 import ./vouchers
 import ./thefts
 import ./passes
+import ./gateway
 import ./state { database }
 
 fn add_routes(edit router: http.Router<Text>) {
@@ -27,6 +28,7 @@ fn add_routes(edit router: http.Router<Text>) {
   vouchers.add_routes(edit router)
   thefts.add_routes(edit router)
   passes.add_routes(edit router)
+  gateway.add_routes(edit router)
   router.health("/healthz", () => true)
 }
 

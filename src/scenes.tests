@@ -78,3 +78,7 @@ pub fn inquire(code: Str) -> Reply {
 
 // Returns the code of a new voucher for an hour.
 pub fn new_code(town: Town) -> Text { code_on(town, new_sheet(town, town.ann, size: 1), 1) }
+
+pub fn is_online(gateway: TestClient, device: Str = "phone", mast: Str = "kibera") -> Bool {
+  gateway.get("/masts/{mast}/devices/{device}").json_at("is_allowed") == "true"
+}

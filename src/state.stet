@@ -63,6 +63,17 @@ pub fn Pass.admits(self, device: Str, mast: Str, now: Time) -> Bool {
   @device == device and @meter.is_running_at(mast, now)
 }
 
+// `connection` is by mast, device and end.
+pub data PassIndexes { connection: store.Index<(Text, Text, Int)> }
+
+pub PassIndexes is store.Indexes<VoucherId, Pass> {
+  fn add_keys(edit self, _id: VoucherId, pass: Pass) {
+    if pass.meter.mast is some(mast) and pass.meter.ends_at() is some(end) {
+      @connection.add((mast, pass.device, end))
+    }
+  }
+}
+
 pub type State {
   pub masts: store.Table<Text, Mast> = store.Table(),
   pub sheets: store.Table<Text, Sheet, store.InMemory, SheetIndexes> = store.Table(),
@@ -70,7 +81,7 @@ pub type State {
   pub codes: store.Table<VoucherId, Text, store.InMemory, CodeIndexes> = store.Table(),
   pub sales: store.Table<VoucherId, Sale> = store.Table(),
   pub thefts: store.Table<(Text, Text), Theft> = store.Table(),  // by shop and id
-  pub passes: store.Table<VoucherId, Pass> = store.Table(),
+  pub passes: store.Table<VoucherId, Pass, store.InMemory, PassIndexes> = store.Table(),
 }
 
 pub State is store.Tables

@@ -1,0 +1,58 @@
+import tasks
+import server/scenarios { wait }
+import ./scenes { add_account, enter, is_online, new_code, set_up, with_server }
+
+with scenarios
+
+test "a voucher lets on its latest device, at its latest mast, until it ends" {
+  with_server(() => {
+    town = set_up()
+    gateway = add_account(town.staff, "gate", "gateway").client
+    code = new_code(town)
+    expect not is_online(gateway)
+    expect enter(code).status() == 200
+    expect is_online(gateway) and not is_online(gateway, mast: "mathare")
+
+    expect enter(code, "AA:BB:cc:00:11:22").status() == 200
+    expect is_online(gateway, "aa:bb:CC:00:11:22") and not is_online(gateway)
+
+    expect enter(code, mast: "mathare").status() == 200
+    expect is_online(gateway, mast: "mathare") and not is_online(gateway)
+    wait(1h)
+    expect not is_online(gateway, mast: "mathare")
+  })
+}
+
+test "a device with two passes stays on until the later one ends" {
+  with_server(() => {
+    town = set_up()
+    codes = [new_code(town), new_code(town)]
+    for code in reverse codes {
+      expect enter(code).status() == 200
+      wait(40m)
+    }
+
+    expect 1195 <= town.staff.get("/masts/kibera/devices/phone").int_at("seconds_left") <= 1200
+  })
+}
+
+test "of three devices that enter one code at once, only one is let on" {
+  with_server(() => {
+    town = set_up()
+    code = new_code(town)
+    replies = simulate(only: [], () => tasks.map_index(3, at => enter(code, "phone-{at}")))
+    expect replies.all(reply => reply.status() == 200)
+    expect [0, 1, 2].count(at => is_online(town.staff, "phone-{at}")) == 1
+  })
+}
+
+test "a shop or a technician can't look up a device" {
+  with_server(() => {
+    town = set_up()
+    for asker in [town.ann, town.technician] {
+      expect asker.client.get("/masts/kibera/devices/phone").status() == 403
+    }
+
+    expect town.staff.get("/masts/kisumu/devices/phone").status() == 404
+  })
+}
