@@ -6,7 +6,10 @@ import server/store
 pub type Time = Int where -(1 << 40) <= it <= 1 << 40
 pub type Seconds = Int where 0 <= it <= 1 << 40
 
-// Time that was charged at one mast, from `from` up to but not including `until`.
+// This includes `from`, and not `until`.
+pub data Period { from: Time, until: Time } where from <= until
+
+// A period that was charged at one mast.
 pub data Stay { mast: Text, from: Time, until: Time } where from < until
 
 // `stays` and `left` are as they stood at `as_of`. If there's a `mast`, the pass has been running
@@ -19,12 +22,18 @@ pub type Meter {
   pub readonly mast: Text? = none,
 }
   // No time is ever lost or made up.
-  claim @stays.sum(stay => stay.until - stay.from) + @left == @bought
+  claim total(@stays) + @left == @bought
   // No moment is charged twice.
-  claim every i in 1..@stays.size { @stays[i - 1].until <= @stays[i].from }
+  claim is_in_order(@stays)
   claim every stay in @stays { stay.until <= @as_of }
 
 pub Meter is store.Row
+
+spec fn total(stays: [Stay]) -> Int { stays.sum(stay => stay.until - stay.from) }
+
+spec fn is_in_order(stays: [Stay]) -> Bool {
+  every i in 1..stays.size { stays[i - 1].until <= stays[i].from }
+}
 
 // The meter doesn't run until it's connected.
 pub fn Meter.new(bought: Seconds, now: Time) -> Meter {
@@ -95,4 +104,105 @@ fn Meter.catch_up(edit self, now: Time) {
   @left -= used
   @as_of = max(@as_of, now)
   if @left == 0 { @mast = none }
+}
+
+// Gives back the time that was charged at this mast during an outage, and returns how much that
+// was. It stops being charged, so another report of the same time finds nothing to give back.
+//
+// A running pass ends that much later. An expired one keeps the time until it's connected again.
+pub fn Meter.repay(edit self, mast: Str, outage: Period, now: Time) -> Seconds {
+  require outage.until <= now
+
+  // One second comes back for each second of the outage in which the pass was running there.
+  claim result
+    == range_list(outage.from, outage.until).count(time => (old self).is_charged(mast, time))
+  claim @bought == old @bought and @seconds_left(now) == (old self).seconds_left(now) + result
+
+  // Those seconds are no longer charged, and the rest of the past is as it was.
+  claim every place: Text, time: Int {
+    if time < now {
+      is_lost = place == mast and outage.from <= time < outage.until
+      @is_charged(place, time) == ((old self).is_charged(place, time) and not is_lost)
+    }
+  }
+
+  // Nobody is cut off by a report, and repaid time doesn't drain away while its customer is absent.
+  claim @mast == if (old self).seconds_left(now) > 0 { old @mast } else { none }
+
+  @catch_up(now)
+  proof overlaps_are_counted(@stays, mast, outage.from, outage.until)
+  proof count_same(
+    range_list(outage.from, outage.until),
+    time => covers(@stays, mast, time),
+    time => (old self).is_charged(mast, time),
+  )
+  (kept, lost) = without(@stays, mast, outage)
+  @stays = kept
+  @left += lost
+  lost
+}
+
+// Cuts the outage out of the stays at this mast. Returns what remains, and how much was cut.
+fn without(stays: [Stay], mast: Str, outage: Period) -> (List<Stay>, Int) {
+  proved require is_in_order(stays)
+  claim is_in_order(result.0)
+  claim every stay in result.0 { stay.until <= stays[stays.size - 1].until }
+  claim result.1 == stays.sum(stay => overlap(stay, mast, outage.from, outage.until))
+  claim total(result.0) + result.1 == total(stays)
+  claim every place: Text, time: Int {
+    is_lost = place == mast and outage.from <= time < outage.until
+    covers(result.0, place, time) == (covers(stays, place, time) and not is_lost)
+  }
+
+  var kept = List<Stay>(), lost = 0
+  for done, stay in stays {
+    invariant is_in_order(kept) and kept.size <= 2 * done
+    invariant every earlier in kept { earlier.until <= stays[done - 1].until }
+    invariant lost == stays[..done].sum(each => overlap(each, mast, outage.from, outage.until))
+    invariant total(kept) + lost == total(stays[..done])
+    invariant every place: Text, time: Int {
+      is_lost = place == mast and outage.from <= time < outage.until
+      covers(kept, place, time) == (covers(stays[..done], place, time) and not is_lost)
+    }
+
+    from = max(stay.from, outage.from)
+    until = min(stay.until, outage.until)
+    if stay.mast != mast or until <= from {
+      kept.push(stay)
+      continue
+    }
+
+    if stay.from < from { kept.push(Stay { ..stay, until: from }) }
+    if until < stay.until { kept.push(Stay { ..stay, from: until }) }
+    lost += until - from
+  }
+
+  (kept, lost)
+}
+
+spec fn overlap(stay: Stay, mast: Str, from: Int, until: Int) -> Int {
+  if stay.mast == mast { max(min(stay.until, until) - max(stay.from, from), 0) } else { 0 }
+}
+
+// Adding up each stay's overlap with a period counts each of the period's seconds at most once.
+proof fn overlaps_are_counted(stays: [Stay], mast: Str, from: Int, until: Int) {
+  require is_in_order(stays), from <= until
+  claim stays.sum(stay => overlap(stay, mast, from, until))
+    == range_list(from, until).count(time => covers(stays, mast, time))
+  decreases until - from
+
+  if from < until {
+    overlaps_are_counted(stays, mast, from, until - 1)
+    one_more_second(stays, mast, from, until - 1)
+    prove range_list(from, until) == range_list(from, until - 1) + [until - 1]
+  }
+}
+
+proof fn one_more_second(stays: [Stay], mast: Str, from: Int, time: Int) {
+  require is_in_order(stays), from <= time
+  claim stays.sum(stay => overlap(stay, mast, from, time + 1))
+    == stays.sum(stay => overlap(stay, mast, from, time)) + Int(covers(stays, mast, time))
+  claim if covers(stays, mast, time) { time < stays[stays.size - 1].until }
+
+  if not stays.is_empty() { one_more_second(stays[..stays.size - 1], mast, from, time) }
 }
