@@ -18,6 +18,7 @@ import ./vouchers
 import ./thefts
 import ./passes
 import ./gateway
+import ./outages
 import ./state { database }
 
 fn add_routes(edit router: http.Router<Text>) {
@@ -29,6 +30,7 @@ fn add_routes(edit router: http.Router<Text>) {
   thefts.add_routes(edit router)
   passes.add_routes(edit router)
   gateway.add_routes(edit router)
+  outages.add_routes(edit router)
   router.health("/healthz", () => true)
 }
 

@@ -20,6 +20,7 @@ pub type Meter {
   pub readonly left: Seconds,
   pub readonly as_of: Time,
   pub readonly mast: Text? = none,
+  pub readonly repaid: Int = 0,  // for all outages so far
 }
   // No time is ever lost or made up.
   claim total(@stays) + @left == @bought
@@ -139,6 +140,7 @@ pub fn Meter.repay(edit self, mast: Str, outage: Period, now: Time) -> Seconds {
   (kept, lost) = without(@stays, mast, outage)
   @stays = kept
   @left += lost
+  @repaid += lost
   lost
 }
 

@@ -66,7 +66,7 @@ pub fn connect(edit state: State, id: VoucherId, device: Str, mast: Str, now: Mo
   state.passes.put(id, Pass { device, meter })
 }
 
-type PassStatus = unused | canceled | running | expired
+type PassStatus = unused | canceled | running | paused | expired
 
 // This leaves out the device and the mast, which would tell whoever sold the code where its
 // customer is.
@@ -74,6 +74,7 @@ data PassView is Json {
   status: PassStatus,
   minutes: Int,
   seconds_left: Int,
+  seconds_repaid: Int = 0,
   ends_at: Moment? = none,
 }
 
@@ -87,8 +88,16 @@ fn view(state: State, id: VoucherId, now: Moment) -> PassView {
     else return PassView { status: :unused, minutes, seconds_left: minutes * 60 }
 
   seconds_left = pass.meter.seconds_left(now.seconds())
-  status: PassStatus = if seconds_left == 0 { :expired } else { :running }
-  PassView { status, minutes, seconds_left, ends_at: pass.meter.ends_at().map(Moment.from_seconds) }
+  ends_at = pass.meter.ends_at().map(Moment.from_seconds)
+  status: PassStatus = if seconds_left == 0 {
+    :expired
+  } else if ends_at is none {
+    :paused
+  } else {
+    :running
+  }
+
+  PassView { status, minutes, seconds_left, seconds_repaid: pass.meter.repaid, ends_at }
 }
 
 data Connection is Json { code: Text, device: Device, mast: MastId }

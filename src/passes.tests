@@ -9,7 +9,8 @@ test "a pass runs from when its code is first entered, and then expires" with sc
   with_server(() => {
     code = new_code(set_up())
     wait(3h)
-    expect inquire(code).body == `{"status":"unused","minutes":60,"seconds_left":3600}`
+    expect inquire(code).body
+      == `{"status":"unused","minutes":60,"seconds_left":3600,"seconds_repaid":0}`
     started = enter(code.lower_ascii().replace("-", " "))
     expect started.text_at("status") == "running" and started.int_at("seconds_left") == 3600
     expect started.is_time_near("ends_at", 1h)
@@ -42,7 +43,8 @@ test "after a theft, a code works only if it was sold or already entered" with s
     expect report_theft(town.ann.client, town.ann).int_at("canceled") == 1
 
     expect printed.map(code => enter(code).status()) == [200, 200, 409]
-    expect inquire(printed[2]).body == `{"status":"canceled","minutes":60,"seconds_left":0}`
+    expect inquire(printed[2]).body
+      == `{"status":"canceled","minutes":60,"seconds_left":0,"seconds_repaid":0}`
   })
 }
 

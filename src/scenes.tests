@@ -82,3 +82,21 @@ pub fn new_code(town: Town) -> Text { code_on(town, new_sheet(town, town.ann, si
 pub fn is_online(gateway: TestClient, device: Str = "phone", mast: Str = "kibera") -> Bool {
   gateway.get("/masts/{mast}/devices/{device}").json_at("is_allowed") == "true"
 }
+
+pub fn report_outage(
+  client: TestClient,
+  from: Moment,
+  until: Moment,
+  mast: Str = "kibera",
+) -> Reply {
+  body = json.object().put("from", "{from}").put("until", "{until}").finish()
+  client.post("/masts/{mast}/outages", body)
+}
+
+// Activates a new voucher for an hour, and returns its code and when its pass began.
+pub fn start_pass(town: Town) -> (Text, Moment) {
+  code = new_code(town)
+  (code, end_of(code) - 1h)
+}
+
+fn end_of(code: Str) -> Moment { json.decode<Moment>(enter(code).json_at("ends_at")) }

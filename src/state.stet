@@ -63,15 +63,36 @@ pub fn Pass.admits(self, device: Str, mast: Str, now: Time) -> Bool {
   @device == device and @meter.is_running_at(mast, now)
 }
 
-// `connection` is by mast, device and end.
-pub data PassIndexes { connection: store.Index<(Text, Text, Int)> }
+pub fn day_of(time: Int) -> Int { time.floor_div(24 * 60 * 60) }
+
+pub data PassIndexes {
+  connection: store.Index<(Text, Text, Int)>,  // by mast, device and end
+  charged: store.Index<(Text, Int)>,  // by mast and day, so a late report reads only its own days
+}
 
 pub PassIndexes is store.Indexes<VoucherId, Pass> {
   fn add_keys(edit self, _id: VoucherId, pass: Pass) {
     if pass.meter.mast is some(mast) and pass.meter.ends_at() is some(end) {
       @connection.add((mast, pass.device, end))
+      add_days(edit @charged, mast, pass.meter.as_of, end)
     }
+
+    for stay in pass.meter.stays { add_days(edit @charged, stay.mast, stay.from, stay.until) }
   }
+}
+
+fn add_days(edit index: store.Index<(Text, Int)>, mast: Str, from: Int, until: Int) {
+  for day in day_of(from)..day_of(until) + 1 { index.add((mast, day)) }
+}
+
+// The counts are of what this report repaid, and leave out what an earlier one already had.
+pub data Outage {
+  from: Time,
+  until: Time,
+  reported_by: Text,
+  reported_at: Moment,
+  passes_extended: Int,
+  seconds_repaid: Int,
 }
 
 pub type State {
@@ -82,6 +103,7 @@ pub type State {
   pub sales: store.Table<VoucherId, Sale> = store.Table(),
   pub thefts: store.Table<(Text, Text), Theft> = store.Table(),  // by shop and id
   pub passes: store.Table<VoucherId, Pass, store.InMemory, PassIndexes> = store.Table(),
+  pub outages: store.Table<(Text, Text), Outage> = store.Table(),  // by mast and id
 }
 
 pub State is store.Tables
@@ -102,12 +124,13 @@ pub State is saved_state.Stored {
 
   fn rules(before: State, after: State, edit tx: Tx) {
     // A new table won't compile until it's listed here.
-    State { masts, sheets, handovers, codes, sales, thefts, passes } = after
+    State { masts, sheets, handovers, codes, sales, thefts, passes, outages } = after
 
     records_are_final = masts.all_old_rows(before.masts, _ => false)
       and handovers.all_old_rows(before.handovers, _ => false)
       and sales.all_old_rows(before.sales, _ => false)
       and thefts.all_old_rows(before.thefts, _ => false)
+      and outages.all_old_rows(before.outages, _ => false)
       and codes.all_old_rows(before.codes, _ => false)
     tx.guard_rule("what's on record is never changed or removed", records_are_final)
 
