@@ -49,6 +49,14 @@ pub spec fn Meter.is_charged(self, mast: Str, time: Int) -> Bool {
   covers(@stays, mast, time) or (@mast == some(mast) and @as_of <= time < @as_of + @left)
 }
 
+pub spec fn Meter.seconds_charged(self, mast: Str, period: Period) -> Int {
+  claim (result == 0) == every time in period.from..period.until { not @is_charged(mast, time) }
+
+  times = range_list(period.from, period.until)
+  prove every time in period.from..period.until { times[time - period.from] == time }
+  times.count(time => @is_charged(mast, time))
+}
+
 spec fn covers(stays: [Stay], mast: Str, time: Int) -> Bool {
   stays.any(stay => stay.mast == mast and stay.from <= time < stay.until)
 }
@@ -115,8 +123,8 @@ pub fn Meter.repay(edit self, mast: Str, outage: Period, now: Time) -> Seconds {
   require outage.until <= now
 
   // One second comes back for each second of the outage in which the pass was running there.
-  claim result
-    == range_list(outage.from, outage.until).count(time => (old self).is_charged(mast, time))
+  claim result == (old self).seconds_charged(mast, outage)
+  claim @seconds_charged(mast, outage) == 0
   claim @bought == old @bought and @seconds_left(now) == (old self).seconds_left(now) + result
 
   // Those seconds are no longer charged, and the rest of the past is as it was.

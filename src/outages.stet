@@ -6,7 +6,7 @@ import server/verbs { Verbs }
 import ./access
 import ./meter { Period, Time }
 import ./paging { Wanted }
-import ./state { database, day_of, Outage, State, VoucherId }
+import ./state { database, day_of, Outage, Pass, State, VoucherId }
 
 pub fn add_routes(edit router: http.Router<Text>) {
   router.write("POST /masts/:mast/outages", report)
@@ -28,21 +28,63 @@ fn checked_period(from: Time, until: Time, now: Time) -> Period {
 }
 
 // Returns every pass that was running at the mast during the period, among others from those days.
-fn passes_near(state: State, mast: Str, period: Period) -> List<VoucherId> {
+fn passes_near(state: State, mast: Str, period: Period) -> Set<VoucherId> {
+  claim every id: VoucherId, time: Int {
+    if period.from <= time < period.until
+        and state.passes.row(id) is some(pass)
+        and pass.meter.is_charged(mast, time) {
+      result.has(id)
+    }
+  }
+
   var found = Set<VoucherId>()
   for day in day_of(period.from)..day_of(period.until) + 1 {
+    invariant every id: VoucherId, earlier: Int {
+      if day_of(period.from) <= earlier < day
+          and state.passes.rows_with(it => it.charged, (mast, earlier)).has(id) {
+        found.has(id)
+      }
+    }
+
     found.extend(state.passes.all_with_key(it => it.charged, (mast, day)).keys())
   }
 
-  found.keys()
+  found
+}
+
+// The pass has gained a second for each one that it lost, and none of those can be repaid again.
+spec fn is_made_good(before: Pass, after: Pass, mast: Str, period: Period, now: Time) -> Bool {
+  lost = before.meter.seconds_charged(mast, period)
+  after.device == before.device
+    and after.meter.seconds_left(now) == before.meter.seconds_left(now) + lost
+    and after.meter.seconds_charged(mast, period) == 0
 }
 
 // Returns how many passes were extended, and by how many seconds in all.
 pub fn repay_passes(edit state: State, mast: Str, period: Period, now: Time) -> (Int, Int) {
   require period.until <= now
 
+  // No pass in the register is missed, and none gets more or less than it lost.
+  claim every id: VoucherId {
+    if (old state).passes.row(id) is some(before) {
+      state.passes.row(id) is some(after) and is_made_good(before, after, mast, period, now)
+    }
+  }
+
   var passes = 0, seconds = 0
-  for id in passes_near(state, mast, period) {
+  near = passes_near(state, mast, period).keys()
+  for done, id in near {
+    invariant every other: VoucherId {
+      if (old state).passes.row(other) is some(before) {
+        state.passes.row(other) is some(after)
+          and if near[..done].has(other) {
+            is_made_good(before, after, mast, period, now)
+          } else {
+            identical(after, before)
+          }
+      }
+    }
+
     var pass = state.passes.get(id) else panic("the index has just given its id")
     repaid = pass.meter.repay(mast, period, now)
     if repaid == 0 { continue }

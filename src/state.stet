@@ -72,6 +72,10 @@ pub data PassIndexes {
 
 pub PassIndexes is store.Indexes<VoucherId, Pass> {
   fn add_keys(edit self, _id: VoucherId, pass: Pass) {
+    claim every mast: Text, time: Int {
+      if pass.meter.is_charged(mast, time) { @charged.has((mast, day_of(time))) }
+    }
+
     if pass.meter.mast is some(mast) and pass.meter.ends_at() is some(end) {
       @connection.add((mast, pass.device, end))
       add_days(edit @charged, mast, pass.meter.as_of, end)
@@ -82,6 +86,11 @@ pub PassIndexes is store.Indexes<VoucherId, Pass> {
 }
 
 fn add_days(edit index: store.Index<(Text, Int)>, mast: Str, from: Int, until: Int) {
+  claim every day in day_of(from)..day_of(until) + 1 { index.has((mast, day)) }
+  claim every place: Text, day: Int {
+    if (old index).has((place, day)) { index.has((place, day)) }
+  }
+
   for day in day_of(from)..day_of(until) + 1 { index.add((mast, day)) }
 }
 
