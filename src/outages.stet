@@ -2,14 +2,16 @@
 import error
 import json { Json }
 import server/http { Created, Reply, Request, Response, SignedIn }
+import server/saved_state { Tx }
 import server/verbs { Verbs }
 import ./access
 import ./meter { Period, Time }
 import ./paging { Wanted }
-import ./state { database, day_of, Outage, Pass, State, VoucherId }
+import ./state { database, day_of, Outage, OutageEnd, Pass, State, VoucherId }
 
 pub fn add_routes(edit router: http.Router<Text>) {
   router.write("POST /masts/:mast/outages", report)
+  router.write("POST /masts/:mast/outages/:id/end", report_end)
   router.read("GET /masts/:mast/outages", list)
 }
 
@@ -17,8 +19,8 @@ pub fn add_routes(edit router: http.Router<Text>) {
 const longest_outage = 90 * 24 * 60 * 60
 
 fn checked_period(from: Time, until: Time, now: Time) -> Period {
+  error.check(max(from, until) <= now, "an outage can't be in the future", code: "bad_period")
   error.check(from <= until, "an outage can't end before it begins", code: "bad_period")
-  error.check(until <= now, "an outage can't be in the future", code: "bad_period")
   error.check(
     until - from <= longest_outage,
     "report an outage of over 90 days in parts",
@@ -96,51 +98,79 @@ pub fn repay_passes(edit state: State, mast: Str, period: Period, now: Time) -> 
   (passes, seconds)
 }
 
+// Nothing is repaid until an outage ends, since its end may be reported after the fact too.
+fn settle(edit state: State, tx: Tx, mast: Str, from: Time, until: Time) -> OutageEnd {
+  now = tx.now.seconds()
+  period = checked_period(from, until, now)
+  (passes_extended, seconds_repaid) = repay_passes(edit state, mast, period, now)
+  OutageEnd { until, reported_by: tx.user_id, passes_extended, seconds_repaid }
+}
+
 data OutageView is Json {
   id: Text,
   from: Moment,
-  until: Moment,
+  until: Moment?,
   reported_by: Text,
   reported_at: Moment,
-  passes_extended: Int,
-  seconds_repaid: Int,
+  ended_by: Text?,
+  passes_extended: Int?,
+  seconds_repaid: Int?,
 }
 
 fn view(id: Str, outage: Outage) -> OutageView {
-  Outage { from, until, reported_by, reported_at, passes_extended, seconds_repaid } = outage
+  Outage { from, reported_by, reported_at, end } = outage
   OutageView {
     id,
     from: Moment.from_seconds(from),
-    until: Moment.from_seconds(until),
+    until: end.map(known => Moment.from_seconds(known.until)),
     reported_by,
     reported_at,
-    passes_extended,
-    seconds_repaid,
+    ended_by: end?.reported_by,
+    passes_extended: end?.passes_extended,
+    seconds_repaid: end?.seconds_repaid,
   }
 }
 
 // Time is counted in whole seconds, and a fraction is dropped.
-data NewOutage is Json { from: Moment, until: Moment }
+data NewOutage is Json { from: Moment, until: Moment? }
 
 fn report(caller: SignedIn<Text>, request: Request, mast: Str, new: NewOutage) -> Response {
   database.write(request, caller, (state, tx) => {
     access.require_technician_or_staff(tx.role)
     if not state.masts.has(mast) { fail error.not_found() }
 
-    period = checked_period(new.from.seconds(), new.until.seconds(), tx.now.seconds())
-    (passes_extended, seconds_repaid) = repay_passes(edit state, mast, period, tx.now.seconds())
-    outage = Outage {
-      from: period.from,
-      until: period.until,
-      reported_by: tx.user_id,
-      reported_at: tx.now,
-      passes_extended,
-      seconds_repaid,
+    var outage = Outage { from: new.from.seconds(), reported_by: tx.user_id, reported_at: tx.now }
+    if new.until is some(until) {
+      outage.end = settle(edit state, tx, mast, outage.from, until.seconds())
+    } else {
+      _ = checked_period(outage.from, tx.now.seconds(), tx.now.seconds())
     }
 
     id = tx.new_id()
     state.outages.insert((mast, id), outage)
     Created(view(id, outage)).respond()
+  })
+}
+
+data NewEnd is Json { until: Moment? }  // If it's left out, the outage has just ended.
+
+fn report_end(
+  caller: SignedIn<Text>,
+  request: Request,
+  mast: Str,
+  id: Str,
+  new: NewEnd,
+) -> Response {
+  database.write(request, caller, (state, tx) => {
+    access.require_technician_or_staff(tx.role)
+    var outage = error.found(state.outages.get((mast, id)))
+    if outage.end is not none {
+      fail error.conflict("this outage has already ended", code: "ended")
+    }
+
+    outage.end = settle(edit state, tx, mast, outage.from, (new.until else tx.now).seconds())
+    state.outages.put((mast, id), outage)
+    http.json_of(200, view(id, outage))
   })
 }
 

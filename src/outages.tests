@@ -1,5 +1,5 @@
 import tasks
-import server/scenarios { day, wait }
+import server/scenarios { TestClient, day, wait }
 import ./scenes { enter, inquire, is_online, report_outage, set_up, start_pass, with_server }
 
 with scenarios
@@ -73,5 +73,40 @@ test "an outage needs a technician, a known mast and a period in the past" {
     }
 
     expect inquire(code).int_at("seconds_repaid") == 0
+  })
+}
+
+fn report_ongoing(client: TestClient, from: Moment) -> scenarios.Reply {
+  client.post("/masts/kibera/outages", json.object().put("from", "{from}").finish())
+}
+
+test "an outage that's still going on is repaid once, when its end is reported" {
+  with_server(() => {
+    town = set_up()
+    tom = town.technician.client
+    (code, began) = start_pass(town)
+    wait(15m)
+    expect report_ongoing(tom, began + 16m).text_at("error") == "bad_period"
+    path = "/masts/kibera/outages/{report_ongoing(tom, began + 10m).text_at("id")}/end"
+    wait(15m)
+    expect inquire(code).int_at("seconds_repaid") == 0
+    expect town.ann.client.post(path, `{}`).status() == 403
+
+    body = json.object().put("until", "{began + 25m}").finish()
+    expect tom.post(path, body).int_at("seconds_repaid") == 900
+    expect tom.post(path, `{}`).text_at("error") == "ended"
+    expect inquire(code).text_at("ends_at") == "{began + 75m}"
+  })
+}
+
+test "a pass that expires during an outage gets back what it had left when that began" {
+  with_server(() => {
+    town = set_up()
+    (code, began) = start_pass(town)
+    wait(45m)
+    id = report_ongoing(town.technician.client, began + 40m).text_at("id")
+    wait(5h)
+    expect town.technician.client.post("/masts/kibera/outages/{id}/end", `{}`).status() == 200
+    expect enter(code).int_at("seconds_left") == 1200
   })
 }

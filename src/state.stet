@@ -94,15 +94,11 @@ fn add_days(edit index: store.Index<(Text, Int)>, mast: Str, from: Int, until: I
   for day in day_of(from)..day_of(until) + 1 { index.add((mast, day)) }
 }
 
+// An outage has no `end` while it's still going on.
+pub data Outage { from: Time, reported_by: Text, reported_at: Moment, end: OutageEnd? = none }
+
 // The counts are of what this report repaid, and leave out what an earlier one already had.
-pub data Outage {
-  from: Time,
-  until: Time,
-  reported_by: Text,
-  reported_at: Moment,
-  passes_extended: Int,
-  seconds_repaid: Int,
-}
+pub data OutageEnd { until: Time, reported_by: Text, passes_extended: Int, seconds_repaid: Int }
 
 pub type State {
   pub masts: store.Table<Text, Mast> = store.Table(),
@@ -139,7 +135,7 @@ pub State is saved_state.Stored {
       and handovers.all_old_rows(before.handovers, _ => false)
       and sales.all_old_rows(before.sales, _ => false)
       and thefts.all_old_rows(before.thefts, _ => false)
-      and outages.all_old_rows(before.outages, _ => false)
+      and outages.all_old_rows(before.outages, outage => outage.end is none)
       and codes.all_old_rows(before.codes, _ => false)
     tx.guard_rule("what's on record is never changed or removed", records_are_final)
 
