@@ -19,3 +19,11 @@ test "a mast needs a plain id, and someone signed in to add it" {
     expect anonymous().post("/masts", `{"id":"kibera","place":"School"}`).status() == 401
   })
 }
+
+test "a technician finds the masts by id" {
+  with_server(() => {
+    masts = scenes.set_up().technician.client.get("/masts")
+    expect masts.json_at("masts.0") == `{"id":"kibera","place":"Market roof"}`
+    expect masts.int_at("masts.size") == 2 and anonymous().get("/masts").status() == 401
+  })
+}
