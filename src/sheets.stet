@@ -43,6 +43,7 @@ data NewSheet is Json { shop: Text, minutes: Minutes, size: SheetSize }
 // The reply has no codes, since replies are stored in case a request is repeated.
 fn issue(staff: Staff<Text>, request: Request, new: NewSheet) -> Response {
   database.write(request, staff, (state, tx) => {
+    access.require_staff(tx.role)  // A proof of the rules doesn't see the handler's `Staff`.
     accounts.require_open_shop(tx.members, new.shop)
     id = tx.new_id()
     sheet = Sheet { minutes: new.minutes, size: new.size, issued_at: tx.now, holder: new.shop }
