@@ -12,6 +12,7 @@ test "a sheet that's passed on leaves one shop for the other, and has a trail" {
     expect town.ann.client.get("/shops/{town.ann.id}/sheets").int_at("sheets.size") == 0
     expect town.bo.client.get("/shops/{town.bo.id}/sheets").text_at("sheets.0.id") == id
     expect pass_on(town.ann.client, id, town.ann).status() == 404
+    expect town.ann.client.get("/sheets/{id}/handovers").status() == 404
 
     expect pass_on(town.staff, id, town.ann).status() == 201
     trail = town.ann.client.get("/sheets/{id}/handovers")

@@ -1,0 +1,107 @@
+// Tests of the whole server. The first two find each route by themselves.
+import json
+import tasks
+import server/access_test { Customer }
+import server/request_search
+import server/scenarios { Reply, TestClient, power_loss, start, wait }
+import ./scenes {
+  add_account, add_mast, code_on, enter, inquire, is_online, new_sheet, pass_on, report_outage,
+  report_theft, sell, set_up, signed_in, start_pass, statuses, with_server,
+}
+
+with scenarios
+
+// The customer that's kept apart here is a pair of shops. Their history passes through every route.
+fn set_up_shop(name: Str) -> Customer {
+  staff = signed_in("owner")
+  mast = "mast-{name}"
+  add_mast(staff, mast)
+  other = add_account(staff, "{name}_2", "shop")
+  var shop = add_account(staff, name, "shop")
+  change = json.object().put("old_password", "{name} password").put("password", "{name} password")
+  shop.client = shop.client.with_login(shop.client.put("/me/password", change.finish()))
+  technician = add_account(staff, "{name}_technician", "technician")
+  gateway = add_account(staff, "{name}_gateway", "gateway").client
+  town = scenes.Town { staff, ann: shop, bo: other, technician }
+
+  _ = new_sheet(town, shop, size: 1)
+  _ = report_theft(shop.client, shop)
+  sheet = new_sheet(town, other)
+  _ = pass_on(other.client, sheet, shop)
+  _ = sell(shop, sheet, 1)
+  code = code_on(town, sheet, 2)
+  _ = enter(code, mast: mast)
+  _ = inquire(code)
+  _ = is_online(gateway, mast: mast)
+
+  began = Clock.now()
+  wait(2s)
+  _ = report_outage(technician.client, began, began + 1s, mast)
+  _ = technician.client.post("/masts/{mast}/outages", json.object().put("from", "{began}").finish())
+  Customer {
+    people: [shop.client, other.client],
+    staff: [staff, technician.client, gateway],
+    staff_only: [
+      "/accounts/*", "POST /masts", "/masts/:mast/*", "POST /sheets", "/sheets/:id/codes",
+    ],
+    refused: [
+      (
+        technician.client,
+        "/* except /login /logout /me/* /pass/* /healthz /masts /masts/:mast/outages/*",
+      ),
+      (gateway, "/* except /login /logout /me/* /pass/* /healthz /masts /masts/:mast/devices/*"),
+    ],
+  }
+}
+
+test "each route keeps shops apart, and each role to its own work" {
+  set_time_limit(5m)
+  access_test.run(with_server, set_up_shop, [
+    :shared("GET /shops"),
+    :shared("GET /masts"),
+    :shared_input("POST /pass/connect", "code"),
+    :shared_input("POST /pass/status", "code"),
+  ])
+}
+
+test "no sequence of requests breaks a rule" (seed: request_search.Seed) {
+  set_time_limit(5m)
+  request_search.run(with_server, seed, set_up_shop)
+}
+
+// Each run has a different crash, power loss or disk fault inside `simulate`.
+test "whatever fails, an acknowledged write is kept, and a retry repays nothing twice" {
+  set_time_limit(5m)
+  with_server(() => {
+    town = set_up()
+    (code, began) = start_pass(town)
+    sheet = new_sheet(town, town.bo, size: 2)
+    wait(30m)
+    (sale, theft, outage) = simulate(
+      () => (
+        sell(town.bo, sheet, 1),
+        report_theft(town.bo.client, town.bo),
+        report_outage(town.technician.client, began, began + 10m),
+      )
+    )
+
+    power_loss()
+    start([])
+    if sale.end is :status(200) { expect statuses(town, sheet).starts_with("sold") }
+    if theft.end is :status(201) { expect statuses(town, sheet).ends_with("canceled") }
+    if outage.end is :status(201) { expect inquire(code).int_at("seconds_repaid") == 600 }
+
+    expect report_outage(town.technician.client, began, began + 10m).status() == 201
+    expect inquire(code).text_at("ends_at") == "{began + 70m}"
+  })
+}
+
+test "a repeated theft report spares the stock that arrived after the first" {
+  with_server(() => {
+    town = set_up()
+    ann = town.ann.client.with_header("idempotency-key", "break-in")
+    first = report_theft(ann, town.ann)
+    sheet = new_sheet(town, town.ann, size: 1)
+    expect report_theft(ann, town.ann).body == first.body and statuses(town, sheet) == "unsold"
+  })
+}
