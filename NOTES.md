@@ -25,3 +25,25 @@ SPEC.md is silent on these. Each has the answer that the program gives today.
 6. Only my shop, or staff, can see, sell, pass on or cancel the sheets that it holds, and only staff
    can read their codes.
 7. A slip in typing my code never spends someone else's.
+
+## Other rules
+- A pass runs by the clock from when its code is first entered, whether or not it's in use. An unused
+  voucher never expires.
+- A pass is at the mast where its code was last entered, and works only there. So naming a mast that's
+  down, to be repaid, gets a customer no service elsewhere.
+- Time is counted in whole seconds, so part of a minute is repaid as just that part.
+- Repaid time that's lost in another outage is repaid again. Time that's waiting to be used can't be lost.
+- Two passes on one device run side by side, and each is repaid.
+- A device's id ignores case, but `aa:bb` and `aa-bb` are different devices.
+- A handover takes effect at once, without the other shop's consent. A disabled shop can't be given a
+  sheet, and a sheet that a theft report covered can't be passed on.
+- A theft report covers every sheet that the shop holds at that moment, and can't be withdrawn.
+- Recording a sale again changes nothing, and the first shop keeps the credit.
+- Staff can't disable or reset another staff account, but an admin can. Staff choose an account's first
+  password and can reset it, so they could act under its name.
+- A login lasts 30 days, including a gateway's.
+- A sheet has 1 to 500 vouchers, each of 1 minute to 366 days.
+- An outage can't be in the future, and one report covers at most 90 days. To withdraw a false alarm
+  that has no end yet, end it at its own start.
+- A code can be entered 120 times an hour. A running pass that has about 5,000 changes of mast and
+  outages behind it has to stay at its mast.
