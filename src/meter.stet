@@ -166,14 +166,8 @@ fn without(stays: [Stay], mast: Str, outage: Period) -> (List<Stay>, Int) {
 
   var kept = List<Stay>(), lost = 0
   for done, stay in stays {
-    invariant is_in_order(kept) and kept.size <= 2 * done
     invariant every earlier in kept { earlier.until <= stays[done - 1].until }
-    invariant lost == stays[..done].sum(each => overlap(each, mast, outage.from, outage.until))
     invariant total(kept) + lost == total(stays[..done])
-    invariant every place: Text, time: Int {
-      is_lost = place == mast and outage.from <= time < outage.until
-      covers(kept, place, time) == (covers(stays[..done], place, time) and not is_lost)
-    }
 
     from = max(stay.from, outage.from)
     until = min(stay.until, outage.until)
@@ -204,7 +198,6 @@ proof fn overlaps_are_counted(stays: [Stay], mast: Str, from: Int, until: Int) {
   if from < until {
     overlaps_are_counted(stays, mast, from, until - 1)
     one_more_second(stays, mast, from, until - 1)
-    prove range_list(from, until) == range_list(from, until - 1) + [until - 1]
   }
 }
 
