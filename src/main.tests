@@ -76,12 +76,12 @@ test "whatever fails, an acknowledged write is kept, and a retry repays nothing 
     town = set_up()
     (code, began) = start_pass(town)
     sheet = new_sheet(town, town.bo, size: 2)
-    wait(30m)
+    wait(3s)
     (sale, theft, outage) = simulate(
       () => (
         sell(town.bo, sheet, 1),
         report_theft(town.bo.client, town.bo),
-        report_outage(town.technician.client, began, began + 10m),
+        report_outage(town.technician.client, began, began + 2s),
       )
     )
 
@@ -89,10 +89,10 @@ test "whatever fails, an acknowledged write is kept, and a retry repays nothing 
     start([])
     if sale.end is :status(200) { expect statuses(town, sheet).starts_with("sold") }
     if theft.end is :status(201) { expect statuses(town, sheet).ends_with("canceled") }
-    if outage.end is :status(201) { expect inquire(code).int_at("seconds_repaid") == 600 }
+    if outage.end is :status(201) { expect inquire(code).int_at("seconds_repaid") == 2 }
 
-    expect report_outage(town.technician.client, began, began + 10m).status() == 201
-    expect inquire(code).text_at("ends_at") == "{began + 70m}"
+    expect report_outage(town.technician.client, began, began + 2s).status() == 201
+    expect inquire(code).text_at("ends_at") == "{began + 1h + 2s}"
   })
 }
 

@@ -48,14 +48,14 @@ test "technicians who report one outage at once repay it once" {
   with_server(() => {
     town = set_up()
     (code, began) = start_pass(town)
-    wait(40m)
+    wait(4s)
     replies = simulate(only: [], () => tasks.map_index(3, at => {
       if at == 2 { return enter(code, "laptop", "mathare") }
-      report_outage(town.technician.client, began + 10m * at, began + 10m * at + 20m)
+      report_outage(town.technician.client, began + 1s * at, began + 1s * at + 2s)
     }))
 
-    expect replies[0].int_at("seconds_repaid") + replies[1].int_at("seconds_repaid") == 1800
-    expect inquire(code).text_at("ends_at") == "{began + 90m}"
+    expect replies[0].int_at("seconds_repaid") + replies[1].int_at("seconds_repaid") == 3
+    expect inquire(code).text_at("ends_at") == "{began + 1h + 3s}"
     expect is_online(town.staff, "laptop", "mathare")
   })
 }
