@@ -1,62 +1,126 @@
 // These tests break each rule in `State.rules` on purpose. The routes never do, so nothing else
-// would notice if a rule were weakened.
+// would notice if a rule were weakened. Each names the rule, so that another can't stand in for it.
 
-fn new_sheet() -> Sheet {
-  Sheet { minutes: 1, size: 2, issued_at: Moment.epoch(), holder: "ann" }
+// Every change is made at this time.
+const now = 1000
+const at = Moment.from_seconds(now)
+
+fn new_sheet() -> Sheet { Sheet { minutes: 1, size: 3, issued_at: at, holder: "ann" } }
+fn sale() -> Sale { Sale { shop: "ann", at } }
+fn theft() -> Theft { Theft { canceled: 1, reported_by: "ann", at } }
+fn handover() -> Handover { Handover { from: "ann", to: "bo", recorded_by: "ann", at } }
+fn ongoing() -> Outage { Outage { from: 110, reported_by: "tom", reported_at: at } }
+
+fn ended(until: Time, passes_extended: Int = 0, seconds_repaid: Int = 0) -> Outage {
+  end = OutageEnd { until, reported_by: "tom", passes_extended, seconds_repaid }
+  Outage { ..ongoing(), end }
 }
 
-fn sale() -> Sale { Sale { shop: "ann", at: Moment.epoch() } }
-fn pass(seconds: meter.Seconds) -> Pass { Pass { device: "phone", meter: Meter(seconds, 0) } }
+fn pass(seconds: meter.Seconds = 60, began: Time = now) -> Pass {
+  var meter = Meter(seconds, began)
+  meter.connect("kibera", began)
+  Pass { device: "phone", meter }
+}
 
-// Ann holds the sheets "good" and "stolen". She has sold voucher 1 of "good", which is activated.
-fn is_allowed(user_id: Str, role: access.Role, make_edit: fn(edit State)) -> Bool {
-  var before = State {}
-  before.sheets.insert("good", new_sheet())
-  before.sheets.insert("stolen", Sheet { ..new_sheet(), theft: "report" })
-  before.codes.insert(("good", 1), "code")
-  before.sales.insert(("good", 1), sale())
-  before.passes.insert(("good", 1), pass(60))
+fn spent_pass() -> Pass { pass(began: 100) }
 
-  var after = copy before, tx = saved_state.fake_tx(user_id, Moment.epoch(), role.rank)
+// Ann holds the sheets "good", which she got from Bo, and "stolen". She has sold vouchers 1 and 2
+// of "good", and the first of those is spent.
+fn register() -> State {
+  var state = State {}
+  for id in ["kibera", "mathare"] { state.masts.insert(id, Mast { place: "Roof" }) }
+
+  state.sheets.insert("good", new_sheet())
+  state.handovers.insert(("good", 0), Handover { from: "bo", to: "ann", recorded_by: "bo", at })
+  state.codes.insert(("good", 1), "code")
+  for number in [1, 2] { state.sales.insert(("good", number), sale()) }
+
+  state.passes.insert(("good", 1), spent_pass())
+  state.sheets.insert("stolen", Sheet { ..new_sheet(), theft: "earlier" })
+  state.thefts.insert(("ann", "earlier"), theft())
+  state.outages.insert(("kibera", "ongoing"), ongoing())
+  state.outages.insert(("mathare", "over"), ended(120))
+  state
+}
+
+// Returns the name of the first rule that the change breaks.
+fn broken_by(user_id: Str, role: access.Role, make_edit: fn(edit State)) -> Text? {
+  before = register()
+  var after = copy before, tx = saved_state.fake_tx(user_id, at, role.rank)
   make_edit(edit after)
   saved_state.run_rules(before, after, edit tx)
-  tx.broken_rule is none
+  tx.broken_rule.map(rule => "{rule.text()}")
 }
 
-fn staff_may(make_edit: fn(edit State)) -> Bool { is_allowed("sam", :staff, make_edit) }
+fn by_staff(make_edit: fn(edit State)) -> Text? { broken_by("sam", :staff, make_edit) }
+fn by_ann(make_edit: fn(edit State)) -> Text? { broken_by("ann", :shop, make_edit) }
 
-test "a sale or a code is never changed or removed" {
-  expect not staff_may(state => state.sales.remove(("good", 1)))
-  expect not staff_may(state => state.codes.put(("good", 1), "another"))
+test "what's on record is never changed" {
+  rule = "what's on record is never changed or removed"
+  expect by_staff(state => state.masts.put("kibera", Mast { place: "Tower" })) == rule
+  expect by_staff(state => state.handovers.put(("good", 0), handover())) == rule
+  expect by_staff(state => state.codes.put(("good", 1), "another")) == rule
+  expect by_staff(state => state.sales.put(("good", 1), Sale { ..sale(), shop: "bo" })) == rule
+
+  recounted = Theft { ..theft(), canceled: 0 }
+  expect by_staff(state => state.thefts.put(("ann", "earlier"), recounted)) == rule
+  for outage in [ended(130), ongoing()] {
+    expect by_staff(state => state.outages.put(("mathare", "over"), outage)) == rule
+  }
+}
+
+test "what's on record is never removed" {
+  rule = "what's on record is never changed or removed"
+  expect by_staff(state => state.masts.remove("kibera")) == rule
+  expect by_staff(state => state.handovers.remove(("good", 0))) == rule
+  expect by_staff(state => state.codes.remove(("good", 1))) == rule
+  expect by_staff(state => state.sales.remove(("good", 1))) == rule
+  expect by_staff(state => state.thefts.remove(("ann", "earlier"))) == rule
+  expect by_staff(state => state.outages.remove(("mathare", "over"))) == rule
 }
 
 test "only staff issue a sheet" {
-  expect staff_may(state => state.sheets.insert("new", new_sheet()))
-  expect not is_allowed("ann", :shop, state => state.sheets.insert("new", new_sheet()))
+  role = each(access.Role.all)
+  broken = broken_by("ann", role, state => state.sheets.insert("new", new_sheet()))
+  expect broken == if role is :staff | :admin { none } else { some("only staff issue a sheet") }
 }
 
 test "a sheet keeps its vouchers and their value" {
-  expect not staff_may(state => state.sheets.put("good", Sheet { ..new_sheet(), minutes: 2 }))
-  expect not staff_may(state => state.sheets.put("good", Sheet { ..new_sheet(), size: 1 }))
-  expect not staff_may(state => state.sheets.remove("good"))
+  rule = "a sheet keeps its vouchers and their value"
+  expect by_staff(state => state.sheets.put("good", Sheet { ..new_sheet(), minutes: 2 })) == rule
+  expect by_staff(state => state.sheets.put("good", Sheet { ..new_sheet(), size: 1 })) == rule
+  expect by_staff(state => state.sheets.remove("good")) == rule
+}
+
+fn pass_to_bo(edit state: State, record: Handover, place: Int = 1) {
+  state.sheets.put("good", Sheet { ..new_sheet(), holder: "bo" })
+  state.handovers.insert(("good", place), record)
 }
 
 test "only its shop or staff change a sheet" {
-  moved = Sheet { ..new_sheet(), holder: "bo" }
-  expect is_allowed("ann", :shop, state => state.sheets.put("good", moved))
-  expect staff_may(state => state.sheets.put("good", moved))
-  expect not is_allowed("bo", :shop, state => state.sheets.put("good", moved))
+  expect by_ann(state => pass_to_bo(edit state, handover())) is none
+  by_sam = Handover { ..handover(), recorded_by: "sam" }
+  expect by_staff(state => pass_to_bo(edit state, by_sam)) is none
+  by_bo = Handover { ..handover(), recorded_by: "bo" }
+  expect broken_by("bo", :shop, state => pass_to_bo(edit state, by_bo))
+    == "only its shop or staff change a sheet"
 }
 
 test "a theft is final" {
-  expect staff_may(state => state.sales.insert(("good", 2), sale()))
-  expect not staff_may(state => state.sales.insert(("stolen", 2), sale()))
-  expect not staff_may(state => state.sheets.put("stolen", new_sheet()))
+  rule = "a stolen sheet stays as it is, and nothing more on it is sold"
+  expect by_staff(state => state.sales.insert(("good", 3), sale())) is none
+  expect by_staff(state => state.sales.insert(("stolen", 3), sale())) == rule
+  expect by_staff(state => state.sheets.put("stolen", new_sheet())) == rule
 }
 
 test "a pass is for a sold voucher, has its sheet's minutes, and is kept" {
-  expect staff_may(state => state.passes.put(("good", 1), Pass { ..pass(60), device: "laptop" }))
-  expect not staff_may(state => state.passes.insert(("good", 2), pass(60)))
-  expect not staff_may(state => state.passes.put(("good", 1), pass(61)))
-  expect not staff_may(state => state.passes.remove(("good", 1)))
+  rule = "a pass is for a sold voucher, and has its sheet's minutes"
+  moved = Pass { ..spent_pass(), device: "laptop" }
+  expect by_staff(state => state.passes.put(("good", 1), moved)) is none
+  expect by_staff(state => state.passes.insert(("good", 2), pass())) is none
+
+  expect by_staff(state => state.passes.insert(("good", 3), pass())) == rule
+  expect by_staff(state => state.passes.remove(("good", 1))) == rule
+  (number, seconds) = (each(1, 2), each(1, 59, 61))
+  expect by_staff(state => state.passes.put(("good", number), pass(seconds))) == rule
 }
