@@ -1,4 +1,6 @@
-// The stored data, and the rules that every change to it follows.
+// The stored data. state_rules.stet has the rules that every change to it follows.
+part state_rules
+
 import json { Json }
 import server/saved_state { Tx }
 import server/store
@@ -122,64 +124,4 @@ pub Status is Json
 pub fn State.status(self, id: VoucherId) -> Status {
   if @sales.has(id) { return :sold }
   if @sheets.get(id.0)?.theft is none { :unsold } else { :canceled }
-}
-
-pub State is saved_state.Stored {
-  keeps_members = true
-
-  // These are checked at every change, and proved of every route, including any that's added later.
-  fn rules(before: State, after: State, edit tx: Tx) {
-    // A new table won't compile until it's listed here.
-    State { masts, sheets, handovers, codes, sales, thefts, passes, outages } = after
-
-    records_are_final = masts.all_old_rows(before.masts, _ => false)
-      and handovers.all_old_rows(before.handovers, _ => false)
-      and sales.all_old_rows(before.sales, _ => false)
-      and thefts.all_old_rows(before.thefts, _ => false)
-      and outages.all_old_rows(before.outages, outage => outage.end is none)
-      and codes.all_old_rows(before.codes, _ => false)
-    kept_records_are_final =
-      tx.keeps_rule("what's on record is never changed or removed", records_are_final)
-    proved require kept_records_are_final
-
-    staff_issue = access.is_staff(tx.role)
-      or sheets.all_changes(before.sheets, (_, old_sheet, _) => old_sheet is not none)
-    kept_staff_issue = tx.keeps_rule("only staff issue a sheet", staff_issue)
-    proved require kept_staff_issue
-
-    terms_are_fixed = sheets.all_changes(before.sheets, (_, old_sheet, sheet) => {
-      old_sheet is none or (sheet?.minutes == old_sheet?.minutes and sheet?.size == old_sheet?.size)
-    })
-
-    kept_terms_are_fixed =
-      tx.keeps_rule("a sheet keeps its vouchers and their value", terms_are_fixed)
-    proved require kept_terms_are_fixed
-
-    holder_changes = sheets.all_old_rows(before.sheets, sheet => {
-      sheet.holder == tx.user_id or access.is_staff(tx.role)
-    })
-
-    kept_holder_changes = tx.keeps_rule("only its shop or staff change a sheet", holder_changes)
-    proved require kept_holder_changes
-
-    theft_is_final = sheets.all_old_rows(before.sheets, sheet => sheet.theft is none)
-      and sales.all_changes(before.sales, (id, _, _) => before.status(id) is :unsold)
-    kept_theft_is_final =
-      tx.keeps_rule("a stolen sheet stays as it is, and nothing more on it is sold", theft_is_final)
-    proved require kept_theft_is_final
-
-    passes_are_paid_for = passes.all_changes(before.passes, (id, old_pass, pass) => {
-      if old_pass is some(known) { return pass?.meter.bought == known.meter.bought }
-      sales.has(id)
-        and pass is some(saved)
-        and sheets.get(id.0) is some(sheet)
-        and saved.meter.bought == sheet.minutes * 60
-    })
-
-    kept_passes_are_paid_for = tx.keeps_rule(
-      "a pass is for a sold voucher, and has its sheet's minutes",
-      passes_are_paid_for,
-    )
-    proved require kept_passes_are_paid_for
-  }
 }

@@ -56,7 +56,7 @@ fn by_staff(make_edit: fn(edit State)) -> Text? { broken_by("sam", :staff, make_
 fn by_ann(make_edit: fn(edit State)) -> Text? { broken_by("ann", :shop, make_edit) }
 
 test "what's on record is never changed" {
-  rule = "what's on record is never changed or removed"
+  rule = "records are final"
   expect by_staff(state => state.masts.put("kibera", Mast { place: "Tower" })) == rule
   expect by_staff(state => state.handovers.put(("good", 0), handover())) == rule
   expect by_staff(state => state.codes.put(("good", 1), "another")) == rule
@@ -70,7 +70,7 @@ test "what's on record is never changed" {
 }
 
 test "what's on record is never removed" {
-  rule = "what's on record is never changed or removed"
+  rule = "records are final"
   expect by_staff(state => state.masts.remove("kibera")) == rule
   expect by_staff(state => state.handovers.remove(("good", 0))) == rule
   expect by_staff(state => state.codes.remove(("good", 1))) == rule
@@ -86,7 +86,7 @@ test "only staff issue a sheet" {
 }
 
 test "a sheet keeps its vouchers and their value" {
-  rule = "a sheet keeps its vouchers and their value"
+  rule = "a sheet's terms are fixed"
   expect by_staff(state => state.sheets.put("good", Sheet { ..new_sheet(), minutes: 2 })) == rule
   expect by_staff(state => state.sheets.put("good", Sheet { ..new_sheet(), size: 1 })) == rule
   expect by_staff(state => state.sheets.remove("good")) == rule
@@ -107,14 +107,14 @@ test "only its shop or staff change a sheet" {
 }
 
 test "a theft is final" {
-  rule = "a stolen sheet stays as it is, and nothing more on it is sold"
+  rule = "a theft is final"
   expect by_staff(state => state.sales.insert(("good", 3), sale())) is none
   expect by_staff(state => state.sales.insert(("stolen", 3), sale())) == rule
   expect by_staff(state => state.sheets.put("stolen", new_sheet())) == rule
 }
 
 test "a pass is for a sold voucher, has its sheet's minutes, and is kept" {
-  rule = "a pass is for a sold voucher, and has its sheet's minutes"
+  rule = "a pass is paid for"
   moved = Pass { ..spent_pass(), device: "laptop" }
   expect by_staff(state => state.passes.put(("good", 1), moved)) is none
   expect by_staff(state => state.passes.insert(("good", 2), pass())) is none

@@ -1,0 +1,80 @@
+// The rules that every change follows. They're checked at each change, and proved of every route,
+// including any that's added later.
+part of state
+
+pub State is saved_state.Stored {
+  keeps_members = true
+
+  fn rules(before: State, after: State, edit tx: Tx) {
+    // A new table won't compile until it's listed here.
+    State {
+      masts: _,
+      sheets: _,
+      handovers: _,
+      codes: _,
+      sales: _,
+      thefts: _,
+      passes: _,
+      outages: _,
+    } = after
+
+    var kept = tx.keeps_rule("records are final", records_are_final(before, after))
+    proved require kept
+
+    kept = tx.keeps_rule("only staff issue a sheet", staff_issue(before, after, tx))
+    proved require kept
+    kept = tx.keeps_rule("a sheet's terms are fixed", terms_are_fixed(before, after))
+    proved require kept
+    kept = tx.keeps_rule("only its shop or staff change a sheet", holder_changes(before, after, tx))
+    proved require kept
+
+    kept = tx.keeps_rule("a theft is final", thefts_are_final(before, after))
+    proved require kept
+
+    kept = tx.keeps_rule("a pass is paid for", passes_are_paid_for(before, after))
+    proved require kept
+  }
+}
+
+fn records_are_final(before: State, after: State) -> Bool {
+  after.masts.all_old_rows(before.masts, _ => false)
+    and after.handovers.all_old_rows(before.handovers, _ => false)
+    and after.sales.all_old_rows(before.sales, _ => false)
+    and after.thefts.all_old_rows(before.thefts, _ => false)
+    and after.outages.all_old_rows(before.outages, outage => outage.end is none)
+    and after.codes.all_old_rows(before.codes, _ => false)
+}
+
+fn staff_issue(before: State, after: State, tx: Tx) -> Bool {
+  access.is_staff(tx.role)
+    or after.sheets.all_changes(before.sheets, (_, old_sheet, _) => old_sheet is not none)
+}
+
+fn terms_are_fixed(before: State, after: State) -> Bool {
+  after.sheets.all_changes(before.sheets, (_, old_sheet, sheet) => {
+    old_sheet is none or (sheet?.minutes == old_sheet?.minutes and sheet?.size == old_sheet?.size)
+  })
+}
+
+fn holder_changes(before: State, after: State, tx: Tx) -> Bool {
+  after.sheets.all_old_rows(before.sheets, sheet => acts_for(sheet.holder, tx))
+}
+
+fn acts_for(shop: Str, tx: Tx) -> Bool { shop == tx.user_id or access.is_staff(tx.role) }
+
+// A stolen sheet stays as it is, and nothing more on it is sold.
+fn thefts_are_final(before: State, after: State) -> Bool {
+  after.sheets.all_old_rows(before.sheets, sheet => sheet.theft is none)
+    and after.sales.all_changes(before.sales, (id, _, _) => before.status(id) is :unsold)
+}
+
+// A pass is for a sold voucher, has its sheet's minutes, and is never removed.
+fn passes_are_paid_for(before: State, after: State) -> Bool {
+  after.passes.all_changes(before.passes, (id, old_pass, pass) => {
+    if old_pass is some(known) { return pass?.meter.bought == known.meter.bought }
+    after.sales.has(id)
+      and pass is some(saved)
+      and after.sheets.get(id.0) is some(sheet)
+      and saved.meter.bought == sheet.minutes * 60
+  })
+}
