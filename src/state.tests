@@ -90,6 +90,8 @@ test "a sheet keeps its vouchers and their value" {
   expect by_staff(state => state.sheets.put("good", Sheet { ..new_sheet(), minutes: 2 })) == rule
   expect by_staff(state => state.sheets.put("good", Sheet { ..new_sheet(), size: 1 })) == rule
   expect by_staff(state => state.sheets.remove("good")) == rule
+  backdated = Sheet { ..new_sheet(), issued_at: at - 1s }
+  expect by_staff(state => state.sheets.put("good", backdated)) == rule
 }
 
 fn pass_to_bo(edit state: State, record: Handover, place: Int = 1) {
@@ -104,6 +106,67 @@ test "only its shop or staff change a sheet" {
   by_bo = Handover { ..handover(), recorded_by: "bo" }
   expect broken_by("bo", :shop, state => pass_to_bo(edit state, by_bo))
     == "only its shop or staff change a sheet"
+}
+
+test "a code is issued with its sheet, for one of its vouchers" {
+  rule = "codes are issued with their sheet"
+  expect by_staff(state => state.codes.insert(("good", 2), "late")) == rule
+  expect by_staff(state => state.codes.insert(("missing", 1), "stray")) == rule
+
+  number = each(0..5)
+  broken = by_staff(state => {
+    state.sheets.insert("new", new_sheet())
+    state.codes.insert(("new", number), "fresh")
+  })
+
+  expect broken == if number is 1..=3 { none } else { some(rule) }
+}
+
+test "a sheet changes hands exactly as its trail says" {
+  rule = "a sheet moves by a handover"
+  expect by_ann(state => state.sheets.put("good", Sheet { ..new_sheet(), holder: "bo" })) == rule
+  for record in [handover(), Handover { ..handover(), to: "ann" }] {
+    expect by_ann(state => state.handovers.insert(("good", 1), record)) == rule
+  }
+
+  for record in [
+    Handover { ..handover(), from: "cy" },
+    Handover { ..handover(), to: "cy" },
+    Handover { ..handover(), recorded_by: "bo" },
+    Handover { ..handover(), at: at - 1s },
+  ] {
+    expect by_ann(state => pass_to_bo(edit state, record)) == rule
+  }
+
+  expect by_ann(state => pass_to_bo(edit state, handover(), place: 2)) == rule
+  recorded_twice = by_ann(state => {
+    for place in [1, 2] { pass_to_bo(edit state, handover(), place) }
+  })
+
+  expect recorded_twice == rule
+}
+
+test "a sale is of a real voucher, and is credited to the shop that holds it" {
+  rule = "a sale is its holder's"
+  expect by_ann(state => state.sales.insert(("good", 3), sale())) is none
+  for wrong in [Sale { ..sale(), shop: "bo" }, Sale { ..sale(), at: at - 1s }] {
+    expect by_staff(state => state.sales.insert(("good", 3), wrong)) == rule
+  }
+
+  id: VoucherId = each(("good", 0), ("good", 4), ("missing", 1))
+  expect by_staff(state => state.sales.insert(id, sale())) == rule
+}
+
+test "anyone but its shop or staff records a sale only by activating the voucher" {
+  role: access.Role = each(:shop, :technician, :gateway)
+  expect broken_by("bo", role, state => state.sales.insert(("good", 3), sale()))
+    == "a sale is its holder's"
+  activation = broken_by("bo", role, state => {
+    state.sales.insert(("good", 3), sale())
+    state.passes.insert(("good", 3), pass())
+  })
+
+  expect activation is none
 }
 
 test "a theft is final" {

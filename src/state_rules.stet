@@ -27,6 +27,12 @@ pub State is saved_state.Stored {
     proved require kept
     kept = tx.keeps_rule("only its shop or staff change a sheet", holder_changes(before, after, tx))
     proved require kept
+    kept = tx.keeps_rule("codes are issued with their sheet", codes_are_issued(before, after))
+    proved require kept
+    kept = tx.keeps_rule("a sheet moves by a handover", trails_match(before, after, tx))
+    proved require kept
+    kept = tx.keeps_rule("a sale is its holder's", holder_sells(before, after, tx))
+    proved require kept
 
     kept = tx.keeps_rule("a theft is final", thefts_are_final(before, after))
     proved require kept
@@ -52,7 +58,11 @@ fn staff_issue(before: State, after: State, tx: Tx) -> Bool {
 
 fn terms_are_fixed(before: State, after: State) -> Bool {
   after.sheets.all_changes(before.sheets, (_, old_sheet, sheet) => {
-    old_sheet is none or (sheet?.minutes == old_sheet?.minutes and sheet?.size == old_sheet?.size)
+    known = old_sheet else return true
+    saved = sheet else return false
+    saved.minutes == known.minutes
+      and saved.size == known.size
+      and saved.issued_at == known.issued_at
   })
 }
 
@@ -61,6 +71,49 @@ fn holder_changes(before: State, after: State, tx: Tx) -> Bool {
 }
 
 fn acts_for(shop: Str, tx: Tx) -> Bool { shop == tx.user_id or access.is_staff(tx.role) }
+
+// A code that was added later, or past the end of its sheet, would be time that nobody paid for.
+fn codes_are_issued(before: State, after: State) -> Bool {
+  after.codes.all_changes(before.codes, (id, _, _) => {
+    not before.sheets.has(id.0)
+      and after.sheets.get(id.0) is some(sheet)
+      and 1 <= id.1 <= sheet.size
+  })
+}
+
+// Each change of holder goes on the end of the sheet's trail, and nothing else does.
+fn trails_match(before: State, after: State, tx: Tx) -> Bool {
+  moves_are_recorded = after.sheets.all_changes(before.sheets, (id, old_sheet, sheet) => {
+    if old_sheet is none or sheet?.holder == old_sheet?.holder { return true }
+    next = (id, before.handovers.count_under(id))
+    after.handovers.has(next) and not before.handovers.has(next)
+  })
+
+  records_are_true = after.handovers.all_changes(before.handovers, ((id, place), _, row) => {
+    handover = row else return false
+    place == before.handovers.count_under(id)
+      and before.sheets.get(id)?.holder == handover.from
+      and after.sheets.get(id)?.holder == handover.to
+      and handover.from != handover.to
+      and handover.recorded_by == tx.user_id
+      and handover.at == tx.now
+  })
+
+  moves_are_recorded and records_are_true
+}
+
+// A sale is credited to the shop that holds the voucher. That shop or staff record it, or else the
+// customer does, by activating it.
+fn holder_sells(before: State, after: State, tx: Tx) -> Bool {
+  after.sales.all_changes(before.sales, (id, _, row) => {
+    sale = row else return false
+    sheet = before.sheets.get(id.0) else return false
+    1 <= id.1 <= sheet.size
+      and sale.shop == sheet.holder
+      and sale.at == tx.now
+      and (acts_for(sheet.holder, tx) or after.passes.has(id))
+  })
+}
 
 // A stolen sheet stays as it is, and nothing more on it is sold.
 fn thefts_are_final(before: State, after: State) -> Bool {

@@ -31,6 +31,11 @@ fn cancel_stock(edit state: State, shop: Str, theft_id: Str) -> Int {
     }
   }
 
+  // Every sheet stays where it was.
+  claim every id: Text {
+    state.sheets.row(id)?.holder == (old state).sheets.row(id)?.holder
+  }
+
   var canceled = 0
   held = state.sheets.all_with_key(it => it.holder, shop).keys()
   for done, id in held {

@@ -13,6 +13,8 @@ pub fn add_routes(edit router: http.Router<Text>) {
 
 // Records that the sheet's shop has sold this voucher. If a sale is already on record, that stands.
 pub fn record_sale(edit state: State, id: VoucherId, sheet: Sheet, now: Moment) {
+  require 1 <= id.1 <= sheet.size
+
   match state.status(id) {
     :unsold => state.sales.insert(id, Sale { shop: sheet.holder, at: now })
     :sold => {}
