@@ -176,6 +176,44 @@ test "a theft is final" {
   expect by_staff(state => state.sheets.put("stolen", new_sheet())) == rule
 }
 
+fn mark_stolen(edit state: State, theft_id: Str) {
+  expect state.sheets.update("good", sheet => { sheet.theft = theft_id })
+}
+
+fn report_theft(edit state: State, shop: Str, report: Theft) {
+  mark_stolen(edit state, "new")
+  state.thefts.insert((shop, "new"), report)
+}
+
+test "a sheet is marked stolen only by a new report for the shop that held it" {
+  rule = "a stolen sheet has a report"
+  expect by_ann(state => report_theft(edit state, "ann", theft())) is none
+  for id in ["missing", "earlier"] { expect by_ann(state => mark_stolen(edit state, id)) == rule }
+
+  expect by_ann(state => report_theft(edit state, "bo", theft())) == rule
+  moved_too = by_staff(state => {
+    pass_to_bo(edit state, Handover { ..handover(), recorded_by: "sam" })
+    report_theft(edit state, "bo", Theft { ..theft(), reported_by: "sam" })
+  })
+
+  expect moved_too == rule
+}
+
+test "a theft is reported by its shop or staff, under their own name" {
+  rule = "a theft report is its shop's"
+  (by_sam, by_bo) =
+    (Theft { ..theft(), reported_by: "sam" }, Theft { ..theft(), reported_by: "bo" })
+  expect by_staff(state => report_theft(edit state, "ann", by_sam)) is none
+  expect broken_by("bo", :shop, state => state.thefts.insert(("cy", "new"), by_bo)) == rule
+  expect by_staff(state => report_theft(edit state, "ann", theft())) == rule
+  expect by_ann(state => report_theft(edit state, "ann", Theft { ..theft(), at: at - 1s })) == rule
+}
+
+test "a theft report leaves none of its shop's sheets unmarked" {
+  expect by_ann(state => state.thefts.insert(("ann", "new"), theft()))
+    == "a theft report covers the whole stock"
+}
+
 test "a pass is for a sold voucher, has its sheet's minutes, and is kept" {
   rule = "a pass is paid for"
   moved = Pass { ..spent_pass(), device: "laptop" }

@@ -36,6 +36,12 @@ pub State is saved_state.Stored {
 
     kept = tx.keeps_rule("a theft is final", thefts_are_final(before, after))
     proved require kept
+    kept = tx.keeps_rule("a stolen sheet has a report", marks_are_reported(before, after))
+    proved require kept
+    kept = tx.keeps_rule("a theft report is its shop's", shop_reports(before, after, tx))
+    proved require kept
+    kept = tx.keeps_rule("a theft report covers the whole stock", stock_is_covered(before, after))
+    proved require kept
 
     kept = tx.keeps_rule("a pass is paid for", passes_are_paid_for(before, after))
     proved require kept
@@ -119,6 +125,30 @@ fn holder_sells(before: State, after: State, tx: Tx) -> Bool {
 fn thefts_are_final(before: State, after: State) -> Bool {
   after.sheets.all_old_rows(before.sheets, sheet => sheet.theft is none)
     and after.sales.all_changes(before.sales, (id, _, _) => before.status(id) is :unsold)
+}
+
+// A sheet is marked only by a report that's being made now, for the shop that holds it.
+fn marks_are_reported(before: State, after: State) -> Bool {
+  after.sheets.all_changes(before.sheets, (_, old_sheet, sheet) => {
+    saved = sheet else return true
+    theft_id = saved.theft else return true
+    old_sheet?.holder == saved.holder
+      and after.thefts.has((saved.holder, theft_id))
+      and not before.thefts.has((saved.holder, theft_id))
+  })
+}
+
+fn shop_reports(before: State, after: State, tx: Tx) -> Bool {
+  after.thefts.all_changes(before.thefts, ((shop, _), _, theft) => {
+    acts_for(shop, tx) and theft?.reported_by == tx.user_id and theft?.at == tx.now
+  })
+}
+
+fn stock_is_covered(before: State, after: State) -> Bool {
+  after.thefts.all_changes(before.thefts, ((shop, _), _, _) => {
+    held = after.sheets.all_with_key(it => it.holder, shop).keys()
+    held.all(id => after.sheets.get(id)?.theft is not none)
+  })
 }
 
 // A pass is for a sold voucher, has its sheet's minutes, and is never removed.

@@ -31,9 +31,11 @@ fn cancel_stock(edit state: State, shop: Str, theft_id: Str) -> Int {
     }
   }
 
-  // Every sheet stays where it was.
+  // Every sheet stays where it was, and only this shop's are marked, with this report.
   claim every id: Text {
-    state.sheets.row(id)?.holder == (old state).sheets.row(id)?.holder
+    (before, after) = ((old state).sheets.row(id), state.sheets.row(id))
+    after?.holder == before?.holder
+      and (after?.theft == before?.theft or (after?.holder == shop and after?.theft == theft_id))
   }
 
   var canceled = 0
