@@ -19,6 +19,7 @@ pub fn role_of(rank: Int) -> Role {
 }
 
 pub fn is_staff(rank: Int) -> Bool { rank >= Role.staff.rank }
+pub fn is_technician_or_staff(rank: Int) -> Bool { rank == Role.technician.rank or is_staff(rank) }
 
 pub fn require_staff(rank: Int) { require_role(rank, :staff) }
 pub fn require_shop_or_staff(rank: Int) { require_role(rank, :shop) }

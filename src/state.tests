@@ -54,6 +54,7 @@ fn broken_by(user_id: Str, role: access.Role, make_edit: fn(edit State)) -> Text
 
 fn by_staff(make_edit: fn(edit State)) -> Text? { broken_by("sam", :staff, make_edit) }
 fn by_ann(make_edit: fn(edit State)) -> Text? { broken_by("ann", :shop, make_edit) }
+fn by_tom(make_edit: fn(edit State)) -> Text? { broken_by("tom", :technician, make_edit) }
 
 test "what's on record is never changed" {
   rule = "records are final"
@@ -212,6 +213,47 @@ test "a theft is reported by its shop or staff, under their own name" {
 test "a theft report leaves none of its shop's sheets unmarked" {
   expect by_ann(state => state.thefts.insert(("ann", "new"), theft()))
     == "a theft report covers the whole stock"
+}
+
+test "an outage that's still going on can only be ended" {
+  rule = "an outage keeps its start"
+  expect by_tom(state => state.outages.put(("kibera", "ongoing"), ended(110))) is none
+  expect by_tom(state => state.outages.remove(("kibera", "ongoing"))) == rule
+  for outage in [
+    Outage { ..ongoing(), from: 111 },
+    Outage { ..ongoing(), reported_by: "sam" },
+    Outage { ..ongoing(), reported_at: at - 1s },
+    Outage { ..ended(200), from: 200 },
+  ] {
+    expect by_tom(state => state.outages.put(("kibera", "ongoing"), outage)) == rule
+  }
+}
+
+test "only a technician or staff report an outage, or end one" {
+  (role, id) = (each(access.Role.all), each("new", "ongoing"))
+  broken = broken_by("tom", role, state => state.outages.put(("kibera", id), ended(110)))
+  expect broken
+    == if role is :shop | :gateway { some("an outage is a technician's report") } else { none }
+}
+
+test "an outage is at a known mast, in the past, and under its reporter's name" {
+  rule = "an outage is a technician's report"
+  expect by_tom(state => state.outages.insert(("mathare", "new"), Outage {
+    ..ended(now),
+    from: now,
+  })) is none
+
+  expect by_tom(state => state.outages.insert(("kisumu", "new"), ongoing())) == rule
+  expect by_staff(state => state.outages.put(("kibera", "ongoing"), ended(110))) == rule
+  for outage in [
+    Outage { ..ongoing(), from: now + 1 },
+    Outage { ..ongoing(), reported_by: "sam" },
+    Outage { ..ongoing(), reported_at: at - 1s },
+    ended(109),
+    ended(now + 1),
+  ] {
+    expect by_tom(state => state.outages.insert(("mathare", "new"), outage)) == rule
+  }
 }
 
 test "a pass is for a sold voucher, has its sheet's minutes, and is kept" {

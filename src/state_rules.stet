@@ -43,6 +43,12 @@ pub State is saved_state.Stored {
     kept = tx.keeps_rule("a theft report covers the whole stock", stock_is_covered(before, after))
     proved require kept
 
+    kept = tx.keeps_rule("an outage keeps its start", starts_are_fixed(before, after))
+    proved require kept
+    kept =
+      tx.keeps_rule("an outage is a technician's report", technicians_report(before, after, tx))
+    proved require kept
+
     kept = tx.keeps_rule("a pass is paid for", passes_are_paid_for(before, after))
     proved require kept
   }
@@ -148,6 +154,30 @@ fn stock_is_covered(before: State, after: State) -> Bool {
   after.thefts.all_changes(before.thefts, ((shop, _), _, _) => {
     held = after.sheets.all_with_key(it => it.holder, shop).keys()
     held.all(id => after.sheets.get(id)?.theft is not none)
+  })
+}
+
+// All that can happen to an outage that's still going on is that it ends.
+fn starts_are_fixed(before: State, after: State) -> Bool {
+  after.outages.all_changes(before.outages, (_, old_outage, outage) => {
+    known = old_outage else return true
+    outage is some(saved) and saved == Outage { ..known, end: saved.end }
+  })
+}
+
+// A technician or staff report each start and end, under their own name, and never ahead of time.
+fn technicians_report(before: State, after: State, tx: Tx) -> Bool {
+  now = tx.now.seconds()
+  after.outages.all_changes(before.outages, ((mast, _), old_outage, outage) => {
+    saved = outage else return false
+    is_start_valid = old_outage is not none
+      or (after.masts.has(mast)
+        and saved.from <= now
+        and saved.reported_by == tx.user_id
+        and saved.reported_at == tx.now)
+    is_end_valid = saved.end is not some(end)
+      or (saved.from <= end.until <= now and end.reported_by == tx.user_id)
+    access.is_technician_or_staff(tx.role) and is_start_valid and is_end_valid
   })
 }
 
