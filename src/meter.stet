@@ -126,6 +126,7 @@ pub fn Meter.repay(edit self, mast: Str, outage: Period, now: Time) -> Seconds {
   claim result == (old self).seconds_charged(mast, outage)
   claim @seconds_charged(mast, outage) == 0
   claim @bought == old @bought and @seconds_left(now) == (old self).seconds_left(now) + result
+  claim @repaid == old @repaid + result
 
   // Those seconds are no longer charged, and the rest of the past is as it was.
   claim every place: Text, time: Int {
@@ -137,6 +138,7 @@ pub fn Meter.repay(edit self, mast: Str, outage: Period, now: Time) -> Seconds {
 
   // Nobody is cut off by a report, and repaid time doesn't drain away while its customer is absent.
   claim @mast == if (old self).seconds_left(now) > 0 { old @mast } else { none }
+  claim @as_of == max(old @as_of, now)
 
   @catch_up(now)
   proof overlaps_are_counted(@stays, mast, outage.from, outage.until)

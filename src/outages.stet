@@ -7,7 +7,7 @@ import server/verbs { Verbs }
 import ./access
 import ./meter { Period, Time }
 import ./paging { Wanted }
-import ./state { database, day_of, Outage, OutageEnd, Pass, State, VoucherId }
+import ./state { database, day_of, is_made_good, Outage, OutageEnd, State, VoucherId }
 
 pub fn add_routes(edit router: http.Router<Text>) {
   router.write("POST /masts/:mast/outages", report)
@@ -54,14 +54,6 @@ fn passes_near(state: State, mast: Str, period: Period) -> Set<VoucherId> {
   found
 }
 
-// The pass has gained a second for each one that it lost, and none of those can be repaid again.
-spec fn is_made_good(before: Pass, after: Pass, mast: Str, period: Period, now: Time) -> Bool {
-  lost = before.meter.seconds_charged(mast, period)
-  after.device == before.device
-    and after.meter.seconds_left(now) == before.meter.seconds_left(now) + lost
-    and after.meter.seconds_charged(mast, period) == 0
-}
-
 // Returns how many passes were extended, and by how many seconds in all.
 pub fn repay_passes(edit state: State, mast: Str, period: Period, now: Time) -> (Int, Int) {
   require period.until <= now
@@ -72,6 +64,11 @@ pub fn repay_passes(edit state: State, mast: Str, period: Period, now: Time) -> 
       state.passes.row(id) is some(after) and is_made_good(before, after, mast, period, now)
     }
   }
+
+  // The counts are of the passes that were owed time and no longer are, and of what they gained.
+  claim state.passes.sum_change((old state).passes, pass => Int(pass.is_owed(mast, period)))
+    == -result.0
+  claim state.passes.sum_change((old state).passes, pass => pass.meter.repaid) == result.1
 
   var passes = 0, seconds = 0
   near = passes_near(state, mast, period).keys()
@@ -86,6 +83,10 @@ pub fn repay_passes(edit state: State, mast: Str, period: Period, now: Time) -> 
           }
       }
     }
+
+    invariant state.passes.sum_change((old state).passes, pass => Int(pass.is_owed(mast, period)))
+      == -passes
+    invariant state.passes.sum_change((old state).passes, pass => pass.meter.repaid) == seconds
 
     var pass = state.passes.get(id) else panic("the index has just given its id")
     repaid = pass.meter.repay(mast, period, now)
