@@ -140,15 +140,16 @@ fn report(caller: SignedIn<Text>, request: Request, mast: Str, new: NewOutage) -
     access.require_technician_or_staff(tx.role)
     if not state.masts.has(mast) { fail error.not_found() }
 
+    id = tx.new_id()
     var outage = Outage { from: new.from.seconds(), reported_by: tx.user_id, reported_at: tx.now }
+    state.outages.insert((mast, id), outage)
     if new.until is some(until) {
       outage.end = settle(edit state, tx, mast, outage.from, until.seconds())
+      state.outages.put((mast, id), outage)
     } else {
       _ = checked_period(outage.from, tx.now.seconds(), tx.now.seconds())
     }
 
-    id = tx.new_id()
-    state.outages.insert((mast, id), outage)
     Created(view(id, outage)).respond()
   })
 }

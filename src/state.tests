@@ -44,12 +44,15 @@ fn register() -> State {
 }
 
 // Returns the name of the first rule that the change breaks.
-fn broken_by(user_id: Str, role: access.Role, make_edit: fn(edit State)) -> Text? {
-  before = register()
+fn broken_from(before: State, user_id: Str, role: access.Role, make_edit: fn(edit State)) -> Text? {
   var after = copy before, tx = saved_state.fake_tx(user_id, at, role.rank)
   make_edit(edit after)
   saved_state.run_rules(before, after, edit tx)
   tx.broken_rule.map(rule => "{rule.text()}")
+}
+
+fn broken_by(user_id: Str, role: access.Role, make_edit: fn(edit State)) -> Text? {
+  broken_from(register(), user_id, role, make_edit)
 }
 
 fn by_staff(make_edit: fn(edit State)) -> Text? { broken_by("sam", :staff, make_edit) }
@@ -266,4 +269,42 @@ test "a pass is for a sold voucher, has its sheet's minutes, and is kept" {
   expect by_staff(state => state.passes.remove(("good", 1))) == rule
   (number, seconds) = (each(1, 2), each(1, 59, 61))
   expect by_staff(state => state.passes.put(("good", number), pass(seconds))) == rule
+}
+
+test "a pass can't be given a fresh meter, or one that starts early or late" {
+  rule = "a pass gains only what's repaid"
+  expect by_staff(state => state.passes.put(("good", 1), pass())) == rule
+  for began in [now - 1, now + 1] {
+    expect by_staff(state => state.passes.insert(("good", 2), pass(began: began))) == rule
+  }
+}
+
+// Gives the spent pass back the 10 seconds from 110 to 120.
+fn repay(edit state: State) {
+  var repaid = spent_pass()
+  expect repaid.meter.repay("kibera", Period { from: 110, until: 120 }, now) == 10
+  state.passes.put(("good", 1), repaid)
+}
+
+test "a pass can't have time taken away, even if it was repaid" {
+  var before = register()
+  repay(edit before)
+  before.passes.insert(("good", 2), pass())
+  id = ("good", each(1, 2))
+  expect broken_from(before, "sam", :staff, state => state.passes.put(id, spent_pass()))
+    == "a pass gains only what's repaid"
+}
+
+test "time is repaid only as an outage ends, and as much as its record says" {
+  rule = "repaid time is an outage's"
+  expect by_tom(repay) == rule
+  expect by_tom(state => state.outages.put(("kibera", "ongoing"), ended(120, 1, 10))) == rule
+
+  seconds = each(9, 10, 11)
+  broken = by_tom(state => {
+    repay(edit state)
+    state.outages.put(("kibera", "ongoing"), ended(120, 1, seconds))
+  })
+
+  expect broken == if seconds == 10 { none } else { some(rule) }
 }

@@ -51,6 +51,19 @@ pub State is saved_state.Stored {
 
     kept = tx.keeps_rule("a pass is paid for", passes_are_paid_for(before, after))
     proved require kept
+    kept = tx.keeps_rule(
+      "a pass gains only what's repaid",
+      time_is_kept(before, after, tx.now.seconds()),
+    )
+    proved require kept
+    kept = tx.keeps_rule("repaid time is an outage's", repayments_add_up(before, after))
+    proved require kept
+
+    // These speak of every pass and every second, so they're proved and never run.
+    if not tx.skips_proof {
+      proved require ended_outages_are_repaid(before, after, tx.now.seconds())
+      proved require charges_stand(before, after, tx.now.seconds())
+    }
   }
 }
 
@@ -190,4 +203,75 @@ fn passes_are_paid_for(before: State, after: State) -> Bool {
       and after.sheets.get(id.0) is some(sheet)
       and saved.meter.bought == sheet.minutes * 60
   })
+}
+
+// A new pass starts now, with all of its time. After that, a change adds just what it repays. A
+// meter that's set ahead would run for free until the clock caught up.
+fn time_is_kept(before: State, after: State, now: Time) -> Bool {
+  after.passes.all_changes(before.passes, (_, old_pass, pass) => {
+    saved = pass?.meter else return false
+    known = old_pass?.meter else Meter(saved.bought, now)
+    saved.repaid >= known.repaid
+      and saved.seconds_left(now) - known.seconds_left(now) == saved.repaid - known.repaid
+      and max(saved.as_of, now) == max(known.as_of, now)
+  })
+}
+
+fn repayments_add_up(before: State, after: State) -> Bool {
+  after.passes.total_change(before.passes, pass => pass.meter.repaid)
+    == after.outages.total_change(before.outages, outage => outage.end?.seconds_repaid else 0)
+}
+
+// The change that ends an outage repays every pass for it, and records how many and how much.
+spec fn ended_outages_are_repaid(before: State, after: State, now: Time) -> Bool {
+  every mast: Text, id: Text {
+    if before.outages.row((mast, id))?.end is none
+        and after.outages.row((mast, id)) is some(outage)
+        and outage.end is some(end) {
+      outage.from <= end.until
+        and is_settled(
+          before,
+          after,
+          mast,
+          Period { from: outage.from, until: end.until },
+          end,
+          now,
+        )
+    }
+  }
+}
+
+spec fn is_settled(
+  before: State,
+  after: State,
+  mast: Str,
+  period: Period,
+  end: OutageEnd,
+  now: Time,
+) -> Bool {
+  all_are_repaid = every id: VoucherId {
+    if before.passes.row(id) is some(known) {
+      after.passes.row(id) is some(saved) and is_made_good(known, saved, mast, period, now)
+    }
+  }
+
+  all_are_repaid
+    and after.passes.sum_change(before.passes, pass => Int(pass.is_owed(mast, period)))
+      == -end.passes_extended
+    and after.passes.sum_change(before.passes, pass => pass.meter.repaid) == end.seconds_repaid
+}
+
+// Any other change repays nothing, and leaves when and where each pass has run as it was.
+spec fn charges_stand(before: State, after: State, now: Time) -> Bool {
+  ends_no_outage = every mast: Text, id: Text {
+    after.outages.row((mast, id))?.end == before.outages.row((mast, id))?.end
+  }
+
+  every id: VoucherId, place: Text, time: Int {
+    if ends_no_outage and time < now and before.passes.row(id) is some(known) {
+      after.passes.row(id) is some(saved)
+        and saved.meter.repaid == known.meter.repaid
+        and saved.meter.is_charged(place, time) == known.meter.is_charged(place, time)
+    }
+  }
 }
