@@ -17,21 +17,58 @@ pub fn random() -> Text {
   printed(with_checks(digits))
 }
 
-// Returns the code as it's printed, or none if it was mistyped. Case, spaces and hyphens don't
-// matter.
+// What counts in a typed code. Case, spaces and hyphens don't.
+pub spec fn spelling(typed: Str) -> [u8] {
+  typed.upper_ascii().bytes.filter(byte => byte != '-' and not byte.is_space())
+}
+
+spec fn spells(characters: [u8], digits: Digits) -> Bool {
+  characters.size == length and every at in 0..length { characters[at] == alphabet[digits[at]] }
+}
+
+// Whether `code` is these characters in three groups of five.
+pub spec fn is_printing_of(code: Str, characters: [u8]) -> Bool {
+  characters.size == 15
+    and code.size == 17
+    and code[5] == '-'
+    and code[11] == '-'
+    and every at in 0..15 { code[at + at / 5] == characters[at] }
+}
+
+// Returns the code as it's printed, or none if it was mistyped.
 pub fn parse(typed: Str) -> Text? {
+  // It never guesses at a code other than the one that was typed.
+  claim if result is some(code) { is_printing_of(code, spelling(typed)) }
+
+  digits = try digits_of(typed)
+  if passes_checks(digits) { printed(digits) } else { none }
+}
+
+fn digits_of(typed: Str) -> Digits? {
+  claim if result is some(digits) { spells(spelling(typed), digits) }
+  claim if spelling(typed).size == length and every byte in spelling(typed) { alphabet.has(byte) } {
+    result is not none
+  }
+
   characters = typed.upper_ascii().bytes.filter(byte => byte != '-' and not byte.is_space())
   if characters.size != length { return none }
 
   var digits: Digits = [0; length]
   for at, character in characters { digits[at] = try alphabet.find(character) }
 
-  if passes_checks(digits) { printed(digits) } else { none }
+  digits
 }
 
 fn printed(digits: Digits) -> Text {
+  claim result.size == 17 and result[5] == '-' and result[11] == '-'
+  claim every at in 0..length { result[at + at / 5] == alphabet[digits[at]] }
+
   var text = ""
   for at, digit in digits {
+    invariant text.size == at + max(at - 1, 0) / 5
+    invariant (at <= 5 or text[5] == '-') and (at <= 10 or text[11] == '-')
+    invariant every earlier in 0..at { text[earlier + earlier / 5] == alphabet[digits[earlier]] }
+
     if at > 0 and at % 5 == 0 { text.push('-') }
     text.add(alphabet[digit..digit + 1])
   }
@@ -68,8 +105,52 @@ fn with_checks(take digits: Digits) -> Digits {
   digits
 }
 
-// Getting one or two characters wrong, which includes swapping two, never gives another good code.
-pub proof fn slips_are_caught(code: Digits, typed: Digits, first: Int, second: Int) {
+// A code that's typed with the right characters is read as the one that was printed.
+pub proof fn good_codes_are_accepted(digits: Digits, typed: Str) {
+  require passes_checks(digits), is_printing_of(printed(digits), spelling(typed))
+  claim parse(typed) == some(printed(digits))
+
+  prove spells(spelling(typed), digits)
+  prove every byte in spelling(typed) { alphabet.has(byte) }
+
+  if digits_of(typed) is some(found) {
+    prove every at in 0..length { found[at] == digits[at] } by {
+      characters_differ(found[at], digits[at])
+    }
+
+    prove found == digits
+  }
+}
+
+// If a good code is typed with one or two characters wrong, or with two swapped, it's refused.
+pub proof fn typing_slips_are_refused(code: Str, typed: Str, first: Int, second: Int) {
+  require 0 <= first < second < length
+  require spelling(code).size == length, spelling(typed).size == length
+  require spelling(typed) != spelling(code)
+  require every at in 0..length {
+    at == first or at == second or spelling(typed)[at] == spelling(code)[at]
+  }
+
+  claim if parse(code) is not none { parse(typed) is none }
+
+  if digits_of(code) is some(right)
+      and digits_of(typed) is some(wrong)
+      and passes_checks(right)
+      and passes_checks(wrong) {
+    prove every at in 0..length { at == first or at == second or wrong[at] == right[at] } by {
+      characters_differ(wrong[at], right[at])
+    }
+
+    slips_are_caught(right, wrong, first, second)
+  }
+}
+
+proof fn characters_differ(one: Digit, other: Digit) {
+  claim if alphabet[one] == alphabet[other] { one == other }
+}
+
+// Two lists of digits that pass the checks never differ in just one or two places.
+proof fn slips_are_caught(code: Digits, typed: Digits, first: Int, second: Int) {
   require 0 <= first < second < length
   require every at in 0..length { at == first or at == second or typed[at] == code[at] }
   require passes_checks(code), passes_checks(typed)

@@ -26,3 +26,8 @@ test "a slip in one or two characters is caught" (digits: Digits, slips: [(Posit
 
   expect (parse(printed(typed)) is none) == (typed != code)
 }
+
+test "a code with a character left out or typed twice is refused" (digits: Digits, at: Position) {
+  code = printed(with_checks(digits)).replace("-", "")
+  expect parse(code[..at] + code[at + 1..]) is none and parse(code[..at + 1] + code[at..]) is none
+}

@@ -24,6 +24,13 @@ const connections = rate.Rate { name: "connections", n: 120, per: 1h }
 const max_stays = 5_000
 
 pub fn find_voucher(state: State, typed: Str) -> VoucherId {
+  // It finds only the voucher whose printed code is what was typed, and only if that parses.
+  claim if succeeds {
+    codes.parse(typed) is not none
+      and state.codes.row(result) is some(code)
+      and codes.is_printing_of(code, codes.spelling(typed))
+  }
+
   code = codes.parse(typed) else fail error.bad_request("check the code", code: "mistyped")
   (id, _) = state.codes.find(it => it.code, code)
     else fail error.new(404, "no voucher has this code", code: "unknown_code")
