@@ -13,6 +13,9 @@ SPEC.md is silent on these. Each has the answer that the program gives today.
   device loses it. Refusing would lock out someone whose phone was lost or changed its address.
 - **Is an outage repaid while it's still going on?** No, only once its end is reported. That may turn
   out to be earlier than now, and repaid time is never taken back, even after a mistaken report.
+- **May a pass that has reached its limit of moves still change device at its own mast?** No. If only
+  that mast took the code, whoever has it could try each one to find the customer. The cost is that
+  someone who changes phones after about 5,000 moves can't use the rest of the pass.
 
 ## Rules that must always hold
 1. I get all the time that I paid for: each minute that an outage took comes back, even if my pass
@@ -25,6 +28,7 @@ SPEC.md is silent on these. Each has the answer that the program gives today.
 6. Only my shop, or staff, can see, sell, pass on or cancel the sheets that it holds, and only staff
    can read their codes.
 7. A slip in typing my code never spends someone else's.
+8. Having my code doesn't tell anyone which device I use, or which mast I'm at.
 
 ## Other rules
 - A pass runs by the clock from when its code is first entered, whether or not it's in use. An unused
@@ -46,4 +50,4 @@ SPEC.md is silent on these. Each has the answer that the program gives today.
 - An outage can't be in the future, and one report covers at most 90 days. To withdraw a false alarm
   that has no end yet, end it at its own start.
 - A code can be entered 120 times an hour. A running pass that has about 5,000 changes of mast and
-  outages behind it has to stay at its mast.
+  outages behind it goes on working on its device at its mast, but its code is refused everywhere.

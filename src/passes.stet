@@ -65,7 +65,8 @@ pub fn connect(edit state: State, id: VoucherId, device: Str, mast: Str, now: Mo
     fail error.conflict("this pass has expired", code: "expired")
   }
 
-  if meter.stays.size >= max_stays and meter.mast is some(current) and current != mast {
+  // This refuses the pass's own mast too, or trying each in turn would find its customer.
+  if meter.stays.size >= max_stays and meter.mast is not none {
     fail error.conflict("this pass has changed masts too often", code: "too_many_moves")
   }
 

@@ -76,7 +76,7 @@ test "one customer's flood doesn't shut out another at the same address" with sc
   })
 }
 
-test "a pass that has moved too often goes on working where it is" {
+test "a pass that has moved too often goes on working, and doesn't say where" {
   var state = State {}, meter = Meter(6000, 0)
   for mast in ["a", "b"] { state.masts.insert(mast, Mast { place: "Roof" }) }
 
@@ -93,7 +93,10 @@ test "a pass that has moved too often goes on working where it is" {
 
   state.passes.insert(("s", 1), Pass { device: "phone", meter })
   connect(edit state, ("s", 1), "phone", "a", Moment.from_seconds(5000))
+
+  // Whoever has the code gets one answer for every guess, so they can't search for its customer.
+  (device, mast) = (each("phone", "laptop"), each("a", "b"))
   later = Moment.from_seconds(5001)
-  connect(edit state, ("s", 1), "laptop", "a", later)
-  expect connect(edit state, ("s", 1), "laptop", "b", later) fails error.Error { status: 409, .. }
+  expect connect(edit state, ("s", 1), device, mast, later) fails error.Error { status: 409, .. }
+  expect state.passes.get(("s", 1)) is some(pass) and pass.admits("phone", "a", 5001)
 }
