@@ -49,5 +49,7 @@ SPEC.md is silent on these. Each has the answer that the program gives today.
 - A sheet has 1 to 500 vouchers, each of 1 minute to 366 days.
 - An outage can't be in the future, and one report covers at most 90 days. To withdraw a false alarm
   that has no end yet, end it at its own start.
+- An outage's report says how many passes it extended, and a code shows what it was repaid. So a
+  technician who also has a code can tell whether its pass was at a mast that they report.
 - A code can be entered 120 times an hour. A running pass that has about 5,000 changes of mast and
   outages behind it goes on working on its device at its mast, but its code is refused everywhere.

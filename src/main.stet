@@ -19,6 +19,7 @@ import ./thefts
 import ./passes
 import ./gateway
 import ./outages
+import ./privacy
 import ./state { database }
 
 fn add_routes(edit router: http.Router<Text>) {

@@ -21,7 +21,7 @@ pub fn add_routes(edit router: http.Router<Text>) {
 const connections = rate.Rate { name: "connections", n: 120, per: 1h }
 
 // This keeps a pass's row from growing without end.
-const max_stays = 5_000
+pub const max_stays = 5_000
 
 pub fn find_voucher(state: State, typed: Str) -> VoucherId {
   // It finds only the voucher whose printed code is what was typed, and only if that parses.
@@ -74,11 +74,11 @@ pub fn connect(edit state: State, id: VoucherId, device: Str, mast: Str, now: Mo
   state.passes.put(id, Pass { device, meter })
 }
 
-type PassStatus = unused | canceled | running | paused | expired
+pub type PassStatus = unused | canceled | running | paused | expired
 
 // This leaves out the device and the mast, which would tell whoever sold the code where its
 // customer is.
-data PassView is Json {
+pub data PassView is Json {
   status: PassStatus,
   minutes: Int,
   seconds_left: Int,
@@ -86,7 +86,7 @@ data PassView is Json {
   ends_at: Moment? = none,
 }
 
-fn view(state: State, id: VoucherId, now: Moment) -> PassView {
+pub fn view(state: State, id: VoucherId, now: Moment) -> PassView {
   minutes = state.sheets.get(id.0)?.minutes else panic("every voucher is on a sheet")
   if state.status(id) is :canceled {
     return PassView { status: :canceled, minutes, seconds_left: 0 }
