@@ -22,6 +22,10 @@ import ./outages
 import ./privacy
 import ./state { database }
 
+// Only the staff's printout reads a code, and only a customer's two routes look one up.
+claim never uses state.State.codes_on except [sheets.print]
+claim never uses state.State.voucher_with except [passes.enter_code, passes.show]
+
 fn add_routes(edit router: http.Router<Text>) {
   accounts.add_routes(edit router)
   masts.add_routes(edit router)

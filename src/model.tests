@@ -40,7 +40,7 @@ fn ModelPass.repay(edit self, mast: Int, from: Int, until: Int) -> Int {
 }
 
 fn new_register() -> State {
-  var register = State {}
+  var register = State()
   for mast in ["0", "1"] { register.masts.insert(mast, Mast { place: "Roof" }) }
 
   register.sheets.insert("s", Sheet {

@@ -27,14 +27,13 @@ pub fn find_voucher(state: State, typed: Str) -> VoucherId {
   // It finds only the voucher whose printed code is what was typed, and only if that parses.
   claim if succeeds {
     codes.parse(typed) is not none
-      and state.codes.row(result) is some(code)
+      and state.code_of(result) is some(code)
       and codes.is_printing_of(code, codes.spelling(typed))
   }
 
   code = codes.parse(typed) else fail error.bad_request("check the code", code: "mistyped")
-  (id, _) = state.codes.find(it => it.code, code)
+  state.voucher_with(code)
     else fail error.new(404, "no voucher has this code", code: "unknown_code")
-  id
 }
 
 // Starts, moves or resumes a voucher's pass, so that it runs on this device at this mast.

@@ -77,7 +77,7 @@ test "one customer's flood doesn't shut out another at the same address" with sc
 }
 
 test "a pass that has moved too often goes on working, and doesn't say where" {
-  var state = State {}, meter = Meter(6000, 0)
+  var state = State(), meter = Meter(6000, 0)
   for mast in ["a", "b"] { state.masts.insert(mast, Mast { place: "Roof" }) }
 
   state.sheets.insert("s", Sheet {

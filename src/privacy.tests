@@ -1,8 +1,12 @@
 // Each test plays a scene in two worlds that differ only in a secret, and compares all that the
 // outsiders are sent. They find each route by themselves.
-import server/scenarios { TestClient, anonymous, wait }
+import json
+import server/scenarios { Reply, TestClient, anonymous, wait }
 import server/two_worlds
-import ./scenes { Town, code_on, enter, inquire, new_sheet, pass_on, set_up, with_server }
+import ./scenes {
+  Town, add_account, code_on, enter, inquire, new_code, new_sheet, pass_on, sell, set_up,
+  with_server,
+}
 
 with scenarios
 
@@ -62,4 +66,34 @@ test "only an outage's counts tell a technician anything of a pass's mast" {
     },
     except: ["POST /masts/:mast/outages", "POST /masts/:mast/outages/:id/end"],
   )
+}
+
+// Issues a sheet whose first code begins with this digit.
+fn issue_with(town: Town, first_digit: Int) -> Reply {
+  Random.below.answer_next(first_digit)
+  body = json.object().put("shop", town.ann.id).put("minutes", 60).put("size", 2).finish()
+  town.staff.post("/sheets", body)
+}
+
+test "nobody but staff can tell a code" {
+  set_time_limit(5m)
+  two_worlds.run(with_server, worlds => {
+    town = set_up()
+    gateway = add_account(town.staff, "gate", "gateway").client
+    outsiders = [town.ann.client, town.technician.client, gateway, anonymous()]
+    issued = worlds.secretly_either(
+      owner: town.staff,
+      outsiders: outsiders,
+      () => issue_with(town, first_digit: 0),
+      () => issue_with(town, first_digit: 1),
+    )
+
+    sheet = issued.text_at("id")
+    expect sell(town.ann, sheet, 1).status() == 200
+
+    // This is from another sheet, since the outsiders try every word that the scene has shown.
+    code = new_code(town)
+    expect enter(code).status() == 200 and inquire(code).status() == 200
+    pass_around(town, sheet, outsiders)
+  })
 }

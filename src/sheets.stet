@@ -5,7 +5,6 @@ import server/http { Created, Reply, Request, Response, SignedIn, Staff }
 import server/verbs { Verbs }
 import ./access
 import ./accounts
-import ./codes
 import ./paging { Wanted }
 import ./state { database, Minutes, Sheet, SheetSize, State }
 
@@ -48,17 +47,10 @@ fn issue(staff: Staff<Text>, request: Request, new: NewSheet) -> Response {
     id = tx.new_id()
     sheet = Sheet { minutes: new.minutes, size: new.size, issued_at: tx.now, holder: new.shop }
     state.sheets.insert(id, sheet)
-    for number in 1..=new.size { state.codes.insert((id, number), unused_code(state)) }
+    for number in 1..=new.size { state.add_code((id, number)) }
 
     Created(view(id, sheet)).respond()
   })
-}
-
-fn unused_code(state: State) -> Text {
-  loop {
-    code = codes.random()
-    if state.codes.count_by(it => it.code, code) == 0 { return code }
-  }
 }
 
 fn show(caller: SignedIn<Text>, request: Request, id: Str) -> SheetView {
@@ -73,8 +65,8 @@ data Printout is Json { sheet: Text, minutes: Int, vouchers: List<PrintedVoucher
 fn print(staff: Staff<Text>, request: Request, id: Str) -> Printout {
   database.read(request, state => {
     sheet = find(state, id, staff.id, staff.role)
-    rows = state.codes.all().under(id).to_list()
-    vouchers = rows.map((((_, number), code)) => PrintedVoucher { number, code })
+    vouchers =
+      state.codes_on(id, staff.role).map(((number, code)) => PrintedVoucher { number, code })
     Printout { sheet: id, minutes: sheet.minutes, vouchers }
   })
 }

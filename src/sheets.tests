@@ -1,4 +1,5 @@
 import server/scenarios
+import ./codes
 import ./scenes { code_on, new_sheet, set_up, with_server }
 
 with scenarios

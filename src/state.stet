@@ -1,10 +1,11 @@
 // The stored data. state_rules.stet has the rules that every change to it follows.
-part state_rules
+part state_codes, state_rules
 
 import json { Json }
 import server/saved_state { Tx }
 import server/store
 import ./access
+import ./codes
 import ./meter { Meter, Period, Time }
 
 // Staff choose a mast's id, such as "kibera-2", since technicians and sign-in pages have to know
@@ -136,7 +137,7 @@ pub type State {
   pub masts: store.Table<Text, Mast> = store.Table(),
   pub sheets: store.Table<Text, Sheet, store.InMemory, SheetIndexes> = store.Table(),
   pub handovers: store.Table<(Text, Int), Handover> = store.Table(),  // by sheet, in order
-  pub codes: store.Table<VoucherId, Text, store.InMemory, CodeIndexes> = store.Table(),
+  codes: store.Table<VoucherId, Text, store.InMemory, CodeIndexes> = store.Table(),
   pub sales: store.Table<VoucherId, Sale> = store.Table(),
   pub thefts: store.Table<(Text, Text), Theft> = store.Table(),  // by shop and id
   pub passes: store.Table<VoucherId, Pass, store.InMemory, PassIndexes> = store.Table(),
@@ -144,6 +145,8 @@ pub type State {
 }
 
 pub State is store.Tables
+
+pub fn State.new() -> State { State {} }
 
 pub const database = saved_state.Database<State>.new()
 
