@@ -1,9 +1,15 @@
 // Compares the register with a plain model, which is written from SPEC.md's words and lives through
 // each second in turn.
+import json
+import server/scenarios { Reply, power_loss, start, wait }
 import ./gateway
 import ./meter { Period }
 import ./outages
 import ./passes
+import ./scenes {
+  Account, Town, code_on, enter, inquire, new_sheet, pass_on, report_ongoing, report_outage,
+  report_theft, sell, set_up, with_server,
+}
 import ./state { Mast, Sheet, State }
 
 // Everything comes in twos, so that steps often meet.
@@ -105,4 +111,246 @@ test "passes, outages and gateways match a second-by-second model" (steps: List<
 
     expect_same(register, model, now)
   }
+}
+
+// The rest of this file puts the whole server beside the model, and reaches it only by its routes.
+const masts: [Str; 2] = ["kibera", "mathare"]
+
+// A shop acts as `by`, or else staff do.
+type Action =
+  | wait(Pause)
+  | sell(by: Choice?, sheet: Choice, voucher: Choice)
+  | pass_on(by: Choice?, sheet: Choice, to: Choice)
+  | theft(by: Choice?, shop: Choice)
+  | enter(sheet: Choice, voucher: Choice, device: Choice, mast: Choice)
+  | outage(mast: Choice, ended_ago: Pause, length: Age)
+  | begin_outage(mast: Choice, began_ago: Age)
+  | end_outage(is_oldest: Bool, ended_ago: Pause?)
+  | power_loss
+
+data ModelVoucher { code: Text, sold_by: Int? = none, pass: ModelPass? = none }
+data ModelSheet { id: Text, holder: Int, is_stolen: Bool = false, vouchers: List<ModelVoucher> }
+data Ongoing { id: Text, mast: Int, from: Int }
+data World { town: Town, now: Int, sheets: List<ModelSheet>, ongoing: List<Ongoing> = [] }
+
+// Each shop starts with a sheet of two vouchers for a minute.
+fn World.new() -> World {
+  town = set_up()
+  var sheets = List<ModelSheet>()
+  for holder, shop in [town.ann, town.bo] {
+    id = new_sheet(town, shop, minutes: 1, size: 2)
+    vouchers = [1, 2].map(number => ModelVoucher { code: code_on(town, id, number) })
+    sheets.push(ModelSheet { id, holder, vouchers })
+  }
+
+  World { town, now: Clock.now().seconds(), sheets }
+}
+
+fn World.account(self, shop: Int?) -> Account {
+  match shop {
+    none => Account { id: "", client: @town.staff }
+    some(0) => @town.ann
+    some(_) => @town.bo
+  }
+}
+
+// Waits for a new second to begin, so that an action and the checks after it all fall within one.
+fn World.next_second(edit self) {
+  next = Clock.now().seconds() + 1
+  wait(Moment.from_seconds(next) + 10ms - Clock.now())
+  expect Clock.now().seconds() == next
+  for edit sheet in @sheets {
+    for edit voucher in sheet.vouchers {
+      if edit voucher.pass is some(pass) {
+        for time in @now..next { pass.tick(time) }
+      }
+    }
+  }
+
+  @now = next
+}
+
+fn World.sell(edit self, by: Int?, at: Int, number: Int) {
+  reply = sell(@account(by), @sheets[at].id, number + 1)
+  edit sheet = @sheets[at]
+  if by is some(shop) and shop != sheet.holder {
+    expect reply.status() == 404
+  } else if sheet.is_stolen and sheet.vouchers[number].sold_by is none {
+    expect reply.text_at("error") == "canceled"
+  } else {
+    expect reply.status() == 200
+    sheet.vouchers[number].sold_by = sheet.vouchers[number].sold_by else sheet.holder
+  }
+}
+
+fn World.pass_on(edit self, by: Int?, at: Int, to: Int) {
+  reply = pass_on(@account(by).client, @sheets[at].id, @account(to))
+  edit sheet = @sheets[at]
+  if by is some(shop) and shop != sheet.holder {
+    expect reply.status() == 404
+  } else if sheet.is_stolen or to == sheet.holder {
+    expect reply.text_at("error") == if sheet.is_stolen { "stolen" } else { "same_shop" }
+  } else {
+    expect reply.status() == 201
+    sheet.holder = to
+  }
+}
+
+fn World.report_theft(edit self, by: Int?, shop: Int) {
+  reply = report_theft(@account(by).client, @account(shop))
+  if by is some(other) and other != shop {
+    expect reply.status() == 404
+    return
+  }
+
+  var canceled = 0
+  for edit sheet in @sheets {
+    if sheet.holder != shop or sheet.is_stolen { continue }
+    sheet.is_stolen = true
+    canceled += sheet.vouchers.count(voucher => voucher.sold_by is none)
+  }
+
+  expect reply.int_at("canceled") == canceled
+}
+
+fn ModelSheet.enter(edit self, number: Int, device: Int, mast: Int) {
+  edit voucher = @vouchers[number]
+  reply = enter(voucher.code, "phone-{device}", masts[mast])
+  var pass = voucher.pass else ModelPass {}
+  if @is_stolen and voucher.sold_by is none {
+    expect reply.text_at("error") == "canceled"
+  } else if pass.left == 0 {
+    expect reply.text_at("error") == "expired"
+  } else {
+    expect reply.int_at("seconds_left") == pass.left
+    pass.device_and_mast = (device, mast)
+    voucher.pass = pass
+    voucher.sold_by = voucher.sold_by else @holder
+  }
+}
+
+fn World.expect_repaid(edit self, reply: Reply, mast: Int, from: Int, until: Int) {
+  var repaid = List<Int>()
+  for edit sheet in @sheets {
+    for edit voucher in sheet.vouchers {
+      if edit voucher.pass is some(pass) { repaid.push(pass.repay(mast, from, until)) }
+    }
+  }
+
+  expect reply.int_at("passes_extended") == repaid.count(seconds => seconds > 0)
+  expect reply.int_at("seconds_repaid") == repaid.sum()
+}
+
+fn World.end_outage(edit self, at: Int, ended_ago: Int?) {
+  Ongoing { id, mast, from } = copy @ongoing[at]
+  until = @now - (ended_ago else 0)
+  body: Text = if ended_ago is none {
+    `{}`
+  } else {
+    json.object().put("until", "{Moment.from_seconds(until)}").finish()
+  }
+
+  reply = @town.technician.client.post("/masts/{masts[mast]}/outages/{id}/end", body)
+  if until < from {
+    expect reply.text_at("error") == "bad_period"
+  } else {
+    @expect_repaid(reply, mast, from, until)
+    @ongoing.remove(at)
+  }
+}
+
+fn World.act(edit self, action: Action) {
+  tom = copy @town.technician.client
+  match action {
+    :wait(seconds) => {
+      wait(seconds * 1s)
+      @next_second()
+    }
+    :sell(by, sheet, voucher) => @sell(by, sheet, voucher)
+    :pass_on(by, sheet, to) => @pass_on(by, sheet, to)
+    :theft(by, shop) => @report_theft(by, shop)
+    :enter(sheet, voucher, device, mast) => @sheets[sheet].enter(voucher, device, mast)
+    :outage(mast, ended_ago, length) => {
+      (from, until) = (@now - ended_ago - length, @now - ended_ago)
+      reply = report_outage(tom, Moment.from_seconds(from), Moment.from_seconds(until), masts[mast])
+      @expect_repaid(reply, mast, from, until)
+    }
+    :begin_outage(mast, began_ago) => {
+      from = @now - began_ago
+      id = report_ongoing(tom, Moment.from_seconds(from), masts[mast]).text_at("id")
+      @ongoing.push(Ongoing { id, mast, from })
+    }
+    :end_outage(is_oldest, ended_ago) => if not @ongoing.is_empty() {
+      @end_outage(if is_oldest { 0 } else { @ongoing.size - 1 }, ended_ago)
+    }
+    :power_loss => {
+      power_loss()
+      start([])
+      @next_second()
+    }
+  }
+}
+
+// Returns the status that its shop sees, and the one that its customer does.
+fn ModelVoucher.statuses(self, is_stolen: Bool) -> (Text, Text) {
+  if @sold_by is none {
+    return if is_stolen { ("canceled", "canceled") } else { ("unsold", "unused") }
+  }
+
+  pass = @pass else return ("sold", "unused")
+  if pass.left == 0 { return ("sold", "expired") }
+  if pass.device_and_mast is none { ("sold", "paused") } else { ("sold", "running") }
+}
+
+fn World.expect_same_vouchers(self, sheet: ModelSheet) {
+  path = "/sheets/{sheet.id}/vouchers"
+  expect @account(1 - sheet.holder).client.get(path).status() == 404
+  listed = @account(sheet.holder).client.get(path)
+  for at, voucher in sheet.vouchers {
+    (for_shop, for_customer) = voucher.statuses(sheet.is_stolen)
+    expect listed.text_at("vouchers.{at}.status") == for_shop
+    if voucher.sold_by is some(shop) {
+      expect listed.text_at("vouchers.{at}.sold_by") == @account(shop).id
+    }
+
+    shown = inquire(voucher.code)
+    expect shown.text_at("status") == for_customer
+    if voucher.pass is some(pass) {
+      expect shown.int_at("seconds_left") == pass.left
+      expect shown.int_at("seconds_repaid") == pass.ticks.count(tick => tick.is_repaid)
+    }
+  }
+}
+
+fn World.expect_same_admissions(self) {
+  activated = @sheets.flat_map(sheet => sheet.vouchers.filter_map(voucher => voucher.pass))
+  for device in 0..2 {
+    for mast in 0..2 {
+      longest = activated
+        .filter(pass => pass.device_and_mast == (device, mast))
+        .map(pass => pass.left)
+        .max()
+      admission = @town.staff.get("/masts/{masts[mast]}/devices/phone-{device}")
+      expect admission.json_at("is_allowed") == "{longest is not none}"
+      expect admission.int_at("seconds_left") == (longest else 0)
+    }
+  }
+}
+
+test "the server's routes match the model" (actions: [Action; 24]) with scenarios {
+  set_time_limit(5m)
+  with_server(() => {
+    var world = World()
+
+    // With a pass and an outage under way, an early theft still leaves something to repay.
+    opening: List<Action> = [:enter(0, 0, 0, 0), :begin_outage(0, 0)]
+    for action in opening + actions {
+      world.next_second()
+      world.act(action)
+      for sheet in world.sheets { world.expect_same_vouchers(sheet) }
+
+      world.expect_same_admissions()
+      expect Clock.now().seconds() == world.now
+    }
+  })
 }

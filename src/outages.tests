@@ -1,6 +1,8 @@
 import tasks
-import server/scenarios { TestClient, day, wait }
-import ./scenes { enter, inquire, is_online, report_outage, set_up, start_pass, with_server }
+import server/scenarios { day, wait }
+import ./scenes {
+  enter, inquire, is_online, report_ongoing, report_outage, set_up, start_pass, with_server,
+}
 
 with scenarios
 
@@ -74,10 +76,6 @@ test "an outage needs a technician, a known mast and a period in the past" {
 
     expect inquire(code).int_at("seconds_repaid") == 0
   })
-}
-
-fn report_ongoing(client: TestClient, from: Moment) -> scenarios.Reply {
-  client.post("/masts/kibera/outages", json.object().put("from", "{from}").finish())
 }
 
 test "an outage that's still going on is repaid once, when its end is reported" {

@@ -93,6 +93,10 @@ pub fn report_outage(
   client.post("/masts/{mast}/outages", body)
 }
 
+pub fn report_ongoing(client: TestClient, from: Moment, mast: Str = "kibera") -> Reply {
+  client.post("/masts/{mast}/outages", json.object().put("from", "{from}").finish())
+}
+
 // Activates a new voucher for an hour, and returns its code and when its pass began.
 pub fn start_pass(town: Town) -> (Text, Moment) {
   code = new_code(town)
