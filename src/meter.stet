@@ -62,6 +62,13 @@ spec fn covers(stays: [Stay], mast: Str, time: Int) -> Bool {
 }
 
 pub fn Meter.seconds_left(self, now: Time) -> Seconds {
+  // A running pass will be charged for just this much longer. Time that's waiting doesn't drain.
+  claim if @mast is none { result == @bought - total(@stays) }
+  claim every time: Int {
+    start = max(now, @as_of)
+    if @mast is some(mast) and time >= start { @is_charged(mast, time) == (time < start + result) }
+  }
+
   if @mast is none or now <= @as_of { @left } else { max(@left - (now - @as_of), 0) }
 }
 

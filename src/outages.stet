@@ -19,6 +19,9 @@ pub fn add_routes(edit router: http.Router<Text>) {
 const longest_outage = 90 * 24 * 60 * 60
 
 fn checked_period(from: Time, until: Time, now: Time) -> Period {
+  // However late it's reported, a past outage of up to 90 days is accepted.
+  claim succeeds == (from <= until <= now and until - from <= 90 * 86_400)
+
   error.check(max(from, until) <= now, "an outage can't be in the future", code: "bad_period")
   error.check(from <= until, "an outage can't end before it begins", code: "bad_period")
   error.check(

@@ -7,7 +7,7 @@ import server/rate
 import server/rules
 import server/verbs { Verbs }
 import ./codes
-import ./meter { Meter }
+import ./meter { Meter, Time }
 import ./state { database, Device, MastId, Pass, State, VoucherId }
 import ./vouchers
 
@@ -36,8 +36,24 @@ pub fn find_voucher(state: State, typed: Str) -> VoucherId {
     else fail error.new(404, "no voucher has this code", code: "unknown_code")
 }
 
+// Whether it has run out of time, or of moves.
+spec fn is_used_up(meter: Meter, now: Time) -> Bool {
+  meter.seconds_left(now) == 0 or (meter.stays.size >= 5_000 and meter.mast is not none)
+}
+
 // Starts, moves or resumes a voucher's pass, so that it runs on this device at this mast.
 pub fn connect(edit state: State, id: VoucherId, device: Str, mast: Str, now: Moment) {
+  // A voucher is refused only for one of these reasons.
+  claim fails
+    == (not (old state).masts.has(mast)
+      or (not (old state).sales.has(id) and (old state).sheets.row(id.0)?.theft is not none)
+      or ((old state).passes.row(id) is some(pass) and is_used_up(pass.meter, now.seconds())))
+
+  // No other customer's pass is touched.
+  claim every other: VoucherId {
+    other == id or identical(state.passes.row(other), (old state).passes.row(other))
+  }
+
   // It works there, and so nowhere else.
   claim if succeeds {
     state.passes.row(id) is some(pass) and pass.admits(device, mast, now.seconds())

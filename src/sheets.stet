@@ -3,7 +3,7 @@ import error
 import json { Json }
 import server/http { Created, Reply, Request, Response, SignedIn, Staff }
 import server/verbs { Verbs }
-import ./access
+import ./access { Role }
 import ./accounts
 import ./paging { Wanted }
 import ./state { database, Minutes, Sheet, SheetSize, State }
@@ -17,6 +17,10 @@ pub fn add_routes(edit router: http.Router<Text>) {
 
 // Another shop's sheet gets 404, as if it didn't exist.
 pub fn find(state: State, id: Str, user_id: Str, rank: Int) -> Sheet {
+  claim succeeds
+    == (state.sheets.row(id) is some(row)
+      and (rank >= Role.staff.rank or (rank == Role.shop.rank and row.holder == user_id)))
+
   access.require_shop_or_staff(rank)
   sheet = error.found(state.sheets.get(id))
   access.require_acts_for(sheet.holder, user_id, rank)
