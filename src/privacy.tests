@@ -97,3 +97,23 @@ test "nobody but staff can tell a code" {
     pass_around(town, sheet, outsiders)
   })
 }
+
+// The access test in main.tests can't judge a trail, which has no names in it.
+test "a shop can't follow a sheet that it has passed on" {
+  set_time_limit(5m)
+  two_worlds.run(with_server, worlds => {
+    town = set_up()
+    cy = add_account(town.staff, "cy", "shop")
+    sheet = new_sheet(town, town.ann)
+    expect pass_on(town.ann.client, sheet, town.bo).status() == 201
+    _ = worlds.secretly(
+      owner: cy.client,
+      outsiders: [town.ann.client],
+      () => pass_on(town.bo.client, sheet, cy),
+    )
+    for to in [town.bo, cy] { expect pass_on(town.ann.client, sheet, to).status() == 404 }
+
+    code = code_on(town, sheet, 1)
+    expect enter(code).status() == 200 and inquire(code).status() == 200
+  })
+}
