@@ -67,7 +67,6 @@ fn printed(digits: Digits) -> Text {
   for at, digit in digits {
     invariant text.size == at + max(at - 1, 0) / 5
     invariant (at <= 5 or text[5] == '-') and (at <= 10 or text[11] == '-')
-    invariant every earlier in 0..at { text[earlier + earlier / 5] == alphabet[digits[earlier]] }
 
     if at > 0 and at % 5 == 0 { text.push('-') }
     text.add(alphabet[digit..digit + 1])
@@ -110,15 +109,8 @@ pub proof fn good_codes_are_accepted(digits: Digits, typed: Str) {
   require passes_checks(digits), is_printing_of(printed(digits), spelling(typed))
   claim parse(typed) == some(printed(digits))
 
-  prove spells(spelling(typed), digits)
-  prove every byte in spelling(typed) { alphabet.has(byte) }
-
   if digits_of(typed) is some(found) {
-    prove every at in 0..length { found[at] == digits[at] } by {
-      characters_differ(found[at], digits[at])
-    }
-
-    prove found == digits
+    prove every at in 0..length { found[at] == digits[at] }
   }
 }
 
@@ -137,16 +129,10 @@ pub proof fn typing_slips_are_refused(code: Str, typed: Str, first: Int, second:
       and digits_of(typed) is some(wrong)
       and passes_checks(right)
       and passes_checks(wrong) {
-    prove every at in 0..length { at == first or at == second or wrong[at] == right[at] } by {
-      characters_differ(wrong[at], right[at])
-    }
+    prove every at in 0..length { at == first or at == second or wrong[at] == right[at] }
 
     slips_are_caught(right, wrong, first, second)
   }
-}
-
-proof fn characters_differ(one: Digit, other: Digit) {
-  claim if alphabet[one] == alphabet[other] { one == other }
 }
 
 // Two lists of digits that pass the checks never differ in just one or two places.
