@@ -16,6 +16,9 @@ SPEC.md is silent on these. Each has the answer that the program gives today.
 - **May a pass that has reached its limit of moves still change device at its own mast?** No. If only
   that mast took the code, whoever has it could try each one to find the customer. The cost is that
   someone who changes phones after about 5,000 moves can't use the rest of the pass.
+- **May a repayment show where a pass was?** Yes. A code shows how much it was repaid, and a report how
+  many passes it extended. So someone who has a code, and knows of an outage or can report one, can
+  tell whether the pass was at that mast.
 
 ## Rules that must always hold
 1. I get all the time that I paid for: each minute that an outage took comes back, even if my pass
@@ -28,7 +31,11 @@ SPEC.md is silent on these. Each has the answer that the program gives today.
 6. Only my shop, or staff, can see, sell, pass on or cancel the sheets that it holds, and only staff
    can read their codes.
 7. A slip in typing my code never spends someone else's.
-8. Having my code doesn't tell anyone which device I use, or which mast I'm at.
+8. Having my code doesn't tell anyone which device I use, or which mast I'm at, apart from what an
+   outage's repayment shows.
+9. A pass gets no time but what was bought, and what an outage on record took from it.
+10. The records are true and final: each move of a sheet is on its trail, each sale is credited to the
+    shop that held it, and each canceled code has that shop's theft report behind it.
 
 ## Other rules
 - A pass runs by the clock from when its code is first entered, whether or not it's in use. An unused
@@ -37,6 +44,7 @@ SPEC.md is silent on these. Each has the answer that the program gives today.
   down, to be repaid, gets a customer no service elsewhere.
 - Time is counted in whole seconds, so part of a minute is repaid as just that part.
 - Repaid time that's lost in another outage is repaid again. Time that's waiting to be used can't be lost.
+- If the server's clock is set back past a pass's last move or repayment, the pass runs free until then.
 - Two passes on one device run side by side, and each is repaid.
 - A device's id ignores case, but `aa:bb` and `aa-bb` are different devices.
 - A handover takes effect at once, without the other shop's consent. A disabled shop can't be given a
@@ -49,7 +57,5 @@ SPEC.md is silent on these. Each has the answer that the program gives today.
 - A sheet has 1 to 500 vouchers, each of 1 minute to 366 days.
 - An outage can't be in the future, and one report covers at most 90 days. To withdraw a false alarm
   that has no end yet, end it at its own start.
-- An outage's report says how many passes it extended, and a code shows what it was repaid. So a
-  technician who also has a code can tell whether its pass was at a mast that they report.
 - A code can be entered 120 times an hour. A running pass that has about 5,000 changes of mast and
   outages behind it goes on working on its device at its mast, but its code is refused everywhere.

@@ -61,24 +61,56 @@ The register only answers questions. For a voucher to stop working on its old de
 to ask again while a device is on, say once a minute.
 
 ## What's proved
-These take the store's word for how it keeps and finds rows.
-- Repaying an outage gives every pass one second for each second of it that the pass was charged for
-  at that mast, whether or not it has expired. Those seconds then stop being charged, so an
-  overlapping report can't repay them again.
+The proofs take the store's word for how it keeps and finds rows, and the server's for who is calling
+and what time it is. They don't rule out a panic, which fails its request and saves nothing.
+
+**Of every change that any route saves** (src/state_rules.stet). These are also checked at each change,
+except the first two. They say nothing of rows that were saved before a rule was added.
+- The change that ends an outage gives every pass, expired or not, one second for each second of the
+  outage that it was charged for at that mast. Those seconds stop being charged, so an overlapping
+  report can't repay them again. The pass keeps its other charges, its device and the mast where it's
+  running. Its repaid total and the outage's two counts match what was given back.
+- No other change repays anything, or alters when and where a pass has run.
+- A pass is for a sold voucher, and starts with its sheet's minutes. No change removes it, takes time
+  from it, or gives it time that isn't on an outage's record.
+- Only a technician or staff report or end an outage, and never ahead of time. Its start never changes,
+  and it's never removed.
+- A mast, a code, a handover, a sale, a theft report or an ended outage is never changed or removed.
+- Only staff issue a sheet. Its size and minutes never change, and no code is added to it later.
+- Only its shop or staff pass a sheet on. Each move goes on the end of its trail, and nothing else does.
+- A sale is credited to the shop that held the sheet. That shop or staff record it, or an activation does.
+- Only a shop or staff report its theft. The report marks every sheet that the shop holds, and nothing
+  else marks one. A marked sheet never changes, and none of its unsold codes is ever sold or activated.
+
+**Of the functions that the routes call**
 - A pass's charged time and its remaining time always add up to what was bought, and no moment is
-  charged twice. Entering a code again neither adds time nor takes any.
-- A voucher lets on only the one device that it's saved with, at the mast where it's being charged.
-- A theft report leaves every sold voucher sold, leaves nothing unsold at that shop, and changes no
-  other shop's vouchers. No route can undo a sale or a theft, or sell or activate a canceled code.
-- Only staff issue a sheet, and only its shop or staff can pass it on or cancel it.
-- Two codes that pass the checks never differ in just one or two characters.
+  charged twice.
+- A voucher lets on only the one device that it's saved with, at the mast where it's running.
+- Activating a voucher is refused only for an unknown mast, a theft before its sale, or a pass that's
+  out of time or of moves. Otherwise it runs on that device at that mast, and no other pass changes.
+- An outage's period is accepted, however late, if it's in the past and at most 90 days long.
+- A theft report leaves every sold voucher sold, and changes no other shop's vouchers.
+- Looking up a sheet succeeds for its shop and for staff, and for nobody else.
+- A good code that's typed with one or two characters wrong is refused. One that's typed with the right
+  characters is read as itself, and a lookup never finds a voucher with any other characters.
+
+**Of secrets**
+- Only the printout reads the saved codes, and only for staff. Only a customer's two routes look one up.
+  That's the limit for code outside src/state.stet and its parts, which alone can reach the table.
+- A pass's device and masts make no difference to the reply or the refusal that a code gets
+  (src/privacy.stet). That's for one request, and says nothing of how long it takes. A code does show
+  its time left and repaid, and whether it has reached the limit on moves.
 
 ## What's only tested
-- That a good code is accepted, and that a gateway finds a device's pass. Those and repayment are
-  compared with a model that lives through each second.
-- That each route passes the right values to the proved code and reports its answer, the count of
-  canceled vouchers, and the printing and parsing of codes.
-- Who may read what, record a sale, report an outage or manage an account.
+- That each route passes on what it was sent, and reports the answer. A model that lives through each
+  second is compared with the routes over sales, handovers, thefts, activations, outages that are over
+  or still going on, and power failures.
+- That a gateway finds a device's pass, that a printed code finds its voucher, that a code with a
+  character left out or doubled is refused, and a theft report's count of canceled vouchers.
+- Who may call each route, and manage an account.
+- That no route tells a code to anyone but staff, or a pass's device or mast to a shop, a technician or
+  whoever has its code. NOTES.md has the one exception, which is what an outage's repayment shows.
+- That each rule which is checked at a change refuses a bad one.
 - Requests that race, and that an acknowledged write survives a crash or a power failure.
 
 ## Size

@@ -1,5 +1,5 @@
-// The rules that every change follows. They're checked at each change, and proved of every route,
-// including any that's added later.
+// The rules that every change follows. They're proved of every route, including any that's added
+// later, and all but the last two are also checked at each change.
 part of state
 
 pub State is saved_state.Stored {
