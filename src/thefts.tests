@@ -65,3 +65,17 @@ test "a sale or a handover that races a theft report either stands or is refused
     expect replies[0].int_at("canceled") == [was_sold, was_sent].count(escaped => not escaped)
   })
 }
+
+test "a shop can't flood the register with reports, and a real theft is still recorded" {
+  set_time_limit(5m)
+  with_server(() => {
+    town = set_up()
+    for _ in 0..5_000 {
+      expect report_theft(town.ann.client, town.ann).status() == 201
+    }
+
+    expect report_theft(town.ann.client, town.ann).status() == 429
+    _ = new_sheet(town, town.ann)
+    expect report_theft(town.ann.client, town.ann).int_at("canceled") == 3
+  })
+}
