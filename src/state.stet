@@ -37,7 +37,24 @@ pub SheetIndexes is store.Indexes<Text, Sheet> {
   fn add_keys(edit self, _id: Text, sheet: Sheet) { @holder.add(sheet.holder) }
 }
 
+// Records are kept for good, so an account that isn't staff may add only this many of a kind in a
+// day. A shop that passed on a million codes would need 2,000.
+pub const daily_allowance = 5_000
+
+// The account that made a record, and the day that it did.
+pub type Authorship = (Text, Int)
+
+pub fn authorship(user_id: Str, at: Moment) -> Authorship { (user_id, day_of(at.seconds())) }
+
+pub data RecordIndexes { author: store.Index<Authorship> }
+
 pub data Handover { from: Text, to: Text, recorded_by: Text, at: Moment }
+
+pub RecordIndexes is store.Indexes<(Text, Int), Handover> {
+  fn add_keys(edit self, _id: (Text, Int), handover: Handover) {
+    @author.add(authorship(handover.recorded_by, handover.at))
+  }
+}
 
 // A sheet's id, and a voucher's number on it, counting from 1. Unlike its code, this isn't secret.
 pub type VoucherId = (Text, Int)
@@ -52,6 +69,12 @@ pub data Sale { shop: Text, at: Moment }
 
 // `canceled` is a number of vouchers.
 pub data Theft { canceled: Int, reported_by: Text, at: Moment }
+
+pub RecordIndexes is store.Indexes<(Text, Text), Theft> {
+  fn add_keys(edit self, _id: (Text, Text), theft: Theft) {
+    @author.add(authorship(theft.reported_by, theft.at))
+  }
+}
 
 // What the network knows a phone by, such as its MAC address. It's saved in lower case.
 pub type Device = Text
@@ -130,18 +153,27 @@ fn add_days(edit index: store.Index<(Text, Int)>, mast: Str, from: Int, until: I
 // An outage has no `end` while it's still going on.
 pub data Outage { from: Time, reported_by: Text, reported_at: Moment, end: OutageEnd? = none }
 
+pub RecordIndexes is store.Indexes<(Text, Text), Outage> {
+  fn add_keys(edit self, _id: (Text, Text), outage: Outage) {
+    @author.add(authorship(outage.reported_by, outage.reported_at))
+  }
+}
+
 // The counts are of what this report repaid, and leave out what an earlier one already had.
 pub data OutageEnd { until: Time, reported_by: Text, passes_extended: Int, seconds_repaid: Int }
 
 pub type State {
   pub masts: store.Table<Text, Mast> = store.Table(),
   pub sheets: store.Table<Text, Sheet, store.InMemory, SheetIndexes> = store.Table(),
-  pub handovers: store.Table<(Text, Int), Handover> = store.Table(),  // by sheet, in order
+  // by sheet, in order
+  pub handovers: store.Table<(Text, Int), Handover, store.InMemory, RecordIndexes> = store.Table(),
   codes: store.Table<VoucherId, Text, store.InMemory, CodeIndexes> = store.Table(),
   pub sales: store.Table<VoucherId, Sale> = store.Table(),
-  pub thefts: store.Table<(Text, Text), Theft> = store.Table(),  // by shop and id
+  // by shop and id
+  pub thefts: store.Table<(Text, Text), Theft, store.InMemory, RecordIndexes> = store.Table(),
   pub passes: store.Table<VoucherId, Pass, store.InMemory, PassIndexes> = store.Table(),
-  pub outages: store.Table<(Text, Text), Outage> = store.Table(),  // by mast and id
+  // by mast and id
+  pub outages: store.Table<(Text, Text), Outage, store.InMemory, RecordIndexes> = store.Table(),
 }
 
 pub State is store.Tables

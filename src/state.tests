@@ -308,3 +308,30 @@ test "time is repaid only as an outage ends, and as much as its record says" {
 
   expect broken == if seconds == 10 { none } else { some(rule) }
 }
+
+// Counting those in `register`, Ann has made this many handovers and theft reports today, and Tom
+// this many outage reports.
+fn busy_register(count: Int) -> State {
+  var state = register()
+  for number in 0..count { state.handovers.insert(("busy", number), handover()) }
+
+  for number in 1..count { state.thefts.insert(("ann", "{number}"), theft()) }
+
+  for number in 2..count { state.outages.insert(("kibera", "{number}"), ongoing()) }
+
+  state
+}
+
+test "an account adds only so many records of each kind in a day" {
+  count = each(4_999, 5_000)
+  before = busy_register(count)
+  broken = if count < 5_000 { none } else { some("an account keeps to its allowance") }
+  expect broken_from(before, "ann", :shop, state => pass_to_bo(edit state, handover())) == broken
+
+  empty = Theft { ..theft(), canceled: 0 }
+  expect broken_from(before, "ann", :shop, state => report_theft(edit state, "ann", empty))
+    == broken
+  expect broken_from(before, "tom", :technician, state => {
+    state.outages.insert(("mathare", "new"), ongoing())
+  }) == broken
+}

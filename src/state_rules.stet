@@ -59,6 +59,9 @@ pub State is saved_state.Stored {
     kept = tx.keeps_rule("repaid time is an outage's", repayments_add_up(before, after))
     proved require kept
 
+    kept = tx.keeps_rule("an account keeps to its allowance", allowances_hold(before, after, tx))
+    proved require kept
+
     // These speak of every pass and every second, so they're proved and never run.
     if not tx.skips_proof {
       proved require ended_outages_are_repaid(before, after, tx.now.seconds())
@@ -220,6 +223,27 @@ fn time_is_kept(before: State, after: State, now: Time) -> Bool {
 fn repayments_add_up(before: State, after: State) -> Bool {
   after.passes.total_change(before.passes, pass => pass.meter.repaid)
     == after.outages.total_change(before.outages, outage => outage.end?.seconds_repaid else 0)
+}
+
+// These are the rows that an account could add without end. The rest are limited by the sheets that
+// staff issue, and so is a theft report that cancels something.
+fn allowances_hold(before: State, after: State, tx: Tx) -> Bool {
+  if access.is_staff(tx.role) { return true }
+
+  today = authorship(tx.user_id, tx.now)
+  handovers_fit = after.handovers.all_changes(before.handovers, (_, _, _) => {
+    after.handovers.count_by(it => it.author, today) <= daily_allowance
+  })
+
+  thefts_fit = after.thefts.all_changes(before.thefts, (_, _, theft) => {
+    (theft?.canceled else 0) > 0 or after.thefts.count_by(it => it.author, today) <= daily_allowance
+  })
+
+  outages_fit = after.outages.all_changes(before.outages, (_, old_outage, _) => {
+    old_outage is not none or after.outages.count_by(it => it.author, today) <= daily_allowance
+  })
+
+  handovers_fit and thefts_fit and outages_fit
 }
 
 // The change that ends an outage repays every pass for it, and records how many and how much.
