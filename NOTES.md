@@ -36,6 +36,8 @@ SPEC.md is silent on these. Each has the answer that the program gives today.
 9. A pass gets no time but what was bought, and what an outage on record took from it.
 10. The records are true and final: each move of a sheet is on its trail, each sale is credited to the
     shop that held it, and each canceled code has that shop's theft report behind it.
+11. An account that isn't staff adds at most 5,000 handovers, 5,000 outage reports and 5,000 theft
+    reports that cancel nothing in a day, so that it can't quickly fill the register.
 
 ## Other rules
 - A pass runs by the clock from when its code is first entered, whether or not it's in use. An unused
@@ -57,5 +59,7 @@ SPEC.md is silent on these. Each has the answer that the program gives today.
 - A sheet has 1 to 500 vouchers, each of 1 minute to 366 days.
 - An outage can't be in the future, and one report covers at most 90 days. To withdraw a false alarm
   that has no end yet, end it at its own start.
+- The daily allowance goes by the UTC day, and a record past it gets 429 `daily_limit`. It never stops a
+  theft report that cancels something, or the end of an outage.
 - A code can be entered 120 times an hour. A running pass that has about 5,000 changes of mast and
   outages behind it goes on working on its device at its mast, but its code is refused everywhere.

@@ -81,6 +81,8 @@ except the first two. They say nothing of rows that were saved before a rule was
 - A sale is credited to the shop that held the sheet. That shop or staff record it, or an activation does.
 - Only a shop or staff report its theft. The report marks every sheet that the shop holds, and nothing
   else marks one. A marked sheet never changes, and none of its unsold codes is ever sold or activated.
+- An account that isn't staff keeps to its daily allowance of handovers, outage reports, and theft
+  reports whose count of canceled vouchers is 0. That it can use all of the allowance is only tested.
 
 **Of the functions that the routes call**
 - A pass's charged time and its remaining time always add up to what was bought, and no moment is

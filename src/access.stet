@@ -32,6 +32,17 @@ pub fn require_acts_for(shop: Str, user_id: Str, rank: Int) {
   if user_id != shop and not is_staff(rank) { fail error.not_found() }
 }
 
+// Records are kept for good, so an account that isn't staff may add only this many of a kind in a
+// day. A shop that passed on a million codes in full sheets would need 2,000.
+pub const daily_allowance = 5_000
+
+// `made_today` includes the record that's being added.
+pub fn require_within_allowance(made_today: Int, rank: Int) {
+  if made_today > daily_allowance and not is_staff(rank) {
+    fail error.new(429, "this account has made too many of these today", code: "daily_limit")
+  }
+}
+
 fn require_role(rank: Int, role: Role) {
   if rank != role.rank and not is_staff(rank) { fail error.forbidden(code: "not_allowed") }
 }

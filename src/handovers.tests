@@ -1,5 +1,5 @@
 import tasks
-import server/scenarios
+import server/scenarios { day, wait }
 import ./scenes { add_account, new_sheet, pass_on, set_up, with_server }
 
 with scenarios
@@ -45,5 +45,23 @@ test "a sheet that's passed to two shops at once goes to one" {
     expect statuses.sorted() == [201, 404]
     winner = if statuses[0] == 201 { shops[0].id } else { shops[1].id }
     expect town.staff.get("/sheets/{id}").text_at("shop") == winner
+  })
+}
+
+test "a shop can pass on 5,000 sheets in a day, and staff any number" {
+  set_time_limit(5m)
+  with_server(() => {
+    town = set_up()
+    id = new_sheet(town, town.ann)
+    for _ in 0..5_000 {
+      expect pass_on(town.ann.client, id, town.bo).status() == 201
+      expect pass_on(town.staff, id, town.ann).status() == 201
+    }
+
+    expect pass_on(town.ann.client, id, town.bo).text_at("error") == "daily_limit"
+    expect pass_on(town.staff, id, town.bo).status() == 201
+    expect pass_on(town.bo.client, id, town.ann).status() == 201
+    wait(day)
+    expect pass_on(town.ann.client, id, town.bo).status() == 201
   })
 }

@@ -7,7 +7,7 @@ import server/verbs { Verbs }
 import ./access
 import ./meter { Period, Time }
 import ./paging { Wanted }
-import ./state { database, day_of, is_made_good, Outage, OutageEnd, State, VoucherId }
+import ./state { authorship, database, day_of, is_made_good, Outage, OutageEnd, State, VoucherId }
 
 pub fn add_routes(edit router: http.Router<Text>) {
   router.write("POST /masts/:mast/outages", report)
@@ -153,6 +153,8 @@ fn report(caller: SignedIn<Text>, request: Request, mast: Str, new: NewOutage) -
       _ = checked_period(outage.from, tx.now.seconds(), tx.now.seconds())
     }
 
+    made_today = state.outages.count_by(it => it.author, authorship(tx.user_id, tx.now))
+    access.require_within_allowance(made_today, tx.role)
     Created(view(id, outage)).respond()
   })
 }

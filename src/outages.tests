@@ -108,3 +108,22 @@ test "a pass that expires during an outage gets back what it had left when that 
     expect enter(code).int_at("seconds_left") == 1200
   })
 }
+
+test "a technician can report 5,000 outages in a day, and can always end one" {
+  set_time_limit(5m)
+  with_server(() => {
+    town = set_up()
+    tom = town.technician.client
+    (code, began) = start_pass(town)
+    wait(10m)
+    id = report_ongoing(tom, began).text_at("id")
+    for _ in 1..5_000 { expect report_ongoing(tom, began).status() == 201 }
+
+    expect report_outage(tom, began, began + 1m).text_at("error") == "daily_limit"
+    expect inquire(code).int_at("seconds_repaid") == 0
+    body = json.object().put("until", "{began + 5m}").finish()
+    expect tom.post("/masts/kibera/outages/{id}/end", body).int_at("seconds_repaid") == 300
+    wait(day)
+    expect report_outage(tom, began, began + 6m).int_at("seconds_repaid") == 60
+  })
+}

@@ -37,11 +37,7 @@ pub SheetIndexes is store.Indexes<Text, Sheet> {
   fn add_keys(edit self, _id: Text, sheet: Sheet) { @holder.add(sheet.holder) }
 }
 
-// Records are kept for good, so an account that isn't staff may add only this many of a kind in a
-// day. A shop that passed on a million codes would need 2,000.
-pub const daily_allowance = 5_000
-
-// The account that made a record, and the day that it did.
+// The account that made a record, and the day that it did, for `access.daily_allowance`.
 pub type Authorship = (Text, Int)
 
 pub fn authorship(user_id: Str, at: Moment) -> Authorship { (user_id, day_of(at.seconds())) }

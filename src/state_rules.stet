@@ -232,15 +232,17 @@ fn allowances_hold(before: State, after: State, tx: Tx) -> Bool {
 
   today = authorship(tx.user_id, tx.now)
   handovers_fit = after.handovers.all_changes(before.handovers, (_, _, _) => {
-    after.handovers.count_by(it => it.author, today) <= daily_allowance
+    after.handovers.count_by(it => it.author, today) <= access.daily_allowance
   })
 
   thefts_fit = after.thefts.all_changes(before.thefts, (_, _, theft) => {
-    (theft?.canceled else 0) > 0 or after.thefts.count_by(it => it.author, today) <= daily_allowance
+    (theft?.canceled else 0) > 0
+      or after.thefts.count_by(it => it.author, today) <= access.daily_allowance
   })
 
   outages_fit = after.outages.all_changes(before.outages, (_, old_outage, _) => {
-    old_outage is not none or after.outages.count_by(it => it.author, today) <= daily_allowance
+    old_outage is not none
+      or after.outages.count_by(it => it.author, today) <= access.daily_allowance
   })
 
   handovers_fit and thefts_fit and outages_fit

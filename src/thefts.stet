@@ -5,7 +5,7 @@ import server/verbs { Verbs }
 import ./access
 import ./accounts
 import ./paging { Wanted }
-import ./state { database, State, Theft }
+import ./state { authorship, database, State, Theft }
 
 pub fn add_routes(edit router: http.Router<Text>) {
   router.write("POST /shops/:shop/thefts", report)
@@ -72,6 +72,13 @@ fn report(caller: SignedIn<Text>, request: Request, shop: Str) -> Response {
     canceled = cancel_stock(edit state, shop, id)
     theft = Theft { canceled, reported_by: tx.user_id, at: tx.now }
     state.thefts.insert((shop, id), theft)
+
+    // A report that cancels something is never refused.
+    if canceled <= 0 {
+      made_today = state.thefts.count_by(it => it.author, authorship(tx.user_id, tx.now))
+      access.require_within_allowance(made_today, tx.role)
+    }
+
     Created(view(id, theft)).respond()
   })
 }
