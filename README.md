@@ -113,10 +113,14 @@ except the first two. They say nothing of rows that were saved before a rule was
 - That no route tells a code to anyone but staff, or a pass's device or mast to a shop, a technician or
   whoever has its code. NOTES.md has the one exception, which is what an outage's repayment shows.
 - That each rule which is checked at a change refuses a bad one.
+- That an outage at a mast with 150,000 passes fits in one change (test/busy_mast.stet).
 - Requests that race, and that an acknowledged write survives a crash or a power failure.
 
 ## Size
 All of the data is in memory, and nothing is ever deleted. On four cores, a million codes took under
-200 MB, and a restart with them took 3 s. Canceling them all took 0.15 s, and an outage that extended
-30,000 passes took 0.5 s. A report is one change, which may take about a second, so one that reaches
-far more passes than that at a single mast can be refused whole.
+200 MB, and a restart with them took 3 s. Canceling them all took 0.15 s.
+
+An outage is repaid in one change, which may take five minutes and whatever memory the server has.
+Other writes wait for it, but reads, such as a gateway's, go on. It took 0.5 s for 30,000 passes, 4 s and
+a server with 800 MB for 300,000, and 8 s and over 2 GB for 3,000 that had each moved 4,900 times. If
+memory runs out, the report gets 507 or 500. Add memory and send it again, which repays nothing twice.

@@ -1,6 +1,7 @@
 // A technician's report of an outage, which repays the passes that it affected.
 import error
 import json { Json }
+import system
 import server/http { Created, Reply, Request, Response, SignedIn }
 import server/saved_state { Tx }
 import server/verbs { Verbs }
@@ -10,8 +11,12 @@ import ./paging { Wanted }
 import ./state { authorship, database, day_of, is_made_good, Outage, OutageEnd, State, VoucherId }
 
 pub fn add_routes(edit router: http.Router<Text>) {
-  router.write("POST /masts/:mast/outages", report)
-  router.write("POST /masts/:mast/outages/:id/end", report_end)
+  // One change repays every pass at the mast, so it can need far more than a request's usual share.
+  router.with(http.Options { time_limit: 5m, memory: system.no_limit }, group => {
+    group.write("POST /masts/:mast/outages", report)
+    group.write("POST /masts/:mast/outages/:id/end", report_end)
+  })
+
   router.read("GET /masts/:mast/outages", list)
 }
 
