@@ -31,3 +31,11 @@ test "a code with a character left out or typed twice is refused" (digits: Digit
   code = printed(with_checks(digits)).replace("-", "")
   expect parse(code[..at] + code[at + 1..]) is none and parse(code[..at + 1] + code[at..]) is none
 }
+
+// By chance, 2,000 codes would miss a character in some position, or repeat, less than once in
+// 10^12.
+test "every character of a new code varies, and no code comes twice" {
+  drawn = List.filled_by(2_000, _ => random().replace("-", ""))
+  expect Set.of(drawn).size == drawn.size
+  for at in 0..15 { expect Set.of(drawn.map(code => code[at])).size == 31 }
+}
