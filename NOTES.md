@@ -15,10 +15,25 @@ SPEC.md is silent on these. Each has the answer that the program gives today.
   out to be earlier than now, and repaid time is never taken back, even after a mistaken report.
 - **May a pass that has reached its limit of moves still change device at its own mast?** No. If only
   that mast took the code, whoever has it could try each one to find the customer. The cost is that
-  someone who changes phones after about 5,000 moves can't use the rest of the pass.
+  someone who changes phones or masts after about 5,000 moves can't use the rest of the pass. Whoever
+  has the code can bring that about in two days, and can use the last move to test one guess at the
+  mast. Keeping a pass's history in a table of its own would remove the limit.
 - **May a repayment show where a pass was?** Yes. A code shows how much it was repaid, and a report how
   many passes it extended. So someone who has a code, and knows of an outage or can report one, can
   tell whether the pass was at that mast.
+- **Does a customer come before someone else who has their code?** No. Either can move the pass, and use
+  up its 120 entries for the hour. The alternative is to let staff replace a code.
+- **Who can remove an admin?** Nobody, though any admin can create another. Staff can likewise create
+  staff, who stay when their creator is disabled. The alternative is to create only lower ranks.
+- **Can a theft report name just some sheets?** No. Its body is ignored, so one that names a sheet still
+  cancels the whole stock, for good. The alternative is to refuse a body.
+- **Is a sale or a handover undone if a thief made it with the shop's login?** No, so those codes escape
+  the report. The alternative is a report that gives the time of the theft, which would break rule 4.
+- **Is time given back if the server's clock was wrongly set ahead?** No. An outage that's reported
+  meanwhile charges the passes that it extends up to the wrong time, so one can lose all that it had left.
+  Reporting an outage for that stretch, once it's really past, repays them.
+- **Is 5,000 records a day enough for any shop or technician?** It's assumed to be (rule 11). Staff have
+  no limit, and can act for one who reaches it.
 
 ## Rules that must always hold
 1. I get all the time that I paid for: each minute that an outage took comes back, even if my pass
@@ -32,7 +47,7 @@ SPEC.md is silent on these. Each has the answer that the program gives today.
    can read their codes.
 7. A slip in typing my code never spends someone else's.
 8. Having my code doesn't tell anyone which device I use, or which mast I'm at, apart from what an
-   outage's repayment shows.
+   outage's repayment or my pass's last move shows.
 9. A pass gets no time but what was bought, and what an outage on record took from it.
 10. The records are true and final: each move of a sheet is on its trail, each sale is credited to the
     shop that held it, and each canceled code has that shop's theft report behind it.
@@ -55,7 +70,8 @@ SPEC.md is silent on these. Each has the answer that the program gives today.
 - Recording a sale again changes nothing, and the first shop keeps the credit.
 - Staff can't disable or reset another staff account, but an admin can. Staff choose an account's first
   password and can reset it, so they could act under its name.
-- A login lasts 30 days, including a gateway's.
+- A login lasts 30 days, including a gateway's. An account has at most 20, and one more ends the oldest,
+  so give each gateway its own account. Any gateway may ask about any mast.
 - A sheet has 1 to 500 vouchers, each of 1 minute to 366 days.
 - An outage can't be in the future, and one report covers at most 90 days. To withdraw a false alarm
   that has no end yet, end it at its own start.

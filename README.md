@@ -48,7 +48,7 @@ of masts, sheets, handovers, thefts and outages take `?limit=`, and `?from=` wit
 | | `POST`, `GET /sheets/:id/handovers` | `to` | Passes a sheet on, or shows its trail |
 | | `POST`, `GET /shops/:shop/thefts` | | Reports a theft, or lists the reports |
 | Technician | `POST`, `GET /masts/:mast/outages` | `from`, and `until` if it's over | Reports an outage, or lists them |
-| | `POST /masts/:mast/outages/:id/end` | `until`, or nothing for now | Ends an outage |
+| | `POST /masts/:mast/outages/:id/end` | `until`, or `{}` for now | Ends an outage |
 | Gateway | `GET /masts/:mast/devices/:device` | | Gives `is_allowed` and `seconds_left` |
 | Staff | `POST /sheets` | `shop`, `minutes`, `size` | Issues a sheet |
 | | `GET /sheets/:id/codes` | | Gives each voucher's number and code, to print |
@@ -90,6 +90,7 @@ except the first two. They say nothing of rows that were saved before a rule was
 - A voucher lets on only the one device that it's saved with, at the mast where it's running.
 - Activating a voucher is refused only for an unknown mast, a theft before its sale, or a pass that's
   out of time or of moves. Otherwise it runs on that device at that mast, and no other pass changes.
+  The route also refuses a code that's entered too often, or when the register is full.
 - An outage's period is accepted, however late, if it's in the past and at most 90 days long.
 - A theft report leaves every sold voucher sold, and changes no other shop's vouchers.
 - Looking up a sheet succeeds for its shop and for staff, and for nobody else.
@@ -101,7 +102,7 @@ except the first two. They say nothing of rows that were saved before a rule was
   That's the limit for code outside src/state.stet and its parts, which alone can reach the table.
 - A pass's device and masts make no difference to the reply or the refusal that a code gets
   (src/privacy.stet). That's for one request, and says nothing of how long it takes. A code does show
-  its time left and repaid, and whether it has reached the limit on moves.
+  its time left and repaid, and whether it has reached the limit on moves, which can give a mast away.
 
 ## What's only tested
 - That each route passes on what it was sent, and reports the answer. A model that lives through each
@@ -109,9 +110,10 @@ except the first two. They say nothing of rows that were saved before a rule was
   or still going on, and power failures.
 - That a gateway finds a device's pass, that a printed code finds its voucher, that a code with a
   character left out or doubled is refused, and a theft report's count of canceled vouchers.
+- That each character of a new code is random, and that only entering its code changes a pass's device.
 - Who may call each route, and manage an account.
 - That no route tells a code to anyone but staff, or a pass's device or mast to a shop, a technician or
-  whoever has its code. NOTES.md has the one exception, which is what an outage's repayment shows.
+  whoever has its code. NOTES.md has the exceptions, which are a repayment and a pass's last move.
 - That each rule which is checked at a change refuses a bad one.
 - That an outage at a mast with 150,000 passes fits in one change (test/busy_mast.stet).
 - Requests that race, and that an acknowledged write survives a crash or a power failure.

@@ -3,7 +3,8 @@ import error
 import json { Json }
 
 // `rank` is the role that server/members saves with an account, so never renumber one. Someone can
-// manage only the accounts of a lower rank. Otherwise, a higher rank doesn't include a lower one.
+// create an account of up to their own rank, but manage only those of a lower one. Otherwise, a
+// higher rank doesn't include a lower one.
 pub table Role | rank: Int {
   shop         | 1
   technician   | 2
