@@ -1,3 +1,4 @@
+import json
 import tasks
 import server/scenarios
 import ./scenes { new_sheet, pass_on, report_theft, sell, set_up, statuses, with_server }
@@ -77,5 +78,32 @@ test "a shop can't flood the register with reports, and a real theft is still re
     expect report_theft(town.ann.client, town.ann).status() == 429
     _ = new_sheet(town, town.ann)
     expect report_theft(town.ann.client, town.ann).int_at("canceled") == 3
+  })
+}
+
+test "a report that names a sheet, or says anything else, is refused and cancels nothing" {
+  with_server(() => {
+    town = set_up()
+    (ann, path) = (town.ann.client, "/shops/{town.ann.id}/thefts")
+    held = List.filled_by(2, _ => new_sheet(town, town.ann, size: 20))
+    named = json.encode(held[..1])
+    for client in [ann, town.staff] {
+      for body in ["\{\"sheets\":{named}}", `{"note":"x"}`, named, `{`] {
+        expect client.post(path, body).status() == 400
+      }
+
+      expect client.post("{path}?sheet={held[0]}", `{}`).status() == 400
+    }
+
+    for sheet in held { expect statuses(town, sheet).count("unsold") == 20 }
+
+    expect ann.get(path).int_at("thefts.size") == 0
+
+    expect sell(town.ann, held[0], 1).status() == 200
+    with_object = ann.post(path, `{}`)
+    expect with_object.status() == 201 and with_object.int_at("canceled") == 39
+    _ = new_sheet(town, town.ann, size: 3)
+    with_no_body = ann.post(path, "")
+    expect with_no_body.status() == 201 and with_no_body.int_at("canceled") == 3
   })
 }
