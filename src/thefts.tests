@@ -1,6 +1,7 @@
 import json
+import sim
 import tasks
-import server/scenarios
+import server/scenarios { BodyType, stored_rows }
 import ./scenes { new_sheet, pass_on, report_theft, sell, set_up, statuses, with_server }
 
 with scenarios
@@ -105,5 +106,56 @@ test "a report that names a sheet, or says anything else, is refused and cancels
     _ = new_sheet(town, town.ann, size: 3)
     with_no_body = ann.post(path, "")
     expect with_no_body.status() == 201 and with_no_body.int_at("canceled") == 3
+  })
+}
+
+type Spaces = Int where 0 <= it <= 2
+
+type SentBody =
+  | nothing
+  | empty_object(Spaces)
+  | value(json.Sample)
+  | cut_short(json.Sample)
+  | text(Text)
+
+fn SentBody.written(self) -> Text {
+  match self {
+    :nothing => ""
+    :empty_object(spaces) => ["", `{`, `}`, ""].join(" \n".repeat(spaces))
+    :value(sample) => json.encode(sample.tree())
+    :cut_short(sample) => `{"sheets":` + json.encode(sample.tree())
+    :text(text) => text
+  }
+}
+
+fn says_nothing(body: Str) -> Bool {
+  body.is_empty() or body.bytes.filter(byte => byte is not ' ' | '\t' | '\r' | '\n') == `{}`.bytes
+}
+
+test "the stock is canceled exactly when a report could mean nothing less" (
+  reports: [(SentBody, (Text, Text?)?); 20],
+) {
+  set_time_limit(5m)
+  with_server(() => {
+    town = set_up()
+    for (sent, parameter) in reports {
+      sheet = new_sheet(town, town.ann, size: 1)
+      before = (stored_rows("sheets"), stored_rows("thefts"))
+      query: Text = match parameter {
+        none => ""
+        some((name, none)) => "?{name.percent_encode()}"
+        some((name, some(value))) => "?{name.percent_encode()}={value.percent_encode()}"
+      }
+
+      client = sim.one_of([town.ann.client, town.staff])
+      body_type = sim.one_of([BodyType.json, :form, :text])
+      reply = client.post("/shops/{town.ann.id}/thefts{query}", sent.written(), body_type)
+      if says_nothing(sent.written()) and query is "" | "?" {
+        expect reply.status() == 201 and statuses(town, sheet) == "canceled"
+      } else {
+        expect reply.status() == 400 and reply.text_at("error") == "bad_request"
+        expect (stored_rows("sheets"), stored_rows("thefts")) == before
+      }
+    }
   })
 }
