@@ -25,8 +25,6 @@ SPEC.md is silent on these. Each has the answer that the program gives today.
   up its 120 entries for the hour. The alternative is to let staff replace a code.
 - **Who can remove an admin?** Nobody, though any admin can create another. Staff can likewise create
   staff, who stay when their creator is disabled. The alternative is to create only lower ranks.
-- **Can a theft report name just some sheets?** No. Its body is ignored, so one that names a sheet still
-  cancels the whole stock, for good. The alternative is to refuse a body.
 - **Is a sale or a handover undone if a thief made it with the shop's login?** No, so those codes escape
   the report. The alternative is a report that gives the time of the theft, which would break rule 4.
 - **Is time given back if the server's clock was wrongly set ahead?** No. An outage that's reported
@@ -53,6 +51,8 @@ SPEC.md is silent on these. Each has the answer that the program gives today.
     shop that held it, and each canceled code has that shop's theft report behind it.
 11. An account that isn't staff adds at most 5,000 handovers, 5,000 outage reports and 5,000 theft
     reports that cancel nothing in a day, so that it can't quickly fill the register.
+12. A theft report that's refused cancels nothing, and one that asks for less than the whole stock is
+    refused.
 
 ## Other rules
 - A pass runs by the clock from when its code is first entered, whether or not it's in use. An unused
@@ -67,6 +67,8 @@ SPEC.md is silent on these. Each has the answer that the program gives today.
 - A handover takes effect at once, without the other shop's consent. A disabled shop can't be given a
   sheet, and a sheet that a theft report covered can't be passed on.
 - A theft report covers every sheet that the shop holds at that moment, and can't be withdrawn.
+- A theft report with a query, or any body but an empty JSON object, gets 400, whatever its content type.
+  The refusals for who is calling, a body over 64 KiB and a reused idempotency key come before that.
 - Recording a sale again changes nothing, and the first shop keeps the credit.
 - Staff can't disable or reset another staff account, but an admin can. Staff choose an account's first
   password and can reset it, so they could act under its name.

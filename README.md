@@ -46,7 +46,7 @@ of masts, sheets, handovers, thefts and outages take `?limit=`, and `?from=` wit
 | | `GET /sheets/:id/vouchers` | | Says which are `unsold`, `sold` or `canceled` |
 | | `PUT /sheets/:id/vouchers/:number/sale` | | Records a sale |
 | | `POST`, `GET /sheets/:id/handovers` | `to` | Passes a sheet on, or shows its trail |
-| | `POST`, `GET /shops/:shop/thefts` | | Reports a theft, or lists the reports |
+| | `POST`, `GET /shops/:shop/thefts` | none, or `{}` | Cancels the shop's whole unsold stock, or lists the reports |
 | Technician | `POST`, `GET /masts/:mast/outages` | `from`, and `until` if it's over | Reports an outage, or lists them |
 | | `POST /masts/:mast/outages/:id/end` | `until`, or `{}` for now | Ends an outage |
 | Gateway | `GET /masts/:mast/devices/:device` | | Gives `is_allowed` and `seconds_left` |
@@ -111,6 +111,7 @@ except the first two. They say nothing of rows that were saved before a rule was
 - That a gateway finds a device's pass, that a printed code finds its voucher, that a code with a
   character left out or doubled is refused, and a theft report's count of canceled vouchers.
 - That each character of a new code is random, and that only entering its code changes a pass's device.
+- That a theft report with any other body, or with a query, is refused, and then cancels nothing.
 - Who may call each route, and manage an account.
 - That no route tells a code to anyone but staff, or a pass's device or mast to a shop, a technician or
   whoever has its code. NOTES.md has the exceptions, which are a repayment and a pass's last move.

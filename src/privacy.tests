@@ -4,17 +4,18 @@ import json
 import server/scenarios { Reply, TestClient, anonymous, wait }
 import server/two_worlds
 import ./scenes {
-  Town, add_account, code_on, enter, inquire, new_code, new_sheet, pass_on, sell, set_up,
-  with_server,
+  Town, add_account, code_on, enter, inquire, new_code, new_sheet, pass_on, report_theft, sell,
+  set_up, with_server,
 }
 
 with scenarios
 
-// two_worlds can't make up a handover, so each outsider tries one here.
-fn pass_around(town: Town, sheet: Str, outsiders: [TestClient]) {
+// two_worlds can't make up a handover or a theft report, so each outsider tries them here.
+fn pass_on_and_report(town: Town, sheet: Str, outsiders: [TestClient]) {
   for outsider in outsiders { _ = pass_on(outsider, sheet, town.bo) }
 
   _ = pass_on(town.bo.client, sheet, town.ann)
+  for outsider in outsiders { _ = report_theft(outsider, town.ann) }
 }
 
 // In one world a pass is on "phone" at "kibera", and in the other it's on this device at this mast.
@@ -36,7 +37,7 @@ fn hide_pass(
 
   wait(1m)
   expect inquire(code).text_at("status") == "running"
-  pass_around(town, sheet, outsiders)
+  pass_on_and_report(town, sheet, outsiders)
   worlds.also_get(["/masts/kibera/devices/phone"])
 }
 
@@ -94,7 +95,7 @@ test "nobody but staff can tell a code" {
     // This is from another sheet, since the outsiders try every word that the scene has shown.
     code = new_code(town)
     expect enter(code).status() == 200 and inquire(code).status() == 200
-    pass_around(town, sheet, outsiders)
+    pass_on_and_report(town, sheet, outsiders)
   })
 }
 
