@@ -1,5 +1,5 @@
 import server/scenarios { anonymous }
-import ./scenes { add_account, signed_in, with_server }
+import ./scenes { add_account, ask_for_account, signed_in, with_server }
 
 with scenarios
 
@@ -49,5 +49,34 @@ test "staff can't take over or disable the admin's account" {
     staff = add_account(owner, "sam", "staff").client
     expect staff.put("/accounts/{id}/password", `{"password":"taken over now"}`).status() == 403
     expect staff.post("/accounts/{id}/disable", "").status() == 403
+  })
+}
+
+test "the admin can't create an admin, but creates staff and disables them" {
+  with_server(() => {
+    owner = signed_in("owner")
+    refusal = ask_for_account(owner, "second", "admin")
+    expect refusal.status() == 403 and refusal.text_at("error") == "outranked"
+    expect not owner.get("/accounts").contains("second")
+    login = `{"name":"second","password":"second password"}`
+    expect anonymous().post("/login", login).status() == 401
+
+    created = ask_for_account(owner, "second", "staff")
+    expect created.status() == 201
+    expect owner.post("/accounts/{created.text_at("id")}/disable", "").status() == 204
+  })
+}
+
+test "staff can't create staff, but create the lower roles and disable them" {
+  with_server(() => {
+    sam = add_account(signed_in("owner"), "sam", "staff").client
+    refusal = ask_for_account(sam, "second", "staff")
+    expect refusal.status() == 403 and refusal.text_at("error") == "outranked"
+
+    for role in ["shop", "technician", "gateway"] {
+      created = ask_for_account(sam, "a_{role}", role)
+      expect created.status() == 201
+      expect sam.post("/accounts/{created.text_at("id")}/disable", "").status() == 204
+    }
   })
 }

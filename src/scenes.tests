@@ -19,9 +19,13 @@ pub fn add_mast(staff: TestClient, id: Str) {
 
 pub data Account { id: Text, client: TestClient }
 
-pub fn add_account(staff: TestClient, name: Str, role: Str) -> Account {
+pub fn ask_for_account(client: TestClient, name: Str, role: Str) -> Reply {
   body = json.object().put("name", name).put("password", "{name} password").put("role", role)
-  id = staff.post("/accounts", body.finish()).text_at("id")
+  client.post("/accounts", body.finish())
+}
+
+pub fn add_account(staff: TestClient, name: Str, role: Str) -> Account {
+  id = ask_for_account(staff, name, role).text_at("id")
   Account { id, client: signed_in(name) }
 }
 
