@@ -80,3 +80,29 @@ test "staff can't create staff, but create the lower roles and disable them" {
     }
   })
 }
+
+test "whoever can create an account can shut it out" {
+  with_server(() => {
+    owner = signed_in("owner")
+    for own in Role.all {
+      creator = if own is :admin {
+        owner
+      } else {
+        add_account(owner, "a_{own.name}", own.name).client
+      }
+
+      for wanted in Role.all {
+        name = "{wanted.name}_of_{own.name}"
+        reply = ask_for_account(creator, name, wanted.name)
+        if reply.status() != 201 {
+          expect reply.status() == 403 and not owner.get("/accounts").contains(name)
+          continue
+        }
+
+        created = signed_in(name)
+        expect creator.post("/accounts/{reply.text_at("id")}/disable", "").status() == 204
+        expect created.get("/masts").status() == 401
+      }
+    }
+  })
+}

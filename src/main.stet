@@ -26,6 +26,9 @@ import ./state { database }
 claim never uses state.State.codes_on except [sheets.print]
 claim never uses state.State.voucher_with except [passes.enter_code, passes.show]
 
+// A role comes only from the settings, or from the one route that's proved to give a lower one.
+claim never uses members.set_role except [accounts.add, members.add_admin_from_env]
+
 fn add_routes(edit router: http.Router<Text>) {
   accounts.add_routes(edit router)
   masts.add_routes(edit router)
