@@ -23,8 +23,6 @@ SPEC.md is silent on these. Each has the answer that the program gives today.
   tell whether the pass was at that mast.
 - **Does a customer come before someone else who has their code?** No. Either can move the pass, and use
   up its 120 entries for the hour. The alternative is to let staff replace a code.
-- **Who can remove an admin?** Nobody, though any admin can create another. Staff can likewise create
-  staff, who stay when their creator is disabled. The alternative is to create only lower ranks.
 - **Is a sale or a handover undone if a thief made it with the shop's login?** No, so those codes escape
   the report. The alternative is a report that gives the time of the theft, which would break rule 4.
 - **Is time given back if the server's clock was wrongly set ahead?** No. An outage that's reported
@@ -53,6 +51,7 @@ SPEC.md is silent on these. Each has the answer that the program gives today.
     reports that cancel nothing in a day, so that it can't quickly fill the register.
 12. A theft report that's refused cancels nothing, and one that asks for less than the whole stock is
     refused.
+13. I can disable any account that I can create.
 
 ## Other rules
 - A pass runs by the clock from when its code is first entered, whether or not it's in use. An unused
@@ -71,7 +70,8 @@ SPEC.md is silent on these. Each has the answer that the program gives today.
   The refusals for who is calling, a body over 64 KiB and a reused idempotency key come before that.
 - Recording a sale again changes nothing, and the first shop keeps the credit.
 - Staff can't disable or reset another staff account, but an admin can. Staff choose an account's first
-  password and can reset it, so they could act under its name.
+  password and can reset it, so they could act under its name. An account stays when its creator is
+  disabled.
 - A login lasts 30 days, including a gateway's. An account has at most 20, and one more ends the oldest,
   so give each gateway its own account. Any gateway may ask about any mast.
 - A sheet has 1 to 500 vouchers, each of 1 minute to 366 days.

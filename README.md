@@ -53,9 +53,13 @@ of masts, sheets, handovers, thefts and outages take `?limit=`, and `?from=` wit
 | Staff | `POST /sheets` | `shop`, `minutes`, `size` | Issues a sheet |
 | | `GET /sheets/:id/codes` | | Gives each voucher's number and code, to print |
 | | `POST /masts` | `id`, `place` | |
-| | `POST`, `GET /accounts` | `name`, `password`, `role` | The role is `shop`, `technician`, `gateway`, `staff` or `admin` |
+| | `POST`, `GET /accounts` | `name`, `password`, `role` | The role is `shop`, `technician`, `gateway` or, from an admin, `staff` |
 | | `POST /accounts/:id/disable`, `/enable` | | |
 | | `PUT /accounts/:id/password` | `password` | |
+
+An account creates only roles below its own, and gets 403 `outranked` for any other. Admins come only
+from `ADMIN_NAME` and `ADMIN_PASSWORD`. An admin can't be disabled, so daily work belongs on staff
+accounts.
 
 The register only answers questions. For a voucher to stop working on its old device, the gateway has
 to ask again while a device is on, say once a minute.
@@ -93,6 +97,7 @@ except the first two. They say nothing of rows that were saved before a rule was
   The route also refuses a code that's entered too often, or when the register is full.
 - An outage's period is accepted, however late, if it's in the past and at most 90 days long.
 - A theft report leaves every sold voucher sold, and changes no other shop's vouchers.
+- No route gives an account a role as high as its caller's.
 - Looking up a sheet succeeds for its shop and for staff, and for nobody else.
 - A good code that's typed with one or two characters wrong is refused. One that's typed with the right
   characters is read as itself, and a lookup never finds a voucher with any other characters.
@@ -112,7 +117,8 @@ except the first two. They say nothing of rows that were saved before a rule was
   character left out or doubled is refused, and a theft report's count of canceled vouchers.
 - That each character of a new code is random, and that only entering its code changes a pass's device.
 - That a theft report with any other body, or with a query, is refused, and then cancels nothing.
-- Who may call each route, and manage an account.
+- Who may call each route, and manage an account. That includes that each lower role can be created,
+  and then disabled by its creator.
 - That no route tells a code to anyone but staff, or a pass's device or mast to a shop, a technician or
   whoever has its code. NOTES.md has the exceptions, which are a repayment and a pass's last move.
 - That each rule which is checked at a change refuses a bad one.

@@ -3,8 +3,8 @@ import error
 import json { Json }
 
 // `rank` is the role that server/members saves with an account, so never renumber one. Someone can
-// create an account of up to their own rank, but manage only those of a lower one. Otherwise, a
-// higher rank doesn't include a lower one.
+// create and manage only accounts of a lower rank. Otherwise, a higher rank doesn't include a lower
+// one.
 pub table Role | rank: Int {
   shop         | 1
   technician   | 2
@@ -31,6 +31,12 @@ pub fn require_gateway_or_staff(rank: Int) { require_role(rank, :gateway) }
 pub fn require_acts_for(shop: Str, user_id: Str, rank: Int) {
   require_shop_or_staff(rank)
   if user_id != shop and not is_staff(rank) { fail error.not_found() }
+}
+
+pub fn require_above(role: Role, rank: Int) {
+  if rank <= role.rank {
+    fail error.forbidden("an account can create only roles below its own", code: "outranked")
+  }
 }
 
 // Records are kept for good, so an account that isn't staff may add only this many of a kind in a

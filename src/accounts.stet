@@ -65,6 +65,7 @@ fn add(staff: Staff<Text>, request: Request, new: NewAccount) -> Response {
   // Whoever creates an account outranks it, which is what it takes to disable one.
   claim before members.set_role(_, _, rank, _, _) { rank < staff.role }
 
+  access.require_above(new.role, staff.role)
   hash = members.hash_password(new.password, database)
   database.write(request, staff, (_, tx) => {
     added = members.add_account(edit tx, new.name, hash, database)
