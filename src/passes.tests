@@ -1,8 +1,10 @@
+import json
 import tasks
-import server/scenarios { wait }
+import server/scenarios { Reply, day, kill, move_clock, start, wait }
 import ./state { Mast, Sheet }
 import ./scenes {
-  code_on, enter, inquire, new_code, new_sheet, report_theft, sell, set_up, statuses, with_server,
+  Town, code_on, enter, inquire, is_online, new_code, new_sheet, report_outage, report_theft, sell,
+  set_up, signed_in, statuses, with_server,
 }
 
 test "a pass runs from when its code is first entered, and then expires" with scenarios {
@@ -99,4 +101,86 @@ test "a pass that has moved too often goes on working, and doesn't say where" {
   later = Moment.from_seconds(5001)
   expect connect(edit state, ("s", 1), device, mast, later) fails error.Error { status: 409, .. }
   expect state.passes.get(("s", 1)) is some(pass) and pass.admits("phone", "a", 5001)
+}
+
+fn year_code(town: Town) -> Text {
+  code_on(town, new_sheet(town, town.ann, minutes: 366 * 24 * 60, size: 1), 1)
+}
+
+test "a code is refused after 5,000 entries wherever they were, until it's paused" with scenarios {
+  set_time_limit(10m)
+  with_server(() => {
+    town = set_up()
+    (settled, roaming) = (year_code(town), year_code(town))
+    for turn in 0..4_999 {
+      expect enter(settled, "phone", "kibera").status() == 200
+      expect enter(roaming, "laptop", if turn % 2 == 0 { "mathare" } else { "kibera" }).status()
+        == 200
+      wait(1m)
+    }
+
+    // The last entry is a right guess at one pass's mast, and a wrong guess at the other's.
+    customers = [(settled, "phone"), (roaming, "laptop")]
+    for (code, device) in customers { expect enter(code, device, "kibera").status() == 200 }
+
+    for restarts in [false, true] {
+      if restarts {
+        kill()
+        start([])
+      }
+
+      for (code, device) in customers {
+        for mast in ["kibera", "mathare"] { expect is_out_of_moves(enter(code, device, mast)) }
+
+        expect is_online(town.staff, device, "kibera")
+      }
+    }
+
+    end = json.decode<Moment>(inquire(roaming).json_at("ends_at"))
+    move_clock(366 * day)
+    expect enter(roaming).text_at("error") == "expired"
+    expect report_outage(signed_in("tom"), end - 1h, end - 1h + 60s).status() == 201
+    for (code, device) in customers {
+      paused = inquire(code)
+      expect paused.text_at("status") == "paused" and paused.int_at("seconds_left") == 60
+      resumed = enter(code, device, "mathare")
+      expect resumed.status() == 200 and resumed.text_at("status") == "running"
+      expect resumed.int_at("seconds_left") == 60
+      expect is_out_of_moves(enter(code, device, "mathare"))
+    }
+  })
+}
+
+fn is_out_of_moves(reply: Reply) -> Bool {
+  reply.status() == 409 and reply.text_at("error") == "too_many_moves"
+}
+
+test "outages don't use up a pass's moves" with scenarios {
+  set_time_limit(10m)
+  with_server(() => {
+    town = set_up()
+    code = year_code(town)
+    expect enter(code).status() == 200
+    began = Clock.now()
+    wait(3h)
+    for number in 0..5_000 {
+      from = began + 1s + 2s * number
+      expect report_outage(town.staff, from, from + 1s).status() == 201
+    }
+
+    expect inquire(code).int_at("seconds_repaid") == 5_000
+    expect enter(code, mast: "mathare").status() == 200
+  })
+}
+
+test "a clock that's set back doesn't show whether a guess at the mast was right" with scenarios {
+  with_server(() => {
+    town = set_up()
+    (here, elsewhere) = (new_code(town), new_code(town))
+    expect enter(here, mast: "kibera").body == enter(elsewhere, mast: "mathare").body
+    wait(10m)
+    expect enter(here, mast: "kibera").body == enter(elsewhere, mast: "kibera").body
+    move_clock(-5m)
+    expect inquire(here).body == inquire(elsewhere).body
+  })
 }
