@@ -1,10 +1,10 @@
 import json
 import tasks
-import server/scenarios { Reply, day, kill, move_clock, start, wait }
+import server/scenarios { Reply, day, kill, move_clock, set_disk_fault, start, wait }
 import ./state { Mast, Sheet }
 import ./scenes {
-  Town, code_on, enter, inquire, is_online, new_code, new_sheet, report_outage, report_theft, sell,
-  set_up, signed_in, statuses, with_server,
+  Town, add_mast, code_on, enter, inquire, is_online, new_code, new_sheet, report_outage,
+  report_theft, sell, set_up, signed_in, statuses, with_server,
 }
 
 test "a pass runs from when its code is first entered, and then expires" with scenarios {
@@ -182,5 +182,23 @@ test "a clock that's set back doesn't show whether a guess at the mast was right
     expect enter(here, mast: "kibera").body == enter(elsewhere, mast: "kibera").body
     move_clock(-5m)
     expect inquire(here).body == inquire(elsewhere).body
+  })
+}
+
+test "a full disk gives one answer to every guess at the mast and the device" with scenarios {
+  with_server(() => {
+    town = set_up()
+    code = new_code(town)
+    (longest_device, longest_mast) = ("d".repeat(64), "m".repeat(40))
+    add_mast(town.staff, longest_mast)
+    expect enter(code, each("phone", longest_device), each("kibera", longest_mast)).status() == 200
+    wait(each(0s, 59m))
+
+    set_disk_fault(:full)
+    for device in [longest_device, "phone", "p"] {
+      for mast in [longest_mast, "mathare", "kibera"] {
+        expect enter(code, device, mast).status() == 507
+      }
+    }
   })
 }
