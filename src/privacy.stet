@@ -49,3 +49,51 @@ pub fn whereabouts_change_no_reply(
   after = outcome_of(edit state, question, now)
   proof_only(identical(before, after))
 }
+
+// Whether two requests are the same, apart from the device and which of the masts they name.
+fn are_alike(one: Question, other: Question, state: State) -> Bool {
+  match (one, other) {
+    (:connect(id, _, mast), :connect(other_id, _, other_mast)) =>
+      id == other_id and state.masts.has(mast) == state.masts.has(other_mast)
+    else => one == other
+  }
+}
+
+// Whether two registers differ only in their passes' devices, masts and histories of masts.
+spec fn differ_in_whereabouts(one: State, other: State) -> Bool {
+  (every id: Text {
+    one.masts.has(id) == other.masts.has(id) and one.sheets.row(id) == other.sheets.row(id)
+  })
+    and every id: VoucherId {
+      (here, there) = (one.passes.row(id), other.passes.row(id))
+      one.sales.has(id) == other.sales.has(id)
+        and here?.meter.left == there?.meter.left
+        and here?.meter.as_of == there?.meter.as_of
+        and here?.meter.repaid == there?.meter.repaid
+        and (here?.meter.mast is none) == (there?.meter.mast is none)
+        and here?.meter.stays.size == there?.meter.stays.size
+    }
+}
+
+// However many requests the customer and others make, and whatever the clock does between them,
+// each would get the same reply if they had all named other devices and masts.
+pub fn whereabouts_change_no_later_reply(
+  edit one: State,
+  edit other: State,
+  requests: [(Question, Question, Moment)],
+) -> ProofOnly<Bool> fails nothing {
+  proved require differ_in_whereabouts(one, other)
+  claim result
+
+  spec var replies_match = true
+  for (question, counterpart, now) in requests {
+    invariant replies_match and differ_in_whereabouts(one, other)
+
+    if not are_alike(question, counterpart, one) { continue }
+    reply = outcome_of(edit one, question, now)
+    other_reply = outcome_of(edit other, counterpart, now)
+    spec replies_match = replies_match and identical(reply, other_reply)
+  }
+
+  proof_only(replies_match)
+}
