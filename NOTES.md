@@ -13,11 +13,6 @@ SPEC.md is silent on these. Each has the answer that the program gives today.
   device loses it. Refusing would lock out someone whose phone was lost or changed its address.
 - **Is an outage repaid while it's still going on?** No, only once its end is reported. That may turn
   out to be earlier than now, and repaid time is never taken back, even after a mistaken report.
-- **May a pass that has reached its limit of moves still change device at its own mast?** No. If only
-  that mast took the code, whoever has it could try each one to find the customer. The cost is that
-  someone who changes phones or masts after about 5,000 moves can't use the rest of the pass. Whoever
-  has the code can bring that about in two days, and can use the last move to test one guess at the
-  mast. Keeping a pass's history in a table of its own would remove the limit.
 - **May a repayment show where a pass was?** Yes. A code shows how much it was repaid, and a report how
   many passes it extended. So someone who has a code, and knows of an outage or can report one, can
   tell whether the pass was at that mast.
@@ -79,5 +74,8 @@ SPEC.md is silent on these. Each has the answer that the program gives today.
   that has no end yet, end it at its own start.
 - The daily allowance goes by the UTC day, and a record past it gets 429 `daily_limit`. It never stops a
   theft report that cancels something, or the end of an outage.
-- A code can be entered 120 times an hour. A running pass that has about 5,000 changes of mast and
-  outages behind it goes on working on its device at its mast, but its code is refused everywhere.
+- A code can be entered 120 times an hour.
+- Every accepted entry of a code is a move, including the first, at any mast and on any device. Refused
+  entries, inquiries and outages aren't. A pass that was saved with no count of moves starts at 0.
+- After 5,000 moves, a running pass's code gets 409 `too_many_moves` everywhere, and the pass goes on
+  working where it is. A paused pass can be resumed however many moves it has made.

@@ -21,9 +21,25 @@ type Step =
   | wait(Pause)
   | enter(voucher: Choice, device: Choice, mast: Choice)
   | outage(mast: Choice, ended_ago: Pause, length: Age)
+  | leave_one_move(voucher: Choice)
 
 data Tick { time: Int, mast: Int, is_repaid: Bool = false }
-data ModelPass { left: Int = 60, device_and_mast: (Int, Int)? = none, ticks: List<Tick> = [] }
+
+data ModelPass {
+  left: Int = 60,
+  device_and_mast: (Int, Int)? = none,
+  ticks: List<Tick> = [],
+  entries: Int = 0,
+}
+
+// Returns whether the entry is accepted.
+fn ModelPass.enter(edit self, device: Int, mast: Int) -> Bool {
+  is_running = @device_and_mast is not none
+  if @left == 0 or (is_running and @entries >= 5_000) { return false }
+  @device_and_mast = (device, mast)
+  @entries += 1
+  true
+}
 
 fn ModelPass.tick(edit self, time: Int) {
   (_, mast) = @device_and_mast else return
@@ -62,6 +78,7 @@ fn new_register() -> State {
 fn expect_same(register: State, model: [ModelPass], now: Int) {
   for at, pass in model {
     expect (register.passes.get(("s", at + 1))?.meter.seconds_left(now) else 60) == pass.left
+    expect (register.passes.get(("s", at + 1))?.moves else 0) == pass.entries
   }
 
   for device in 0..2 {
@@ -98,8 +115,12 @@ test "passes, outages and gateways match a second-by-second model" (steps: List<
           false
         }
 
-        expect was_accepted == (model[voucher].left > 0)
-        if was_accepted { model[voucher].device_and_mast = (device, mast) }
+        expect was_accepted == model[voucher].enter(device, mast)
+      }
+      :leave_one_move(voucher) => if register.passes.update(("s", voucher + 1), pass => {
+        pass.moves = 4_999
+      }) {
+        model[voucher].entries = 4_999
       }
       :outage(mast, ended_ago, length) => {
         (from, until) = (now - ended_ago - length, now - ended_ago)
@@ -223,7 +244,7 @@ fn ModelSheet.enter(edit self, number: Int, device: Int, mast: Int) {
     expect reply.text_at("error") == "expired"
   } else {
     expect reply.int_at("seconds_left") == pass.left
-    pass.device_and_mast = (device, mast)
+    expect pass.enter(device, mast)
     voucher.pass = pass
     voucher.sold_by = voucher.sold_by else @holder
   }

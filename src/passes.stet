@@ -20,8 +20,8 @@ pub fn add_routes(edit router: http.Router<Text>) {
 // code can't save anything.
 const connections = rate.Rate { name: "connections", n: 120, per: 1h }
 
-// This keeps a pass's row from growing without end.
-pub const max_stays = 5_000
+// This keeps whoever has a code from growing its pass's row without end.
+pub const max_moves = 5_000
 
 pub fn find_voucher(state: State, typed: Str) -> VoucherId {
   // It finds only the voucher whose printed code is what was typed, and only if that parses.
@@ -37,8 +37,8 @@ pub fn find_voucher(state: State, typed: Str) -> VoucherId {
 }
 
 // Whether it has run out of time, or of moves.
-spec fn is_used_up(meter: Meter, now: Time) -> Bool {
-  meter.seconds_left(now) == 0 or (meter.stays.size >= 5_000 and meter.mast is not none)
+spec fn is_used_up(pass: Pass, now: Time) -> Bool {
+  pass.meter.seconds_left(now) == 0 or (pass.moves >= 5_000 and pass.meter.mast is not none)
 }
 
 // Starts, moves or resumes a voucher's pass, so that it runs on this device at this mast.
@@ -47,7 +47,7 @@ pub fn connect(edit state: State, id: VoucherId, device: Str, mast: Str, now: Mo
   claim fails
     == (not (old state).masts.has(mast)
       or (not (old state).sales.has(id) and (old state).sheets.row(id.0)?.theft is not none)
-      or ((old state).passes.row(id) is some(pass) and is_used_up(pass.meter, now.seconds())))
+      or ((old state).passes.row(id) is some(pass) and is_used_up(pass, now.seconds())))
 
   // No other customer's pass is touched.
   claim every other: VoucherId {
@@ -70,23 +70,33 @@ pub fn connect(edit state: State, id: VoucherId, device: Str, mast: Str, now: Mo
       == before.meter.seconds_left(now.seconds())
   }
 
+  // Each accepted entry is one move, and a refused one leaves the pass as it was.
+  claim if succeeds {
+    state.passes.row(id) is some(pass)
+      and pass.moves == ((old state).passes.row(id)?.moves else 0) + 1
+  } else {
+    identical(state.passes.row(id), (old state).passes.row(id))
+  }
+
   error.check(state.masts.has(mast), "no mast has that id", code: "unknown_mast")
   sheet = state.sheets.get(id.0) else panic("every voucher is on a sheet")
   vouchers.record_sale(edit state, id, sheet, now)
 
   time = now.seconds()
-  var meter = state.passes.get(id)?.meter else Meter(sheet.minutes * 60, time)
-  if meter.seconds_left(time) == 0 {
+  var pass = state.passes.get(id) else Pass { device, meter: Meter(sheet.minutes * 60, time) }
+  if pass.meter.seconds_left(time) == 0 {
     fail error.conflict("this pass has expired", code: "expired")
   }
 
   // This refuses the pass's own mast too, or trying each in turn would find its customer.
-  if meter.stays.size >= max_stays and meter.mast is not none {
-    fail error.conflict("this pass has changed masts too often", code: "too_many_moves")
+  if pass.moves >= max_moves and pass.meter.mast is not none {
+    fail error.conflict("this code has been entered too often", code: "too_many_moves")
   }
 
-  meter.connect(mast, time)
-  state.passes.put(id, Pass { device, meter })
+  pass.device = device
+  pass.meter.connect(mast, time)
+  pass.moves += 1
+  state.passes.put(id, pass)
 }
 
 pub type PassStatus = unused | canceled | running | paused | expired

@@ -89,11 +89,8 @@ test "a pass that has moved too often goes on working, and doesn't say where" {
     holder: "ann",
   })
 
-  for time in 0..max_stays {
-    meter.connect(if time % 2 == 0 { "a" } else { "b" }, time)
-  }
-
-  state.passes.insert(("s", 1), Pass { device: "phone", meter })
+  meter.connect("b", 0)
+  state.passes.insert(("s", 1), Pass { device: "phone", meter, moves: 4_999 })
   connect(edit state, ("s", 1), "phone", "a", Moment.from_seconds(5000))
 
   // Whoever has the code gets one answer for every guess, so they can't search for its customer.

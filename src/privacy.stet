@@ -25,7 +25,7 @@ fn look_alike(one: Pass, other: Pass, now: Moment) -> Bool {
     and one.meter.ends_at() == other.meter.ends_at()
     and one.meter.repaid == other.meter.repaid
     and max(one.meter.as_of, time) == max(other.meter.as_of, time)
-    and (one.meter.stays.size >= passes.max_stays) == (other.meter.stays.size >= passes.max_stays)
+    and (one.moves >= passes.max_moves) == (other.moves >= passes.max_moves)
 }
 
 // Giving a pass any other device, mast and history of masts changes no reply and no refusal.
@@ -71,7 +71,7 @@ spec fn differ_in_whereabouts(one: State, other: State) -> Bool {
         and here?.meter.as_of == there?.meter.as_of
         and here?.meter.repaid == there?.meter.repaid
         and (here?.meter.mast is none) == (there?.meter.mast is none)
-        and here?.meter.stays.size == there?.meter.stays.size
+        and here?.moves == there?.moves
     }
 }
 

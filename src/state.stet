@@ -78,8 +78,10 @@ pub type Device = Text
       and it.bytes.all(byte => byte.is_letter() or byte.is_digit() or byte is ':' | '-'),
     "must be 1 to 64 letters, digits, colons and hyphens"
 
-// A voucher that has been activated. It has room for just one device.
-pub data Pass { device: Text, meter: Meter }
+// A voucher that has been activated. It has room for just one device. `moves` counts every accepted
+// entry of its code, even one that changed nothing, so that it doesn't depend on where the pass
+// was.
+pub data Pass { device: Text, meter: Meter, moves: Int = 0 }
 
 pub fn Pass.admits(self, device: Str, mast: Str, now: Time) -> Bool {
   @device == device and @meter.is_running_at(mast, now)
@@ -105,8 +107,9 @@ pub spec fn is_made_good(before: Pass, after: Pass, mast: Str, period: Period, n
     }
   }
 
-  // It goes on running where it was. If it wasn't running, its time waits.
+  // It goes on running where it was, and uses no move. If it wasn't running, its time waits.
   stays_put = after.device == before.device
+    and after.moves == before.moves
     and max(after.meter.as_of, now) == max(before.meter.as_of, now)
     and every place: Text {
       after.meter.is_running_at(place, now) == before.meter.is_running_at(place, now)
