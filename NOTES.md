@@ -55,7 +55,7 @@ SPEC.md is silent on these. Each has the answer that the program gives today.
   down, to be repaid, gets a customer no service elsewhere.
 - Time is counted in whole seconds, so part of a minute is repaid as just that part.
 - Repaid time that's lost in another outage is repaid again. Time that's waiting to be used can't be lost.
-- If the server's clock is set back past a pass's last move or repayment, the pass runs free until then.
+- If the server's clock is set back past a code's last entry or repayment, its pass runs free until then.
 - Two passes on one device run side by side, and each is repaid.
 - A device's id ignores case, but `aa:bb` and `aa-bb` are different devices.
 - A handover takes effect at once, without the other shop's consent. A disabled shop can't be given a

@@ -97,7 +97,7 @@ pub fn Meter.connect(edit self, mast: Str, now: Time) {
     @is_running_at(place, now) == (place == mast and @seconds_left(now) > 0)
   }
 
-  if @is_running_at(mast, now) { return }
+  // It catches up even at its own mast, since `as_of` shows if the clock is set back.
   @catch_up(now)
   @mast = mast
 }
@@ -114,12 +114,21 @@ fn Meter.catch_up(edit self, now: Time) {
 
   used = @left - @seconds_left(now)
   if @mast is some(mast) and used > 0 {
-    @stays.push(Stay { mast, from: @as_of, until: @as_of + used })
+    add_stay(edit @stays, Stay { mast, from: @as_of, until: @as_of + used })
   }
 
   @left -= used
   @as_of = max(@as_of, now)
   if @left == 0 { @mast = none }
+}
+
+// A stay that continues the last one is joined to it, so a pass that doesn't move doesn't grow.
+fn add_stay(edit stays: List<Stay>, take stay: Stay) {
+  if stays.last() is some(last) and last.mast == stay.mast and last.until == stay.from {
+    stays[stays.size - 1].until = stay.until
+  } else {
+    stays.push(stay)
+  }
 }
 
 // Gives back the time that was charged at this mast during an outage, and returns how much that

@@ -14,9 +14,12 @@ test "a pass runs for exactly the time that was bought" {
 
 test "moving to another mast neither costs nor gains time" {
   var meter = running_meter()
-  meter.connect("mathare", 120)
-  meter.connect("mathare", 130)
-  expect meter.stays == [Stay { mast: "kibera", from: 100, until: 120 }]
+  for time in [120, 125, 130] { meter.connect("mathare", time) }
+
+  expect meter.stays == [
+    Stay { mast: "kibera", from: 100, until: 120 },
+    Stay { mast: "mathare", from: 120, until: 130 },
+  ]
   expect meter.ends_at() == some(160) and meter.is_running_at("mathare", 130)
 }
 
