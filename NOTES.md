@@ -37,8 +37,8 @@ SPEC.md is silent on these. Each has the answer that the program gives today.
 6. Only my shop, or staff, can see, sell, pass on or cancel the sheets that it holds, and only staff
    can read their codes.
 7. A slip in typing my code never spends someone else's.
-8. Having my code doesn't tell anyone which device I use, or which mast I'm at, apart from what an
-   outage's repayment or my pass's last move shows.
+8. Having my code doesn't tell anyone which device I use, or which mast I'm at, over any number of
+   requests, apart from what an outage's repayment shows.
 9. A pass gets no time but what was bought, and what an outage on record took from it.
 10. The records are true and final: each move of a sheet is on its trail, each sale is credited to the
     shop that held it, and each canceled code has that shop's theft report behind it.
@@ -79,3 +79,6 @@ SPEC.md is silent on these. Each has the answer that the program gives today.
   entries, inquiries and outages aren't. A pass that was saved with no count of moves starts at 0.
 - After 5,000 moves, a running pass's code gets 409 `too_many_moves` everywhere, and the pass goes on
   working where it is. A paused pass can be resumed however many moves it has made.
+- Once 70% of the server's memory is used, a running pass's code gets 507 everywhere, to keep rule 8. The
+  pass goes on working where it is. Other writes that add data, such as starting or resuming a pass, get
+  507 from about 75%.

@@ -2,6 +2,7 @@
 // in a body, to keep it out of addresses and logs.
 import error
 import json { Json }
+import server/config
 import server/http { Anyone, NoLimit, Request, Response }
 import server/rate
 import server/rules
@@ -139,8 +140,17 @@ fn enter_code(_: Anyone<NoLimit>, request: Request, wanted: Connection) -> Respo
   // A code never changes its voucher, so it's safe to look it up before the change.
   id = find_voucher(database.state(), wanted.code)
   rate.enforce(connections, "{id.0}/{id.1}")
+  has_room = config.has_memory_for_growth()
   database.write(request, rules.no_caller(), (state, tx) => {
+    was_running = state.passes.get(id)?.meter.mast is not none
     connect(edit state, id, wanted.device.lower_ascii(), wanted.mast, tx.now)
+
+    // A full store refuses only the entries that add data, which would tell where the pass was. So
+    // they're all refused a little sooner.
+    if was_running and not has_room {
+      fail error.new(507, "there's no room to save it", code: "memory")
+    }
+
     http.json_of(200, view(state, id, tx.now))
   })
 }
