@@ -1,30 +1,9 @@
 # Notes
 
 ## Open questions
-SPEC.md is silent on these. Each has the answer that the program gives today.
-- **Can a code be activated if its shop never recorded the sale?** Yes, and that records the sale, so
-  a later theft report leaves it alone. A forgetful shop then costs its customer nothing, but a thief
-  keeps any code that they activate before the report.
-- **What of a code that was sold, but neither recorded nor activated before a theft report?** It's
-  canceled with the rest, since nothing tells it from a stolen one. The shop has to replace it.
-- **When does an expired pass get to use its repaid time?** When its customer next enters the code.
-  The time waits until then, and never lapses. Moving an end that's already past would repay nothing.
-- **What happens when a second device enters a running code?** The pass moves there, and the first
-  device loses it. Refusing would lock out someone whose phone was lost or changed its address.
-- **Is an outage repaid while it's still going on?** No, only once its end is reported. That may turn
-  out to be earlier than now, and repaid time is never taken back, even after a mistaken report.
-- **May a repayment show where a pass was?** Yes. A code shows how much it was repaid, and a report how
-  many passes it extended. So someone who has a code, and knows of an outage or can report one, can
-  tell whether the pass was at that mast.
-- **Does a customer come before someone else who has their code?** No. Either can move the pass, and use
-  up its 120 entries for the hour. The alternative is to let staff replace a code.
-- **Is a sale or a handover undone if a thief made it with the shop's login?** No, so those codes escape
-  the report. The alternative is a report that gives the time of the theft, which would break rule 4.
-- **Is time given back if the server's clock was wrongly set ahead?** No. An outage that's reported
-  meanwhile charges the passes that it extends up to the wrong time, so one can lose all that it had left.
-  Reporting an outage for that stretch, once it's really past, repays them.
-- **Is 5,000 records a day enough for any shop or technician?** It's assumed to be (rule 11). Staff have
-  no limit, and can act for one who reaches it.
+- **Should other writes refuse what they don't read, as a theft report does?** They don't today. Each
+  ignores a query, and one that takes no body ignores that too. So ending an outage with `{}` and
+  `?until=…` ends it now, and repays up to now, for good.
 
 ## Rules that must always hold
 1. I get all the time that I paid for: each minute that an outage took comes back, even if my pass
@@ -49,6 +28,19 @@ SPEC.md is silent on these. Each has the answer that the program gives today.
 13. I can disable any account that I can create.
 
 ## Other rules
+- Activating a code records its sale, even if a thief does it before the report. A code that's neither
+  recorded as sold nor activated is canceled by a theft report, and the shop has to replace it.
+- A sale or a handover that a thief makes with a shop's login isn't undone.
+- Whoever has a code counts as its customer. A second device that enters it takes over the pass.
+- An expired pass's repaid time waits until its code is next entered, and never lapses.
+- An outage is repaid only when its end is reported. Repaid time is never taken back, even after a
+  mistaken report.
+- A repayment may show where a pass was, since a code shows how much it was repaid, and a report how many
+  passes it extended.
+- An outage report with both times in a mistyped past year is accepted, and shows that it extended no
+  passes, unless some were running there then.
+- Time that's charged while the server's clock is wrongly ahead is put right by reporting an outage for
+  that stretch, once it's really past.
 - A pass runs by the clock from when its code is first entered, whether or not it's in use. An unused
   voucher never expires.
 - A pass is at the mast where its code was last entered, and works only there. So naming a mast that's
@@ -73,7 +65,8 @@ SPEC.md is silent on these. Each has the answer that the program gives today.
 - An outage can't be in the future, and one report covers at most 90 days. To withdraw a false alarm
   that has no end yet, end it at its own start.
 - The daily allowance goes by the UTC day, and a record past it gets 429 `daily_limit`. It never stops a
-  theft report that cancels something, or the end of an outage.
+  theft report that cancels something, or the end of an outage. 5,000 a day is enough, and staff, who have
+  no limit, can act for an account that reaches it.
 - A code can be entered 120 times an hour.
 - Every accepted entry of a code is a move, including the first, at any mast and on any device. Refused
   entries, inquiries and outages aren't. A pass that was saved with no count of moves starts at 0.

@@ -20,7 +20,7 @@ pub fn add_routes(edit router: http.Router<Text>) {
   router.read("GET /masts/:mast/outages", list)
 }
 
-// Repaid time is never taken back, so this also catches a report whose year is mistyped.
+// Repaid time is never taken back, so this also catches a start whose year is mistyped.
 const longest_outage = 90 * 24 * 60 * 60
 
 fn checked_period(from: Time, until: Time, now: Time) -> Period {

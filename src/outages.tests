@@ -78,6 +78,17 @@ test "an outage needs a technician, a known mast and a period in the past" {
   })
 }
 
+test "an outage in a mistyped year is accepted, and shows that it extended no passes" {
+  with_server(() => {
+    town = set_up()
+    (_, began) = start_pass(town)
+    wait(10m)
+    last_year = began - 365 * day
+    reply = report_outage(town.technician.client, last_year, last_year + 5m)
+    expect reply.status() == 201 and reply.int_at("passes_extended") == 0
+  })
+}
+
 test "an outage that's still going on is repaid once, when its end is reported" {
   with_server(() => {
     town = set_up()
