@@ -72,8 +72,8 @@ and what time it is. They don't rule out a panic, which fails its request and sa
 except the first two. They say nothing of rows that were saved before a rule was added.
 - The change that ends an outage gives every pass, expired or not, one second for each second of the
   outage that it was charged for at that mast. Those seconds stop being charged, so an overlapping
-  report can't repay them again. The pass keeps its other charges, its device and the mast where it's
-  running. Its repaid total and the outage's two counts match what was given back.
+  report can't repay them again. The pass keeps its other charges, its device, its count of moves and
+  the mast where it's running. Its repaid total and the outage's two counts match what was given back.
 - No other change repays anything, or alters when and where a pass has run.
 - A pass is for a sold voucher, and starts with its sheet's minutes. No change removes it, takes time
   from it, or gives it time that isn't on an outage's record.
@@ -94,7 +94,9 @@ except the first two. They say nothing of rows that were saved before a rule was
 - A voucher lets on only the one device that it's saved with, at the mast where it's running.
 - Activating a voucher is refused only for an unknown mast, a theft before its sale, or a pass that's
   out of time or of moves. Otherwise it runs on that device at that mast, and no other pass changes.
-  The route also refuses a code that's entered too often, or when the register is full.
+  The route also refuses a code that's entered too often in an hour, or when the register is nearly full.
+- Each accepted entry of a code is one move, and a refused one leaves its pass as it was. A pass is out
+  of moves only while it's running and has made at least 5,000.
 - An outage's period is accepted, however late, if it's in the past and at most 90 days long.
 - A theft report leaves every sold voucher sold, and changes no other shop's vouchers.
 - No route gives an account a role as high as its caller's.
@@ -105,9 +107,10 @@ except the first two. They say nothing of rows that were saved before a rule was
 **Of secrets**
 - Only the printout reads the saved codes, and only for staff. Only a customer's two routes look one up.
   That's the limit for code outside src/state.stet and its parts, which alone can reach the table.
-- A pass's device and masts make no difference to the reply or the refusal that a code gets
-  (src/privacy.stet). That's for one request, and says nothing of how long it takes. A code does show
-  its time left and repaid, and whether it has reached the limit on moves, which can give a mast away.
+- Over any number of entries and inquiries, whatever the clock does, each gets the same reply or refusal
+  as it would if the passes had been on other devices and at other masts (src/privacy.stet). A code does
+  show its pass's time left and repaid, and whether it's out of moves. The proof leaves out outages
+  between the requests, the hourly limit, a register that's nearly full, and how long a reply takes.
 
 ## What's only tested
 - That each route passes on what it was sent, and reports the answer. A model that lives through each
@@ -116,11 +119,13 @@ except the first two. They say nothing of rows that were saved before a rule was
 - That a gateway finds a device's pass, that a printed code finds its voucher, that a code with a
   character left out or doubled is refused, and a theft report's count of canceled vouchers.
 - That each character of a new code is random, and that only entering its code changes a pass's device.
-- That a theft report with any other body, or with a query, is refused, and then cancels nothing.
+- That a theft report with a query, or a body other than `{}`, is refused, and then cancels nothing.
 - Who may call each route, and manage an account. That includes that each lower role can be created,
   and then disabled by its creator.
 - That no route tells a code to anyone but staff, or a pass's device or mast to a shop, a technician or
-  whoever has its code. NOTES.md has the exceptions, which are a repayment and a pass's last move.
+  whoever has its code. The exception is what a repayment shows (NOTES.md).
+- That a register that's short of memory or disk refuses a running pass's code alike at every mast
+  (test/full_register.stet has the test of memory). One that fills up while an entry waits may not.
 - That each rule which is checked at a change refuses a bad one.
 - That an outage at a mast with 150,000 passes fits in one change (test/busy_mast.stet).
 - Requests that race, and that an acknowledged write survives a crash or a power failure.
