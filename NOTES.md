@@ -1,9 +1,11 @@
 # Notes
 
 ## Open questions
-- **Should other writes refuse what they don't read, as a theft report does?** They don't today. Each
-  ignores a query, and one that takes no body ignores that too. So ending an outage with `{}` and
-  `?until=…` ends it now, and repays up to now, for good.
+- **How should a mistyped price be put right?** A price and a statement never change, so every sale from
+  that sheet is billed at the wrong price. Staff can offset too high a bill with a made-up payment, which
+  then counts as `paid`. Nothing makes up for too low a bill.
+- **Should a shop pay for the vouchers that a thief activates before its report?** It does today, since
+  each is a sale that's credited to it.
 
 ## Rules that must always hold
 1. I get all the time that I paid for: each minute that an outage took comes back, even if my pass
@@ -26,6 +28,12 @@
 12. A theft report that's refused cancels nothing, and one that asks for less than the whole stock is
     refused.
 13. I can disable any account that I can create.
+14. Each sale is billed once and only once, to the shop that's credited with it, at its sheet's price and
+    commission. An unsold or canceled voucher is never billed.
+15. My shop owes exactly what's due on its statements, less its payments that aren't voided, and no
+    receipt counts twice.
+16. A price or a statement never changes, and no other shop sees my statements, payments or balance.
+17. A signed-in write with a query changes nothing. Nor does one that takes no body, if it has any but `{}`.
 
 ## Other rules
 - Activating a code records its sale, even if a thief does it before the report. A code that's neither
@@ -53,8 +61,10 @@
 - A handover takes effect at once, without the other shop's consent. A disabled shop can't be given a
   sheet, and a sheet that a theft report covered can't be passed on.
 - A theft report covers every sheet that the shop holds at that moment, and can't be withdrawn.
-- A theft report with a query, or any body but an empty JSON object, gets 400, whatever its content type.
-  The refusals for who is calling, a body over 64 KiB and a reused idempotency key come before that.
+- A write that rule 17 refuses gets 400, whatever its content type. A `?` with nothing after it isn't a
+  query. The refusals for who is calling, a body over 64 KiB and a reused idempotency key come before that,
+  except on the routes for accounts, where only those for the caller's own role and the body's size do.
+- A customer's idempotency key is ignored, so an entry that's sent again is another move.
 - Recording a sale again changes nothing, and the first shop keeps the credit.
 - Staff can't disable or reset another staff account, but an admin can. Staff choose an account's first
   password and can reset it, so they could act under its name. An account stays when its creator is
@@ -72,6 +82,13 @@
   entries, inquiries and outages aren't. A pass that was saved with no count of moves starts at 0.
 - After 5,000 moves, a running pass's code gets 409 `too_many_moves` everywhere, and the pass goes on
   working where it is. A paused pass can be resumed however many moves it has made.
+- A shop is billed for its sales from a sheet that's priced after it passed the sheet on. Its lines show
+  only its own sales.
+- A sale at a price of 0 is billed like any other, so a statement can be made while `unbilled` is 0.
+- An unpriced sheet's replies leave out `price` and `commission`. A null for either counts as left out.
+- A payment's reference is shown as it was typed. `voided_by` is whoever voided it first.
+- `stock` includes unpriced sheets, and leaves out canceled vouchers.
+- The order of names in `GET /balances` ignores case.
 - Once 70% of the server's memory is used, a running pass's code gets 507 everywhere, to keep rule 8. The
   pass goes on working where it is. Other writes that add data, such as starting or resuming a pass, get
   507 from about 75%.
