@@ -7,6 +7,7 @@ import server/http { Anyone, Created, NoLimit, Reply, Request, Response, SignedI
 import server/members { Member }
 import server/verbs { Verbs }
 import ./access { Role }
+import ./inputs
 import ./state { database }
 
 pub fn add_routes(edit router: http.Router<Text>) {
@@ -31,12 +32,14 @@ fn log_in(_: Anyone<NoLimit>, request: Request) -> Response {
 }
 
 fn log_out(caller: SignedIn<Text>, request: Request) -> Response {
+  inputs.require_no_query_or_body(request)
   members.log_out(request, caller, database)
 }
 
 data PasswordChange is Json { old_password: account.Password, password: account.Password }
 
 fn change_password(caller: SignedIn<Text>, request: Request, change: PasswordChange) -> Response {
+  inputs.require_no_query(request)
   members.new_password(
     request,
     caller,
@@ -66,6 +69,7 @@ fn add(staff: Staff<Text>, request: Request, new: NewAccount) -> Response {
   claim before members.set_role(_, _, rank, _, _) { rank < staff.role }
 
   access.require_above(new.role, staff.role)
+  inputs.require_no_query(request)
   hash = members.hash_password(new.password, database)
   database.write(request, staff, (_, tx) => {
     added = members.add_account(edit tx, new.name, hash, database)
@@ -77,6 +81,7 @@ fn add(staff: Staff<Text>, request: Request, new: NewAccount) -> Response {
 data NewPassword is Json { password: Text }
 
 fn reset_password(staff: Staff<Text>, request: Request, id: Str, new: NewPassword) -> Response {
+  inputs.require_no_query(request)
   hash = members.hash_password(new.password, database)
   database.write(request, staff, (_, tx) => {
     members.set_password(edit tx, id, hash, members.as_staff(staff), database)
@@ -85,6 +90,7 @@ fn reset_password(staff: Staff<Text>, request: Request, id: Str, new: NewPasswor
 }
 
 fn disable(staff: Staff<Text>, request: Request, id: Str) -> Response {
+  inputs.require_no_query_or_body(request)
   database.write(request, staff, (_, tx) => {
     members.disable(edit tx, id, members.as_staff(staff), database)
     http.empty(204)
@@ -92,6 +98,7 @@ fn disable(staff: Staff<Text>, request: Request, id: Str) -> Response {
 }
 
 fn enable(staff: Staff<Text>, request: Request, id: Str) -> Response {
+  inputs.require_no_query_or_body(request)
   database.write(request, staff, (_, tx) => {
     members.enable(edit tx, id, members.as_staff(staff), database)
     http.empty(204)

@@ -5,6 +5,7 @@ import server/http { Created, Reply, Request, Response, SignedIn }
 import server/verbs { Verbs }
 import ./access
 import ./accounts
+import ./inputs
 import ./paging { Wanted }
 import ./sheets
 import ./state { authorship, database, Handover }
@@ -26,6 +27,7 @@ data NewHandover is Json { to: Text }
 fn hand_over(caller: SignedIn<Text>, request: Request, id: Str, new: NewHandover) -> Response {
   database.write(request, caller, (state, tx) => {
     var sheet = sheets.find(state, id, tx.user_id, tx.role)
+    inputs.require_no_query(request)
     if sheet.theft is not none {
       fail error.conflict("this sheet was reported stolen", code: "stolen")
     }

@@ -3,6 +3,7 @@ import error
 import json { Json }
 import server/http { Created, Reply, Request, Response, SignedIn, Staff }
 import server/verbs { Verbs }
+import ./inputs
 import ./paging { Wanted }
 import ./state { database, Mast, MastId, Place }
 
@@ -16,6 +17,7 @@ data NewMast is Json { id: MastId, place: Place }
 
 fn add(staff: Staff<Text>, request: Request, new: NewMast) -> Response {
   database.write(request, staff, (state, _) => {
+    inputs.require_no_query(request)
     if state.masts.has(new.id) { fail error.conflict("a mast has that id", code: "taken") }
     state.masts.insert(new.id, Mast { place: new.place })
     Created(MastView { id: new.id, place: new.place }).respond()

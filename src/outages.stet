@@ -6,6 +6,7 @@ import server/http { Created, Reply, Request, Response, SignedIn }
 import server/saved_state { Tx }
 import server/verbs { Verbs }
 import ./access
+import ./inputs
 import ./meter { Period, Time }
 import ./paging { Wanted }
 import ./state { authorship, database, day_of, is_made_good, Outage, OutageEnd, State, VoucherId }
@@ -147,6 +148,7 @@ fn report(caller: SignedIn<Text>, request: Request, mast: Str, new: NewOutage) -
   database.write(request, caller, (state, tx) => {
     access.require_technician_or_staff(tx.role)
     if not state.masts.has(mast) { fail error.not_found() }
+    inputs.require_no_query(request)
 
     id = tx.new_id()
     var outage = Outage { from: new.from.seconds(), reported_by: tx.user_id, reported_at: tx.now }
@@ -176,6 +178,7 @@ fn report_end(
   database.write(request, caller, (state, tx) => {
     access.require_technician_or_staff(tx.role)
     var outage = error.found(state.outages.get((mast, id)))
+    inputs.require_no_query(request)
     if outage.end is not none {
       fail error.conflict("this outage has already ended", code: "ended")
     }

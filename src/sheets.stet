@@ -5,6 +5,7 @@ import server/http { Created, Reply, Request, Response, SignedIn, Staff }
 import server/verbs { Verbs }
 import ./access { Role }
 import ./accounts
+import ./inputs
 import ./paging { Wanted }
 import ./state { database, Minutes, Sheet, SheetSize, State }
 
@@ -47,6 +48,7 @@ data NewSheet is Json { shop: Text, minutes: Minutes, size: SheetSize }
 fn issue(staff: Staff<Text>, request: Request, new: NewSheet) -> Response {
   database.write(request, staff, (state, tx) => {
     access.require_staff(tx.role)  // A proof of the rules doesn't see the handler's `Staff`.
+    inputs.require_no_query(request)
     accounts.require_open_shop(tx.members, new.shop)
     id = tx.new_id()
     sheet = Sheet { minutes: new.minutes, size: new.size, issued_at: tx.now, holder: new.shop }

@@ -1,10 +1,10 @@
 // A shop's report of a theft, which cancels the unsold vouchers that it holds.
-import error
 import json { Json }
 import server/http { Created, Reply, Request, Response, SignedIn }
 import server/verbs { Verbs }
 import ./access
 import ./accounts
+import ./inputs
 import ./paging { Wanted }
 import ./state { authorship, database, State, Theft }
 
@@ -63,25 +63,11 @@ fn view(id: Str, theft: Theft) -> TheftView {
   TheftView { id, canceled: theft.canceled, reported_by: theft.reported_by, at: theft.at }
 }
 
-data WholeStock is Json {}
-
-// A report can't be undone, and one that says anything at all may be meant for only some sheets.
-fn require_whole_stock(request: Request, body: [u8]) {
-  (_, query) = request.target().cut('?')
-  error.check(query is none | some(""), "a theft report covers the whole stock, and takes no query")
-  if body.is_empty() { return }
-  _ = json.decode_strict<WholeStock>(body) catch _ {
-    fail error.bad_request(
-      "a theft report covers the whole stock, so send no body or an empty object"
-    )
-  }
-}
-
-fn report(caller: SignedIn<Text>, request: Request, shop: Str, body: http.Body) -> Response {
+fn report(caller: SignedIn<Text>, request: Request, shop: Str) -> Response {
   database.write(request, caller, (state, tx) => {
     access.require_acts_for(shop, tx.user_id, tx.role)
     accounts.require_shop(tx.members, shop)
-    require_whole_stock(request, body.bytes)
+    inputs.require_no_query_or_body(request)  // Either may be meant to name some sheets.
     tx.allow_when_full()
 
     id = tx.new_id()

@@ -3,6 +3,7 @@ import error
 import json { Json }
 import server/http { Request, Response, SignedIn }
 import server/verbs { Verbs }
+import ./inputs
 import ./sheets
 import ./state { database, Sale, Sheet, State, Status, VoucherId }
 
@@ -41,6 +42,7 @@ fn sell(caller: SignedIn<Text>, request: Request, id: Str, number: Int) -> Respo
   database.write(request, caller, (state, tx) => {
     sheet = sheets.find(state, id, tx.user_id, tx.role)
     if not (1 <= number <= sheet.size) { fail error.not_found() }
+    inputs.require_no_query_or_body(request)
     record_sale(edit state, (id, number), sheet, tx.now)
     http.json_of(200, view(state, (id, number)))
   })
