@@ -52,12 +52,8 @@ pub fn main() {
   port = settings.port("PORT") else 8080
   http_config = http.Config { max_body: 65_536, staff_role: Role.staff.rank }
 
-  // An outage's repayment is one change, however many passes it reaches. A limit on customers'
-  // keys would refuse some of their entries before `passes.enter_code` refuses them all alike.
-  store_options = saved_state.Options {
-    max_change_bytes: system.no_limit,
-    max_anonymous_idempotency_keys: system.no_limit,
-  }
+  // An outage's repayment is one change, however many passes it reaches.
+  store_options = saved_state.Options { max_change_bytes: system.no_limit }
 
   // Check the settings first, since opening the data may upgrade it, and that can't be undone.
   http_config.validate(host)

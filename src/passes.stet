@@ -141,7 +141,10 @@ fn enter_code(_: Anyone<NoLimit>, request: Request, wanted: Connection) -> Respo
   id = find_voucher(database.state(), wanted.code)
   rate.enforce(connections, "{id.0}/{id.1}")
   has_room = config.has_memory_for_growth()
-  database.write(request, rules.no_caller(), (state, tx) => {
+
+  // Saved keys would fill memory, and the store's limit on them refuses only some guesses at a
+  // mast.
+  database.write(request, rules.no_caller().ignore_idempotency_key(), (state, tx) => {
     was_running = state.passes.get(id)?.meter.mast is not none
     connect(edit state, id, wanted.device.lower_ascii(), wanted.mast, tx.now)
 

@@ -1,6 +1,6 @@
 import json
 import tasks
-import server/scenarios { Reply, day, kill, move_clock, set_disk_fault, start, wait }
+import server/scenarios { Reply, day, kill, move_clock, set_disk_fault, start, stored_rows, wait }
 import ./state { Mast, Sheet }
 import ./scenes {
   Town, add_mast, code_on, enter, inquire, is_online, new_code, new_sheet, report_outage,
@@ -197,5 +197,23 @@ test "a full disk gives one answer to every guess at the mast and the device" wi
         expect enter(code, device, mast).status() == 507
       }
     }
+  })
+}
+
+test "a customer's idempotency key is ignored, and isn't saved" with scenarios {
+  with_server(() => {
+    town = set_up()
+    code = new_code(town)
+    expect enter(code).status() == 200
+    rows = stored_rows().size
+
+    client = if each(true, false) { town.ann.client } else { scenarios.anonymous() }
+    for (key, mast) in [("a", "mathare"), ("a", "kibera"), ("b", "kibera"), ("a", "mathare")] {
+      body = json.object().put("code", code).put("device", "phone").put("mast", mast).finish()
+      expect client.with_header("idempotency-key", key).post("/pass/connect", body).status() == 200
+      expect is_online(town.staff, "phone", mast)
+    }
+
+    expect stored_rows().size == rows
   })
 }

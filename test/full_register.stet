@@ -83,7 +83,7 @@ fn main() {
   hidden = codes[100]
   if not enter(api, hidden, masts[1], has_key: false) { panic("the pass didn't start") }
 
-  // The store can run out of room sooner for requests with keys, once it has this many.
+  // If the store saved this many keys, it would run out of room sooner for requests that have one.
   _ = tasks.map(codes[..100], max_tasks: 16, code => {
     for _ in 0..=100 {
       if not enter(api, code, masts[0], has_key: true) { panic("an entry was refused early") }
