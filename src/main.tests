@@ -5,8 +5,9 @@ import server/access_test { Customer }
 import server/request_search
 import server/scenarios { Reply, TestClient, power_loss, start, wait }
 import ./scenes {
-  add_account, add_mast, code_on, enter, inquire, is_online, new_sheet, pass_on, report_outage,
-  report_theft, sell, set_up, signed_in, start_pass, statuses, with_server,
+  add_account, add_mast, code_on, enter, inquire, is_online, new_sheet, pass_on, price_sheet,
+  priced_sheet, report_outage, report_theft, sell, set_up, signed_in, start_pass, statuses,
+  with_server,
 }
 
 with scenarios
@@ -24,7 +25,7 @@ fn set_up_shop(name: Str) -> Customer {
   gateway = add_account(staff, "{name}_gateway", "gateway").client
   town = scenes.Town { staff, ann: shop, bo: other, technician }
 
-  _ = new_sheet(town, shop, size: 1)
+  _ = priced_sheet(town, shop, 1000, 100, size: 1)
   _ = report_theft(shop.client, shop)
   sheet = new_sheet(town, other)
   _ = pass_on(other.client, sheet, shop)
@@ -38,11 +39,14 @@ fn set_up_shop(name: Str) -> Customer {
   wait(2s)
   _ = report_outage(technician.client, began, began + 1s, mast)
   _ = technician.client.post("/masts/{mast}/outages", json.object().put("from", "{began}").finish())
+
+  _ = price_sheet(staff, sheet, 2000, 200)
   Customer {
     people: [shop.client, other.client],
     staff: [staff, technician.client, gateway],
     staff_only: [
       "/accounts/*", "POST /masts", "/masts/:mast/*", "POST /sheets", "/sheets/:id/codes",
+      "/sheets/:id/price",
     ],
     refused: [
       (

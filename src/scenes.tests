@@ -48,6 +48,17 @@ pub fn new_sheet(town: Town, shop: Account, minutes: Int = 60, size: Int = 3) ->
   town.staff.post("/sheets", body).text_at("id")
 }
 
+pub fn priced_sheet(town: Town, shop: Account, price: Int, commission: Int, size: Int = 3) -> Text {
+  body = json.object().put("shop", shop.id).put("minutes", 60).put("size", size)
+  town.staff.post("/sheets", body.put("price", price).put("commission", commission).finish())
+    .text_at("id")
+}
+
+pub fn price_sheet(client: TestClient, sheet: Str, price: Int, commission: Int) -> Reply {
+  body = json.object().put("price", price).put("commission", commission).finish()
+  client.put("/sheets/{sheet}/price", body)
+}
+
 pub fn code_on(town: Town, sheet: Str, number: Int) -> Text {
   town.staff.get("/sheets/{sheet}/codes").text_at("vouchers.{number - 1}.code")
 }

@@ -1,4 +1,4 @@
-// Issuing sheets of vouchers, and finding which shop holds them.
+// Issuing and pricing sheets of vouchers, and finding which shop holds them.
 import error
 import json { Json }
 import server/http { Created, Reply, Request, Response, SignedIn, Staff }
@@ -7,10 +7,11 @@ import ./access { Role }
 import ./accounts
 import ./inputs
 import ./paging { Wanted }
-import ./state { database, Minutes, Sheet, SheetSize, State }
+import ./state { database, Minutes, Price, Pricing, Sheet, SheetSize, State }
 
 pub fn add_routes(edit router: http.Router<Text>) {
   router.write("POST /sheets", issue)
+  router.write("PUT /sheets/:id/price", set_price)
   router.read("GET /sheets/:id", show)
   router.read("GET /sheets/:id/codes", print)
   router.read("GET /shops/:shop/sheets", list)
@@ -35,14 +36,34 @@ data SheetView is Json {
   size: Int,
   issued_at: Moment,
   theft: Text?,
+  price: Int?,
+  commission: Int?,
 }
 
 fn view(id: Str, sheet: Sheet) -> SheetView {
-  Sheet { holder, minutes, size, issued_at, theft } = sheet
-  SheetView { id, shop: holder, minutes, size, issued_at, theft }
+  Sheet { holder, minutes, size, issued_at, theft, pricing } = sheet
+  (price, commission) = (pricing?.price, pricing?.commission)
+  SheetView { id, shop: holder, minutes, size, issued_at, theft, price, commission }
 }
 
-data NewSheet is Json { shop: Text, minutes: Minutes, size: SheetSize }
+fn checked_pricing(price: Price, sent_commission: Price?) -> Pricing {
+  commission = sent_commission else 0
+  error.check(commission <= price, "a commission can't be more than the price")
+  Pricing { price, commission }
+}
+
+data NewSheet is Json {
+  shop: Text,
+  minutes: Minutes,
+  size: SheetSize,
+  price: Price?,
+  commission: Price?,
+}
+
+fn NewSheet.pricing(self) -> Pricing? {
+  error.check(@price is not none or @commission is none, "a commission needs a price")
+  checked_pricing(try @price, @commission)
+}
 
 // The reply has no codes, since replies are stored in case a request is repeated.
 fn issue(staff: Staff<Text>, request: Request, new: NewSheet) -> Response {
@@ -51,11 +72,36 @@ fn issue(staff: Staff<Text>, request: Request, new: NewSheet) -> Response {
     inputs.require_no_query(request)
     accounts.require_open_shop(tx.members, new.shop)
     id = tx.new_id()
-    sheet = Sheet { minutes: new.minutes, size: new.size, issued_at: tx.now, holder: new.shop }
+    sheet = Sheet {
+      minutes: new.minutes,
+      size: new.size,
+      issued_at: tx.now,
+      holder: new.shop,
+      pricing: new.pricing(),
+    }
+
     state.sheets.insert(id, sheet)
     for number in 1..=new.size { state.add_code((id, number)) }
 
     Created(view(id, sheet)).respond()
+  })
+}
+
+data NewPrice is Json { price: Price, commission: Price? }
+
+fn set_price(staff: Staff<Text>, request: Request, id: Str, new: NewPrice) -> Response {
+  pricing = checked_pricing(new.price, new.commission)
+  database.write(request, staff, (state, tx) => {
+    access.require_staff(tx.role)
+    var sheet = find(state, id, tx.user_id, tx.role)
+    inputs.require_no_query(request)
+    if sheet.pricing is not none {
+      fail error.conflict("this sheet already has a price", code: "priced")
+    }
+
+    sheet.pricing = pricing
+    state.sheets.put(id, sheet)
+    http.json_of(200, view(id, sheet))
   })
 }
 
@@ -64,7 +110,7 @@ fn show(caller: SignedIn<Text>, request: Request, id: Str) -> SheetView {
 }
 
 data PrintedVoucher is Json { number: Int, code: Text }
-data Printout is Json { sheet: Text, minutes: Int, vouchers: List<PrintedVoucher> }
+data Printout is Json { sheet: Text, minutes: Int, price: Int?, vouchers: List<PrintedVoucher> }
 
 // This is the only reply that has codes in it. Otherwise a shop could keep those of a sheet that it
 // passes on.
@@ -73,7 +119,7 @@ fn print(staff: Staff<Text>, request: Request, id: Str) -> Printout {
     sheet = find(state, id, staff.id, staff.role)
     vouchers =
       state.codes_on(id, staff.role).map(((number, code)) => PrintedVoucher { number, code })
-    Printout { sheet: id, minutes: sheet.minutes, vouchers }
+    Printout { sheet: id, minutes: sheet.minutes, price: sheet.pricing?.price, vouchers }
   })
 }
 

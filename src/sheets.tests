@@ -1,6 +1,9 @@
 import server/scenarios
 import ./codes
-import ./scenes { code_on, new_sheet, set_up, with_server }
+import ./scenes {
+  code_on, new_sheet, pass_on, price_sheet, priced_sheet, report_theft, sell, set_up, statuses,
+  with_server,
+}
 
 with scenarios
 
@@ -54,5 +57,77 @@ test "a shop's sheets come in pages" {
     second = town.ann.client.get("{path}&from={first.text_at("next")}")
     expect first.text_at("sheets.0.id") == ids[0] and second.text_at("sheets.0.id") == ids[2]
     expect not second.contains("next\"")
+  })
+}
+
+test "a sheet shows its price and commission, and its printout only the price" {
+  with_server(() => {
+    town = set_up()
+    id = priced_sheet(town, town.ann, 2000, 200)
+    sheet = town.ann.client.get("/sheets/{id}")
+    expect sheet.int_at("price") == 2000 and sheet.int_at("commission") == 200
+    expect town.ann.client.get("/shops/{town.ann.id}/sheets").json_at("sheets.0") == sheet.body
+    printout = town.staff.get("/sheets/{id}/codes")
+    expect printout.int_at("price") == 2000 and not printout.contains("commission")
+    expect price_sheet(town.staff, id, 2000, 200).text_at("error") == "priced"
+
+    unpriced = new_sheet(town, town.ann)
+    for path in ["/sheets/{unpriced}", "/sheets/{unpriced}/codes"] {
+      expect ["price", "commission"].all(field => not town.staff.get(path).contains(field))
+    }
+  })
+}
+
+test "only staff price a sheet, and only once, even after a sale, a handover and a theft" {
+  with_server(() => {
+    town = set_up()
+    id = new_sheet(town, town.ann)
+    expect sell(town.ann, id, 1).status() == 200
+    expect pass_on(town.ann.client, id, town.bo).status() == 201
+    expect report_theft(town.bo.client, town.bo).int_at("canceled") == 2
+    for other in [town.ann, town.bo, town.technician] {
+      expect price_sheet(other.client, id, 1, 1).status() == 403
+    }
+
+    price = each(0, 5000)
+    priced = price_sheet(town.staff, id, price, price / 10)
+    expect priced.status() == 200 and priced.int_at("price") == price
+    again = price_sheet(town.staff, id, 100, 0)
+    expect again.status() == 409 and again.text_at("error") == "priced"
+    expect town.bo.client.get("/sheets/{id}").body == priced.body
+    expect statuses(town, id) == "sold canceled canceled"
+    expect price_sheet(town.staff, "missing", 100, 0).status() == 404
+  })
+}
+
+test "a price is in range, and a commission is part of it" {
+  with_server(() => {
+    town = set_up()
+    cases: List<(Text, (Int, Int)?)> = [
+      (`"price":0`, (0, 0)),
+      (`"price":100`, (100, 0)),
+      (`"price":100,"commission":null`, (100, 0)),
+      (`"price":10000000,"commission":10000000`, (10_000_000, 10_000_000)),
+      (`"price":100,"commission":101`, none),
+      (`"price":100,"commission":-1`, none),
+      (`"commission":10`, none),
+      (`"price":null,"commission":0`, none),
+      (`"price":-1`, none),
+      (`"price":1.5`, none),
+      (`"price":10000001`, none),
+    ]
+    terms = `"minutes":1,"size":1,"shop":` + json.quote(town.ann.id)
+    for (fields, expected) in cases {
+      for reply in [
+        town.staff.post("/sheets", "\{{terms},{fields}}"),
+        town.staff.put("/sheets/{new_sheet(town, town.ann)}/price", "\{{fields}}"),
+      ] {
+        if expected is none {
+          expect reply.status() == 400
+        } else {
+          expect (reply.int_at("price"), reply.int_at("commission")) == expected
+        }
+      }
+    }
   })
 }

@@ -20,6 +20,10 @@ pub data Mast { place: Place }
 
 pub type Minutes = Int where 1 <= it <= 366 * 24 * 60
 pub type SheetSize = Int where 1 <= it <= 500
+pub type Price = Int where 0 <= it <= 10_000_000
+
+// Both are for one voucher. All money is in cents.
+pub data Pricing { price: Price, commission: Price } where commission <= price
 
 // A printed sheet of `size` vouchers, each worth `minutes`. `holder` is a shop's account, and
 // `theft` is the id of the report that the shop made while it held the sheet.
@@ -29,6 +33,7 @@ pub data Sheet {
   issued_at: Moment,
   holder: Text,
   theft: Text? = none,
+  pricing: Pricing? = none,
 }
 
 pub data SheetIndexes { holder: store.Index<Text> }

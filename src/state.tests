@@ -98,6 +98,28 @@ test "a sheet keeps its vouchers and their value" {
   expect by_staff(state => state.sheets.put("good", backdated)) == rule
 }
 
+const pricing = Pricing { price: 100, commission: 10 }
+
+fn set_pricing(edit state: State, id: Str, to: Pricing?) {
+  expect state.sheets.update(id, sheet => { sheet.pricing = to })
+}
+
+test "only staff price a sheet, even a stolen one" {
+  (role, id) = (each(access.Role.all), each("good", "stolen"))
+  broken = broken_by("ann", role, state => set_pricing(edit state, id, pricing))
+  expect broken == if role is :staff | :admin { none } else { some("only staff price a sheet") }
+}
+
+test "a sheet keeps its price and commission" {
+  var before = register()
+  id = each("good", "stolen")
+  set_pricing(edit before, id, pricing)
+  other: Pricing? =
+    each(none, Pricing { ..pricing, price: 99 }, Pricing { ..pricing, commission: 9 })
+  expect broken_from(before, "sam", :staff, state => set_pricing(edit state, id, other))
+    == "a sheet's terms are fixed"
+}
+
 fn pass_to_bo(edit state: State, record: Handover, place: Int = 1) {
   state.sheets.put("good", Sheet { ..new_sheet(), holder: "bo" })
   state.handovers.insert(("good", place), record)
@@ -178,6 +200,12 @@ test "a theft is final" {
   expect by_staff(state => state.sales.insert(("good", 3), sale())) is none
   expect by_staff(state => state.sales.insert(("stolen", 3), sale())) == rule
   expect by_staff(state => state.sheets.put("stolen", new_sheet())) == rule
+  priced_and_moved = by_staff(state => {
+    state.sheets.put("stolen", Sheet { ..new_sheet(), theft: "earlier", pricing, holder: "bo" })
+    state.handovers.insert(("stolen", 0), Handover { ..handover(), recorded_by: "sam" })
+  })
+
+  expect priced_and_moved == rule
 }
 
 fn mark_stolen(edit state: State, theft_id: Str) {

@@ -23,6 +23,8 @@ pub State is saved_state.Stored {
 
     kept = tx.keeps_rule("only staff issue a sheet", staff_issue(before, after, tx))
     proved require kept
+    kept = tx.keeps_rule("only staff price a sheet", staff_price(before, after, tx))
+    proved require kept
     kept = tx.keeps_rule("a sheet's terms are fixed", terms_are_fixed(before, after))
     proved require kept
     kept = tx.keeps_rule("only its shop or staff change a sheet", holder_changes(before, after, tx))
@@ -84,6 +86,12 @@ fn staff_issue(before: State, after: State, tx: Tx) -> Bool {
     or after.sheets.all_changes(before.sheets, (_, old_sheet, _) => old_sheet is not none)
 }
 
+fn staff_price(before: State, after: State, tx: Tx) -> Bool {
+  access.is_staff(tx.role) or after.sheets.all_changes(before.sheets, (_, old_sheet, sheet) => {
+    sheet?.pricing == old_sheet?.pricing
+  })
+}
+
 fn terms_are_fixed(before: State, after: State) -> Bool {
   after.sheets.all_changes(before.sheets, (_, old_sheet, sheet) => {
     known = old_sheet else return true
@@ -91,6 +99,7 @@ fn terms_are_fixed(before: State, after: State) -> Bool {
     saved.minutes == known.minutes
       and saved.size == known.size
       and saved.issued_at == known.issued_at
+      and (known.pricing is none or saved.pricing == known.pricing)
   })
 }
 
@@ -143,10 +152,14 @@ fn holder_sells(before: State, after: State, tx: Tx) -> Bool {
   })
 }
 
-// A stolen sheet stays as it is, and nothing more on it is sold.
+// A stolen sheet stays as it is, apart from being priced, and nothing more on it is sold.
 fn thefts_are_final(before: State, after: State) -> Bool {
-  after.sheets.all_old_rows(before.sheets, sheet => sheet.theft is none)
-    and after.sales.all_changes(before.sales, (id, _, _) => before.status(id) is :unsold)
+  sheets_stay = after.sheets.all_changes(before.sheets, (_, old_sheet, sheet) => {
+    known = old_sheet else return true
+    known.theft is none or sheet == Sheet { ..known, pricing: sheet?.pricing }
+  })
+
+  sheets_stay and after.sales.all_changes(before.sales, (id, _, _) => before.status(id) is :unsold)
 }
 
 // A sheet is marked only by a report that's being made now, for the shop that holds it.
@@ -154,6 +167,7 @@ fn marks_are_reported(before: State, after: State) -> Bool {
   after.sheets.all_changes(before.sheets, (_, old_sheet, sheet) => {
     saved = sheet else return true
     theft_id = saved.theft else return true
+    if old_sheet?.theft == theft_id { return true }
     old_sheet?.holder == saved.holder
       and after.thefts.has((saved.holder, theft_id))
       and not before.thefts.has((saved.holder, theft_id))
