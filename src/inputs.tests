@@ -47,6 +47,7 @@ fn every_write(town: Town) -> List<Write> {
     Write { route: "PUT /sheets/:id/vouchers/:number/sale", values: [sheet, "1"] },
     Write { route: "POST /sheets/:id/handovers", values: [sheet], body: `{"to":"` + bo + `"}` },
     Write { route: "POST /shops/:shop/thefts", values: [bo] },
+    Write { route: "POST /shops/:shop/statements", values: [ann] },
     Write {
       route: "POST /masts/:mast/outages",
       values: ["kibera"],

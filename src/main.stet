@@ -19,6 +19,7 @@ import ./thefts
 import ./passes
 import ./gateway
 import ./outages
+import ./statements
 import ./privacy
 import ./state { database }
 
@@ -39,6 +40,7 @@ fn add_routes(edit router: http.Router<Text>) {
   passes.add_routes(edit router)
   gateway.add_routes(edit router)
   outages.add_routes(edit router)
+  statements.add_routes(edit router)
   router.health("/healthz", () => true)
 }
 

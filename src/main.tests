@@ -5,7 +5,7 @@ import server/access_test { Customer }
 import server/request_search
 import server/scenarios { Reply, TestClient, power_loss, start, wait }
 import ./scenes {
-  add_account, add_mast, code_on, enter, inquire, is_online, new_sheet, pass_on, price_sheet,
+  add_account, add_mast, bill, code_on, enter, inquire, is_online, new_sheet, pass_on, price_sheet,
   priced_sheet, report_outage, report_theft, sell, set_up, signed_in, start_pass, statuses,
   with_server,
 }
@@ -41,12 +41,18 @@ fn set_up_shop(name: Str) -> Customer {
   _ = technician.client.post("/masts/{mast}/outages", json.object().put("from", "{began}").finish())
 
   _ = price_sheet(staff, sheet, 2000, 200)
+  _ = bill(staff, shop)
   Customer {
     people: [shop.client, other.client],
     staff: [staff, technician.client, gateway],
     staff_only: [
-      "/accounts/*", "POST /masts", "/masts/:mast/*", "POST /sheets", "/sheets/:id/codes",
+      "/accounts/*",
+      "POST /masts",
+      "/masts/:mast/*",
+      "POST /sheets",
+      "/sheets/:id/codes",
       "/sheets/:id/price",
+      "POST /shops/:shop/statements",
     ],
     refused: [
       (

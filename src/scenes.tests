@@ -119,3 +119,13 @@ pub fn start_pass(town: Town) -> (Text, Moment) {
 }
 
 fn end_of(code: Str) -> Moment { json.decode<Moment>(enter(code).json_at("ends_at")) }
+
+pub fn bill(client: TestClient, shop: Account) -> Reply {
+  client.post("/shops/{shop.id}/statements", "")
+}
+
+// Returns `sold`, `gross`, `commission` and `due`.
+pub fn totals_in(reply: Reply, prefix: Str = "") -> (Int, Int, Int, Int) {
+  totals = ["sold", "gross", "commission", "due"].map(field => reply.int_at(prefix + field))
+  (totals[0], totals[1], totals[2], totals[3])
+}

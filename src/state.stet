@@ -68,6 +68,19 @@ pub CodeIndexes is store.Indexes<VoucherId, Text> {
 
 pub data Sale { shop: Text, at: Moment }
 
+pub data SaleIndexes { seller: store.Index<(Text, Text)> }  // by shop and sheet
+
+pub SaleIndexes is store.Indexes<VoucherId, Sale> {
+  fn add_keys(edit self, id: VoucherId, sale: Sale) { @seller.add((sale.shop, id.0)) }
+}
+
+// What a statement bills, in all or for one sheet. `sold` is a number of vouchers.
+pub data Totals { sold: Int, gross: Int, commission: Int }
+
+pub fn Totals.due(self) -> Int { @gross - @commission }
+
+pub data Statement { totals: Totals, made_by: Text, at: Moment }
+
 // `canceled` is a number of vouchers.
 pub data Theft { canceled: Int, reported_by: Text, at: Moment }
 
@@ -172,12 +185,19 @@ pub type State {
   // by sheet, in order
   pub handovers: store.Table<(Text, Int), Handover, store.InMemory, RecordIndexes> = store.Table(),
   codes: store.Table<VoucherId, Text, store.InMemory, CodeIndexes> = store.Table(),
-  pub sales: store.Table<VoucherId, Sale> = store.Table(),
+  pub sales: store.Table<VoucherId, Sale, store.InMemory, SaleIndexes> = store.Table(),
   // by shop and id
   pub thefts: store.Table<(Text, Text), Theft, store.InMemory, RecordIndexes> = store.Table(),
   pub passes: store.Table<VoucherId, Pass, store.InMemory, PassIndexes> = store.Table(),
   // by mast and id
   pub outages: store.Table<(Text, Text), Outage, store.InMemory, RecordIndexes> = store.Table(),
+  // by shop and number
+  pub statements: store.Table<(Text, Int), Statement> = store.Table(),
+  // by shop, statement and sheet
+  pub lines: store.Table<(Text, Int, Text), Totals> = store.Table(),
+  // How many sales have been billed, by shop and sheet. A count is enough, since a sale is never
+  // removed and a sheet has one price.
+  pub billed_sales: store.Table<(Text, Text), Int> = store.Table(),
 }
 
 pub State is store.Tables
@@ -194,3 +214,13 @@ pub fn State.status(self, id: VoucherId) -> Status {
   if @sales.has(id) { return :sold }
   if @sheets.get(id.0)?.theft is none { :unsold } else { :canceled }
 }
+
+pub fn State.sales_by(self, shop: Str, sheet: Str) -> Int {
+  @sales.count_by(it => it.seller, (shop, sheet))
+}
+
+pub fn State.billed_to(self, shop: Str, sheet: Str) -> Int {
+  @billed_sales.get((shop, sheet)) else 0
+}
+
+pub fn State.next_statement(self, shop: Str) -> Int { @statements.count_under(shop) + 1 }

@@ -9,6 +9,8 @@ fn new_sheet() -> Sheet { Sheet { minutes: 1, size: 3, issued_at: at, holder: "a
 fn sale() -> Sale { Sale { shop: "ann", at } }
 fn theft() -> Theft { Theft { canceled: 1, reported_by: "ann", at } }
 fn handover() -> Handover { Handover { from: "ann", to: "bo", recorded_by: "ann", at } }
+fn totals(sold: Int) -> Totals { Totals { sold, gross: sold * 100, commission: sold * 10 } }
+fn statement(sold: Int) -> Statement { Statement { totals: totals(sold), made_by: "sam", at } }
 fn ongoing() -> Outage { Outage { from: 110, reported_by: "tom", reported_at: at } }
 
 fn ended(until: Time, passes_extended: Int = 0, seconds_repaid: Int = 0) -> Outage {
@@ -81,6 +83,28 @@ test "what's on record is never removed" {
   expect by_staff(state => state.sales.remove(("good", 1))) == rule
   expect by_staff(state => state.thefts.remove(("ann", "earlier"))) == rule
   expect by_staff(state => state.outages.remove(("mathare", "over"))) == rule
+}
+
+// "good" is priced, and Ann has been billed for one of her two sales.
+fn billed_register() -> State {
+  var state = register()
+  set_pricing(edit state, "good", pricing)
+  state.statements.insert(("ann", 1), statement(1))
+  state.lines.insert(("ann", 1, "good"), totals(1))
+  state.billed_sales.insert(("ann", "good"), 1)
+  state
+}
+
+fn after_billing(make_edit: fn(edit State)) -> Text? {
+  broken_from(billed_register(), "sam", :staff, make_edit)
+}
+
+test "a statement and its lines are never changed or removed" {
+  rule = "records are final"
+  expect after_billing(state => state.statements.put(("ann", 1), statement(2))) == rule
+  expect after_billing(state => state.lines.put(("ann", 1, "good"), totals(2))) == rule
+  expect after_billing(state => state.statements.remove(("ann", 1))) == rule
+  expect after_billing(state => state.lines.remove(("ann", 1, "good"))) == rule
 }
 
 test "only staff issue a sheet" {

@@ -16,6 +16,9 @@ pub State is saved_state.Stored {
       thefts: _,
       passes: _,
       outages: _,
+      statements: _,
+      lines: _,
+      billed_sales: _,
     } = after
 
     var kept = tx.keeps_rule("records are final", records_are_final(before, after))
@@ -79,6 +82,8 @@ fn records_are_final(before: State, after: State) -> Bool {
     and after.thefts.all_old_rows(before.thefts, _ => false)
     and after.outages.all_old_rows(before.outages, outage => outage.end is none)
     and after.codes.all_old_rows(before.codes, _ => false)
+    and after.statements.all_old_rows(before.statements, _ => false)
+    and after.lines.all_old_rows(before.lines, _ => false)
 }
 
 fn staff_issue(before: State, after: State, tx: Tx) -> Bool {

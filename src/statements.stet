@@ -1,0 +1,126 @@
+// Billing a shop for its sales.
+import error
+import json { Json }
+import system
+import server/http { Created, Reply, Request, Response, SignedIn, Staff }
+import server/verbs { Verbs }
+import ./access
+import ./accounts
+import ./inputs
+import ./paging { Wanted }
+import ./state { database, State, Statement, Totals }
+
+pub fn add_routes(edit router: http.Router<Text>) {
+  // One change bills every sheet, so it can need far more than a request's usual share.
+  router.with(http.Options { time_limit: 5m, memory: system.no_limit }, group => {
+    group.write("POST /shops/:shop/statements", make)
+  })
+
+  router.read("GET /shops/:shop/statements", list)
+  router.read("GET /shops/:shop/statements/:number/lines", list_lines)
+}
+
+// Returns each sheet on which the shop has a sale, whoever holds it now. It reads one sale of each.
+pub fn sheets_sold_from(state: State, shop: Str) -> List<Text> {
+  var found = List<Text>()
+  var next = state.sales.all_by(it => it.seller).under(shop).limit(1).keys()
+  while next is [(sheet, _)] {
+    found.push(sheet)
+    next = state.sales.all_by(it => it.seller).under(shop).after((shop, sheet)).limit(1).keys()
+  }
+
+  found
+}
+
+// Returns the line that this sheet would have on a statement that was made now.
+pub fn next_line(state: State, shop: Str, sheet: Str) -> Totals? {
+  sold = state.sales_by(shop, sheet) - state.billed_to(shop, sheet)
+  if sold <= 0 { return none }
+  pricing = try state.sheets.get(sheet)?.pricing
+  Totals { sold, gross: sold * pricing.price, commission: sold * pricing.commission }
+}
+
+// Saves the lines of the statement with this number, and returns their totals.
+fn add_lines(edit state: State, shop: Str, number: Int) -> Totals {
+  var totals = Totals { sold: 0, gross: 0, commission: 0 }
+  for sheet in sheets_sold_from(state, shop) {
+    line = next_line(state, shop, sheet) else continue
+    state.lines.insert((shop, number, sheet), line)
+    state.billed_sales.put((shop, sheet), state.billed_to(shop, sheet) + line.sold)
+    totals.sold += line.sold
+    totals.gross += line.gross
+    totals.commission += line.commission
+  }
+
+  totals
+}
+
+data StatementView is Json {
+  number: Int,
+  at: Moment,
+  made_by: Text,
+  sold: Int,
+  gross: Int,
+  commission: Int,
+  due: Int,
+}
+
+fn view(number: Int, statement: Statement) -> StatementView {
+  Statement { totals, made_by, at } = statement
+  Totals { sold, gross, commission } = totals
+  StatementView { number, at, made_by, sold, gross, commission, due: totals.due() }
+}
+
+fn make(staff: Staff<Text>, request: Request, shop: Str) -> Response {
+  database.write(request, staff, (state, tx) => {
+    access.require_staff(tx.role)
+    accounts.require_shop(tx.members, shop)
+    inputs.require_no_query_or_body(request)
+
+    number = state.next_statement(shop)
+    totals = add_lines(edit state, shop, number)
+    if totals.sold == 0 {
+      fail error.conflict("no priced sale is waiting to be billed", code: "nothing_to_bill")
+    }
+
+    statement = Statement { totals, made_by: tx.user_id, at: tx.now }
+    state.statements.insert((shop, number), statement)
+    Created(view(number, statement)).respond()
+  })
+}
+
+data StatementPage is Json { statements: List<StatementView>, next: Text? }
+
+fn list(caller: SignedIn<Text>, request: Request, shop: Str, wanted: Wanted) -> StatementPage {
+  access.require_acts_for(shop, caller.id, caller.role)
+  accounts.require_shop(database.members(), shop)
+  database.read(request, state => {
+    made = state.statements.all().under(shop)
+    page = made.page(wanted.from, wanted.limit, ((_, number), statement) => view(number, statement))
+    StatementPage { statements: page.items, next: page.next }
+  })
+}
+
+data LineView is Json { sheet: Text, sold: Int, gross: Int, commission: Int, due: Int }
+data LinePage is Json { lines: List<LineView>, next: Text? }
+
+fn list_lines(
+  caller: SignedIn<Text>,
+  request: Request,
+  shop: Str,
+  number: Int,
+  wanted: Wanted,
+) -> LinePage {
+  access.require_acts_for(shop, caller.id, caller.role)
+  accounts.require_shop(database.members(), shop)
+  database.read(request, state => {
+    if not state.statements.has((shop, number)) { fail error.not_found() }
+    lines = state.lines.all().under((shop, number))
+    page = lines.page(wanted.from, wanted.limit, ((_, _, sheet), line) => {
+      Totals { sold, gross, commission } = line
+      LineView { sheet, sold, gross, commission, due: line.due() }
+    })
+
+    LinePage { lines: page.items, next: page.next }
+  })
+}

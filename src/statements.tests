@@ -1,0 +1,102 @@
+import tasks
+import server/scenarios { Reply }
+import ./scenes {
+  bill, code_on, enter, new_sheet, pass_on, price_sheet, priced_sheet, report_theft, sell, set_up,
+  totals_in, with_server,
+}
+
+with scenarios
+
+test "a statement bills a shop's own sales once, each at its sheet's price" {
+  with_server(() => {
+    town = set_up()
+    (ann, bo) = (town.ann, town.bo)
+    (sent, stolen) = (priced_sheet(town, ann, 2000, 200), priced_sheet(town, ann, 50, 7))
+    unpriced = new_sheet(town, ann)
+    expect bill(town.staff, ann).text_at("error") == "nothing_to_bill"
+
+    for sheet in [unpriced, stolen, sent] { expect sell(ann, sheet, 1).status() == 200 }
+
+    expect enter(code_on(town, sent, 2)).status() == 200
+    expect pass_on(ann.client, sent, bo).status() == 201 and sell(bo, sent, 3).status() == 200
+    expect report_theft(ann.client, ann).int_at("canceled") == 4
+
+    first = bill(town.staff, ann)
+    expect first.status() == 201 and first.int_at("number") == 1 and first.is_time_near("at", 0s)
+    expect first.text_at("made_by") == town.staff.get("/accounts").text_at("accounts.0.id")
+    expect totals_in(first) == (3, 4050, 407, 3643)
+    lines = ann.client.get("/shops/{ann.id}/statements/1/lines")
+    expect lines.int_at("lines.size") == 2
+    expect lines.text_at("lines.0.sheet") == sent and lines.text_at("lines.1.sheet") == stolen
+    expect totals_in(lines, "lines.0.") == (2, 4000, 400, 3600)
+    expect totals_in(lines, "lines.1.") == (1, 50, 7, 43)
+    expect bill(town.staff, ann).status() == 409
+
+    expect price_sheet(town.staff, unpriced, 10, 10).status() == 200
+    expect totals_in(bill(town.staff, ann)) == (1, 10, 10, 0)
+    expect totals_in(bill(town.staff, bo)) == (1, 2000, 200, 1800)
+  })
+}
+
+test "statements and their lines come in pages" {
+  with_server(() => {
+    town = set_up()
+    (ann, path) = (town.ann.client, "/shops/{town.ann.id}/statements")
+    sheets = List.filled_by(2, _ => priced_sheet(town, town.ann, 100, 0, size: 11))
+    for number in 1..=11 {
+      for sheet in reverse sheets { expect sell(town.ann, sheet, number).status() == 200 }
+
+      expect bill(town.staff, town.ann).body == ann.get(path).json_at("statements.{number - 1}")
+    }
+
+    rest = ann.get("{path}?from={ann.get("{path}?limit=10").text_at("next")}")
+    expect rest.int_at("statements.0.number") == 11 and not rest.contains("next\"")
+
+    first = ann.get("{path}/1/lines?limit=1")
+    second = ann.get("{path}/1/lines?limit=1&from={first.text_at("next")}")
+    expect [first, second].map(page => page.text_at("lines.0.sheet")) == sheets
+    expect not second.contains("next\"")
+    for number in [-1, 0, 12] { expect ann.get("{path}/{number}/lines").status() == 404 }
+  })
+}
+
+test "only staff make a statement, only for a shop, and no other shop reads it" {
+  with_server(() => {
+    town = set_up()
+    expect sell(town.ann, priced_sheet(town, town.ann, 100, 0), 1).status() == 200
+    for other in [town.ann, town.bo, town.technician] {
+      expect bill(other.client, town.ann).status() == 403
+    }
+
+    expect bill(town.staff, town.technician).status() == 404
+    expect town.staff.get("/shops/{town.technician.id}/statements").status() == 404
+    expect bill(town.staff, town.ann).status() == 201
+    readers = [town.staff, town.ann.client, town.bo.client, town.technician.client]
+    for path in ["statements", "statements/1/lines"] {
+      expect readers.map(reader => reader.get("/shops/{town.ann.id}/{path}").status())
+        == [200, 200, 404, 403]
+    }
+  })
+}
+
+test "statements that race each other, sales and a price bill each sale once" {
+  with_server(() => {
+    town = set_up()
+    (priced, unpriced) = (priced_sheet(town, town.ann, 100, 10), new_sheet(town, town.ann))
+    for sheet in [priced, unpriced] { expect sell(town.ann, sheet, 1).status() == 200 }
+
+    code = code_on(town, priced, 2)
+    var replies = simulate(only: [], () => tasks.map_index(5, at => match at {
+      0 => sell(town.ann, priced, 2)
+      1 => enter(code)
+      2 => price_sheet(town.staff, unpriced, 5000, 0)
+      else => bill(town.staff, town.ann)
+    }))
+
+    replies.push(bill(town.staff, town.ann))
+    made = replies.filter(reply => reply.status() == 201)
+    expect made.sum(reply => reply.int_at("due")) == 5180
+    expect made.map(reply => reply.int_at("number")).sorted()
+      == List.filled_by(made.size, at => at + 1)
+  })
+}
