@@ -387,3 +387,81 @@ test "an account adds only so many records of each kind in a day" {
     state.outages.insert(("mathare", "new"), ongoing())
   }) == broken
 }
+
+// Bills Ann for her second sale, unless an argument says otherwise.
+fn bill_ann(edit state: State, made: Statement, line: Totals, number: Int = 2, count: Int = 2) {
+  state.statements.insert(("ann", number), made)
+  state.lines.insert(("ann", number, "good"), line)
+  state.billed_sales.put(("ann", "good"), count)
+}
+
+test "only staff make a statement, under their own name, with the next number" {
+  rule = "staff make statements in turn"
+  role = each(access.Role.all)
+  broken = broken_from(billed_register(), "sam", role, state => {
+    bill_ann(edit state, statement(1), totals(1))
+  })
+
+  expect broken == if role is :staff | :admin { none } else { some(rule) }
+  expect after_billing(state => bill_ann(edit state, statement(1), totals(1), number: 3)) == rule
+  for made in [
+    Statement { ..statement(1), made_by: "bo" },
+    Statement { ..statement(1), at: at - 1s },
+  ] {
+    expect after_billing(state => bill_ann(edit state, made, totals(1))) == rule
+  }
+}
+
+test "a line bills just its shop's unbilled sales, at its sheet's price and commission" {
+  rule = "a line is its sheet's unbilled sales"
+  for line in [
+    totals(0),
+    totals(2),
+    Totals { ..totals(1), gross: 99 },
+    Totals { ..totals(1), commission: 0 },
+  ] {
+    made = Statement { ..statement(1), totals: line }
+    expect after_billing(state => bill_ann(edit state, made, line)) == rule
+  }
+
+  unpriced = by_staff(state => bill_ann(edit state, statement(2), totals(2), number: 1))
+  no_statement = after_billing(state => state.lines.insert(("ann", 2, "good"), totals(1)))
+  wrong_shop = after_billing(state => {
+    state.statements.insert(("bo", 1), statement(1))
+    state.lines.insert(("bo", 1, "good"), totals(1))
+  })
+
+  expect unpriced == rule and no_statement == rule and wrong_shop == rule
+}
+
+test "a sale counts as billed exactly when it goes on a line" {
+  rule = "billed sales are those on lines"
+  count = each(0, 3)
+  expect after_billing(state => bill_ann(edit state, statement(1), totals(1), count: count)) == rule
+  expect after_billing(state => state.billed_sales.put(("ann", "good"), count)) == rule
+  expect after_billing(state => state.billed_sales.remove(("ann", "good"))) == rule
+}
+
+test "a statement has lines, and its totals are theirs" {
+  rule = "a statement adds up its lines"
+  for sold in [0, 1] {
+    expect after_billing(state => state.statements.insert(("ann", 2), statement(sold))) == rule
+  }
+
+  right = totals(1)
+  for wrong in [
+    Totals { ..right, sold: 2 },
+    Totals { ..right, gross: 99 },
+    Totals { ..right, commission: 0 },
+  ] {
+    made = Statement { ..statement(1), totals: wrong }
+    expect after_billing(state => bill_ann(edit state, made, right)) == rule
+  }
+
+  shared_line = after_billing(state => {
+    bill_ann(edit state, statement(1), right)
+    state.statements.insert(("bo", 1), statement(1))
+  })
+
+  expect shared_line == rule
+}

@@ -67,6 +67,15 @@ pub State is saved_state.Stored {
     kept = tx.keeps_rule("an account keeps to its allowance", allowances_hold(before, after, tx))
     proved require kept
 
+    kept = tx.keeps_rule("staff make statements in turn", staff_bill(before, after, tx))
+    proved require kept
+    kept = tx.keeps_rule("a line is its sheet's unbilled sales", lines_are_true(before, after))
+    proved require kept
+    kept = tx.keeps_rule("billed sales are those on lines", billed_sales_match(before, after))
+    proved require kept
+    kept = tx.keeps_rule("a statement adds up its lines", statements_add_up(before, after))
+    proved require kept
+
     // These speak of every pass and every second, so they're proved and never run.
     if not tx.skips_proof {
       proved require ended_outages_are_repaid(before, after, tx.now.seconds())
@@ -265,6 +274,56 @@ fn allowances_hold(before: State, after: State, tx: Tx) -> Bool {
   })
 
   handovers_fit and thefts_fit and outages_fit
+}
+
+fn staff_bill(before: State, after: State, tx: Tx) -> Bool {
+  after.statements.all_changes(before.statements, ((shop, number), _, row) => {
+    statement = row else return false
+    access.is_staff(tx.role)
+      and number == before.statements.count_under(shop) + 1
+      and statement.made_by == tx.user_id
+      and statement.at == tx.now
+  })
+}
+
+// A line is on a new statement, and bills the rest of that shop's sales from its sheet.
+fn lines_are_true(before: State, after: State) -> Bool {
+  after.lines.all_changes(before.lines, ((shop, number, sheet), _, row) => {
+    line = row else return false
+    pricing = before.sheets.get(sheet)?.pricing else return false
+    after.statements.has((shop, number))
+      and not before.statements.has((shop, number))
+      and line.sold > 0
+      and line.sold == before.sales_by(shop, sheet) - before.billed_to(shop, sheet)
+      and line.gross == line.sold * pricing.price
+      and line.commission == line.sold * pricing.commission
+  })
+}
+
+// A count that fell behind its lines would bill a sale twice, and one that ran ahead would skip
+// one.
+fn billed_sales_match(before: State, after: State) -> Bool {
+  lines_are_counted = after.lines.all_changes(before.lines, ((shop, _, sheet), _, _) => {
+    after.billed_to(shop, sheet) == before.sales_by(shop, sheet)
+  })
+
+  counts_have_lines = after.billed_sales.all_changes(before.billed_sales, ((shop, sheet), _, _) => {
+    id = (shop, before.next_statement(shop), sheet)
+    after.lines.has(id) and not before.lines.has(id)
+  })
+
+  lines_are_counted and counts_have_lines
+}
+
+fn statements_add_up(before: State, after: State) -> Bool {
+  after.statements.all_changes(before.statements, (id, _, statement) => {
+    totals = statement?.totals else return false
+    totals.sold > 0
+      and after.lines.all_changes(before.lines, ((shop, number, _), _, _) => (shop, number) == id)
+      and after.lines.total_change(before.lines, line => line.sold) == totals.sold
+      and after.lines.total_change(before.lines, line => line.gross) == totals.gross
+      and after.lines.total_change(before.lines, line => line.commission) == totals.commission
+  })
 }
 
 // The change that ends an outage repays every pass for it, and records how many and how much.
