@@ -1,5 +1,5 @@
 import server/scenarios { BodyType, TestClient, served_routes, stored_rows, wait }
-import ./scenes { Town, new_code, new_sheet, report_ongoing, set_up, statuses, with_server }
+import ./scenes { Town, new_code, new_sheet, pay, report_ongoing, set_up, statuses, with_server }
 
 with scenarios
 
@@ -39,6 +39,7 @@ fn Write.send(self, client: TestClient, query: Str, body: Str, kind: BodyType = 
 fn every_write(town: Town) -> List<Write> {
   (ann, bo) = (town.ann.id, town.bo.id)
   sheet = new_sheet(town, town.ann)
+  payment = pay(town.staff, town.ann, 1, "A").text_at("id")
   outage = report_ongoing(town.staff, Clock.now()).text_at("id")
   [
     Write { route: "POST /masts", body: `{"id":"kisumu","place":"Roof"}` },
@@ -48,6 +49,12 @@ fn every_write(town: Town) -> List<Write> {
     Write { route: "POST /sheets/:id/handovers", values: [sheet], body: `{"to":"` + bo + `"}` },
     Write { route: "POST /shops/:shop/thefts", values: [bo] },
     Write { route: "POST /shops/:shop/statements", values: [ann] },
+    Write {
+      route: "POST /shops/:shop/payments",
+      values: [ann],
+      body: `{"amount":1,"reference":"B"}`,
+    },
+    Write { route: "POST /shops/:shop/payments/:id/void", values: [ann, payment] },
     Write {
       route: "POST /masts/:mast/outages",
       values: ["kibera"],

@@ -20,6 +20,7 @@ import ./passes
 import ./gateway
 import ./outages
 import ./statements
+import ./payments
 import ./privacy
 import ./state { database }
 
@@ -41,6 +42,7 @@ fn add_routes(edit router: http.Router<Text>) {
   gateway.add_routes(edit router)
   outages.add_routes(edit router)
   statements.add_routes(edit router)
+  payments.add_routes(edit router)
   router.health("/healthz", () => true)
 }
 

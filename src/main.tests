@@ -5,9 +5,9 @@ import server/access_test { Customer }
 import server/request_search
 import server/scenarios { Reply, TestClient, power_loss, start, wait }
 import ./scenes {
-  add_account, add_mast, bill, code_on, enter, inquire, is_online, new_sheet, pass_on, price_sheet,
-  priced_sheet, report_outage, report_theft, sell, set_up, signed_in, start_pass, statuses,
-  with_server,
+  add_account, add_mast, bill, code_on, enter, inquire, is_online, new_sheet, pass_on, pay,
+  price_sheet, priced_sheet, report_outage, report_theft, sell, set_up, signed_in, start_pass,
+  statuses, with_server,
 }
 
 with scenarios
@@ -42,6 +42,7 @@ fn set_up_shop(name: Str) -> Customer {
 
   _ = price_sheet(staff, sheet, 2000, 200)
   _ = bill(staff, shop)
+  _ = pay(staff, shop, 1000, "{name}1")
   Customer {
     people: [shop.client, other.client],
     staff: [staff, technician.client, gateway],
@@ -53,6 +54,7 @@ fn set_up_shop(name: Str) -> Customer {
       "/sheets/:id/codes",
       "/sheets/:id/price",
       "POST /shops/:shop/statements",
+      "POST /shops/:shop/payments/*",
     ],
     refused: [
       (

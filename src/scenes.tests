@@ -129,3 +129,12 @@ pub fn totals_in(reply: Reply, prefix: Str = "") -> (Int, Int, Int, Int) {
   totals = ["sold", "gross", "commission", "due"].map(field => reply.int_at(prefix + field))
   (totals[0], totals[1], totals[2], totals[3])
 }
+
+pub fn pay(client: TestClient, shop: Account, amount: Int, reference: Str) -> Reply {
+  body = json.object().put("amount", amount).put("reference", reference).finish()
+  client.post("/shops/{shop.id}/payments", body)
+}
+
+pub fn void_payment(client: TestClient, shop: Account, id: Str) -> Reply {
+  client.post("/shops/{shop.id}/payments/{id}/void", "")
+}

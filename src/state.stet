@@ -81,6 +81,28 @@ pub fn Totals.due(self) -> Int { @gross - @commission }
 
 pub data Statement { totals: Totals, made_by: Text, at: Moment }
 
+pub type Amount = Int where 1 <= it <= 10_000_000_000
+
+pub type Reference = Text
+  where 1 <= it.size <= 40 and it.bytes.all(byte => byte.is_letter() or byte.is_digit()),
+    "must be 1 to 40 letters and digits"
+
+pub data Payment {
+  amount: Amount,
+  reference: Reference,
+  recorded_by: Text,
+  at: Moment,
+  voided_by: Text? = none,
+}
+
+pub data PaymentIndexes { reference: store.Index<Text> }
+
+pub PaymentIndexes is store.Indexes<(Text, Text), Payment> {
+  fn add_keys(edit self, _id: (Text, Text), payment: Payment) {
+    if payment.voided_by is none { @reference.add_unique(payment.reference.lower_ascii()) }
+  }
+}
+
 // `canceled` is a number of vouchers.
 pub data Theft { canceled: Int, reported_by: Text, at: Moment }
 
@@ -198,6 +220,8 @@ pub type State {
   // How many sales have been billed, by shop and sheet. A count is enough, since a sale is never
   // removed and a sheet has one price.
   pub billed_sales: store.Table<(Text, Text), Int> = store.Table(),
+  // by shop and id
+  pub payments: store.Table<(Text, Text), Payment, store.InMemory, PaymentIndexes> = store.Table(),
 }
 
 pub State is store.Tables

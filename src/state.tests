@@ -465,3 +465,52 @@ test "a statement has lines, and its totals are theirs" {
 
   expect shared_line == rule
 }
+
+fn payment() -> Payment {
+  Payment { amount: 100, reference: "QAB", recorded_by: "sam", at }
+}
+
+fn voided() -> Payment { Payment { ..payment(), voided_by: "sam" } }
+
+// Sam changes a payment from one row to another, where none is no row.
+fn changing_payment(from: Payment?, to: Payment?, role: access.Role = :staff) -> Text? {
+  var before = register()
+  if from is some(row) { before.payments.insert(("ann", "id"), row) }
+  broken_from(before, "sam", role, state => {
+    if to is some(row) {
+      state.payments.put(("ann", "id"), row)
+    } else {
+      state.payments.remove(("ann", "id"))
+    }
+  })
+}
+
+test "only staff record or void a payment" {
+  role = each(access.Role.all)
+  broken = if role is :staff | :admin { none } else { some("staff record and void payments") }
+  expect changing_payment(none, payment(), role) == broken
+  expect changing_payment(payment(), voided(), role) == broken
+}
+
+test "a payment is under its recorder's name, and can only be voided, once" {
+  rule = "staff record and void payments"
+  for new in [
+    voided(),
+    Payment { ..payment(), recorded_by: "bo" },
+    Payment { ..payment(), at: at - 1s },
+  ] {
+    expect changing_payment(none, new) == rule
+  }
+
+  for changed in [
+    Payment { ..payment(), amount: 1 },
+    Payment { ..voided(), reference: "X" },
+    Payment { ..voided(), voided_by: "bo" },
+  ] {
+    expect changing_payment(payment(), changed) == rule
+  }
+
+  expect changing_payment(each(payment(), voided()), none) == rule
+  expect changing_payment(Payment { ..voided(), voided_by: "sue" }, each(payment(), voided()))
+    == rule
+}

@@ -19,6 +19,7 @@ pub State is saved_state.Stored {
       statements: _,
       lines: _,
       billed_sales: _,
+      payments: _,
     } = after
 
     var kept = tx.keeps_rule("records are final", records_are_final(before, after))
@@ -74,6 +75,9 @@ pub State is saved_state.Stored {
     kept = tx.keeps_rule("billed sales are those on lines", billed_sales_match(before, after))
     proved require kept
     kept = tx.keeps_rule("a statement adds up its lines", statements_add_up(before, after))
+    proved require kept
+
+    kept = tx.keeps_rule("staff record and void payments", staff_take_payments(before, after, tx))
     proved require kept
 
     // These speak of every pass and every second, so they're proved and never run.
@@ -323,6 +327,19 @@ fn statements_add_up(before: State, after: State) -> Bool {
       and after.lines.total_change(before.lines, line => line.sold) == totals.sold
       and after.lines.total_change(before.lines, line => line.gross) == totals.gross
       and after.lines.total_change(before.lines, line => line.commission) == totals.commission
+  })
+}
+
+// All that can happen to a payment is that it's voided, once.
+fn staff_take_payments(before: State, after: State, tx: Tx) -> Bool {
+  after.payments.all_changes(before.payments, (_, old_payment, payment) => {
+    saved = payment else return false
+    access.is_staff(tx.role)
+      and if old_payment is some(known) {
+        known.voided_by is none and saved == Payment { ..known, voided_by: tx.user_id }
+      } else {
+        saved.recorded_by == tx.user_id and saved.at == tx.now and saved.voided_by is none
+      }
   })
 }
 
