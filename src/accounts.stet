@@ -108,7 +108,8 @@ fn enable(staff: Staff<Text>, request: Request, id: Str) -> Response {
 data ShopView is Json { id: Text, name: Text }
 data Shops is Json { shops: List<ShopView> }
 
-fn is_open_shop(member: Member) -> Bool { member.role == Role.shop.rank and not member.disabled }
+pub fn is_shop(member: Member) -> Bool { member.role == Role.shop.rank }
+fn is_open_shop(member: Member) -> Bool { is_shop(member) and not member.disabled }
 
 // For a shop that's named in a path, which may be disabled.
 pub fn require_shop(everyone: members.Members, id: Str) {

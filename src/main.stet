@@ -21,6 +21,7 @@ import ./gateway
 import ./outages
 import ./statements
 import ./payments
+import ./balances
 import ./privacy
 import ./state { database }
 
@@ -43,6 +44,7 @@ fn add_routes(edit router: http.Router<Text>) {
   outages.add_routes(edit router)
   statements.add_routes(edit router)
   payments.add_routes(edit router)
+  balances.add_routes(edit router)
   router.health("/healthz", () => true)
 }
 

@@ -55,6 +55,7 @@ fn set_up_shop(name: Str) -> Customer {
       "/sheets/:id/price",
       "POST /shops/:shop/statements",
       "POST /shops/:shop/payments/*",
+      "/balances",
     ],
     refused: [
       (
