@@ -7,8 +7,8 @@ import ./meter { Period }
 import ./outages
 import ./passes
 import ./scenes {
-  Account, Town, code_on, enter, inquire, new_sheet, pass_on, report_ongoing, report_outage,
-  report_theft, sell, set_up, with_server,
+  Account, Town, bill, code_on, enter, inquire, new_sheet, pass_on, pay, price_sheet,
+  report_ongoing, report_outage, report_theft, sell, set_up, totals_in, void_payment, with_server,
 }
 import ./state { Mast, Sheet, State }
 
@@ -149,10 +149,43 @@ type Action =
   | end_outage(is_oldest: Bool, ended_ago: Pause?)
   | power_loss
 
-data ModelVoucher { code: Text, sold_by: Int? = none, pass: ModelPass? = none }
-data ModelSheet { id: Text, holder: Int, is_stolen: Bool = false, vouchers: List<ModelVoucher> }
+type Cents = Int where 0 <= it <= 500
+
+// What staff do about money. A price is the commission plus what's due.
+type Settling =
+  | price(sheet: Choice, commission: Cents, due: Cents)
+  | bill(shop: Choice)
+  | pay(shop: Choice, amount: Cents, receipt: Choice, is_upper_case: Bool)
+  | void(shop: Choice, is_oldest: Bool)
+
+data ModelVoucher {
+  code: Text,
+  sold_by: Int? = none,
+  pass: ModelPass? = none,
+  is_billed: Bool = false,
+}
+
+data ModelPrice { commission: Int, due: Int }
+
+data ModelSheet {
+  id: Text,
+  holder: Int,
+  is_stolen: Bool = false,
+  vouchers: List<ModelVoucher>,
+  price: ModelPrice? = none,
+}
+
+data ModelPayment { id: Text, shop: Int, amount: Int, receipt: Int, is_voided: Bool = false }
 data Ongoing { id: Text, mast: Int, from: Int }
-data World { town: Town, now: Int, sheets: List<ModelSheet>, ongoing: List<Ongoing> = [] }
+
+data World {
+  town: Town,
+  now: Int,
+  sheets: List<ModelSheet>,
+  ongoing: List<Ongoing> = [],
+  statements_made: [Int; 2] = [0, 0],
+  payments: List<ModelPayment> = [],
+}
 
 // Each shop starts with a sheet of two vouchers for a minute.
 fn World.new() -> World {
@@ -312,6 +345,83 @@ fn World.act(edit self, action: Action) {
   }
 }
 
+fn World.price(edit self, at: Int, price: ModelPrice) {
+  reply = price_sheet(@town.staff, @sheets[at].id, price.commission + price.due, price.commission)
+  if @sheets[at].price is none {
+    expect reply.status() == 200
+    @sheets[at].price = price
+  } else {
+    expect reply.text_at("error") == "priced"
+  }
+}
+
+// This marks each voucher as it bills it, where the register only keeps counts.
+fn World.bill(edit self, shop: Int) {
+  reply = bill(@town.staff, @account(shop))
+  var billed = List<(Text, ModelPrice)>()
+  for edit sheet in @sheets {
+    price = sheet.price else continue
+    for edit voucher in sheet.vouchers {
+      if voucher.sold_by != shop or voucher.is_billed { continue }
+      voucher.is_billed = true
+      billed.push((sheet.id, price))
+    }
+  }
+
+  if billed.is_empty() {
+    expect reply.text_at("error") == "nothing_to_bill"
+    return
+  }
+
+  @statements_made[shop] += 1
+  expect reply.int_at("number") == @statements_made[shop] and totals_in(reply) == totals_of(billed)
+  lines = @town.staff.get("/shops/{@account(shop).id}/statements/{@statements_made[shop]}/lines")
+  ids = Set.of(billed.map(sale => sale.0)).keys().sorted()
+  expect lines.int_at("lines.size") == ids.size
+  for at, id in ids {
+    expect lines.text_at("lines.{at}.sheet") == id
+    expect totals_in(lines, "lines.{at}.") == totals_of(billed.filter(sale => sale.0 == id))
+  }
+}
+
+fn totals_of(sales: [(Text, ModelPrice)]) -> (Int, Int, Int, Int) {
+  (commission, due) = (sales.sum(sale => sale.1.commission), sales.sum(sale => sale.1.due))
+  (sales.size, commission + due, commission, due)
+}
+
+fn World.pay(edit self, shop: Int, amount: Int, receipt: Int, is_upper_case: Bool) {
+  reference = if is_upper_case { "QAB{receipt}" } else { "qab{receipt}" }
+  reply = pay(@town.staff, @account(shop), amount, reference)
+  if amount == 0 {
+    expect reply.status() == 400
+  } else if @payments.any(payment => payment.receipt == receipt and not payment.is_voided) {
+    expect reply.text_at("error") == "duplicate_reference"
+  } else {
+    @payments.push(ModelPayment { id: reply.text_at("id"), shop, amount, receipt })
+  }
+}
+
+fn World.void(edit self, shop: Int, at: Int) {
+  reply = void_payment(@town.staff, @account(shop), @payments[at].id)
+  if @payments[at].shop == shop {
+    expect reply.status() == 200
+    @payments[at].is_voided = true
+  } else {
+    expect reply.status() == 404
+  }
+}
+
+fn World.settle(edit self, settling: Settling) {
+  match settling {
+    :price(sheet, commission, due) => @price(sheet, ModelPrice { commission, due })
+    :bill(shop) => @bill(shop)
+    :pay(shop, amount, receipt, is_upper_case) => @pay(shop, amount, receipt, is_upper_case)
+    :void(shop, is_oldest) => if not @payments.is_empty() {
+      @void(shop, if is_oldest { 0 } else { @payments.size - 1 })
+    }
+  }
+}
+
 // Returns the status that its shop sees, and the one that its customer does.
 fn ModelVoucher.statuses(self, is_stolen: Bool) -> (Text, Text) {
   if @sold_by is none {
@@ -358,16 +468,42 @@ fn World.expect_same_admissions(self) {
   }
 }
 
-test "the server's routes match the model" (actions: [Action; 24]) with scenarios {
+fn World.expect_same_balance(self, shop: Int) {
+  var billed = 0, unbilled = 0, unpriced_sales = 0, stock = 0
+  for sheet in @sheets {
+    for voucher in sheet.vouchers {
+      if sheet.holder == shop and voucher.statuses(sheet.is_stolen).0 == "unsold" { stock += 1 }
+      if voucher.sold_by != shop { continue }
+      match sheet.price {
+        none => unpriced_sales += 1
+        some(price) if voucher.is_billed => billed += price.due
+        some(price) => unbilled += price.due
+      }
+    }
+  }
+
+  counted = @payments.filter(payment => payment.shop == shop and not payment.is_voided)
+  paid = counted.sum(payment => payment.amount)
+  shown = @account(shop).client.get("/shops/{@account(shop).id}/balance")
+  fields = ["billed", "paid", "owed", "unbilled", "unpriced_sales", "stock"]
+  expect fields.map(field => shown.int_at(field))
+    == [billed, paid, billed - paid, unbilled, unpriced_sales, stock]
+}
+
+test "the server's routes match the model" (actions: [Action; 24], settlings: [Settling; 26])
+    with scenarios {
   set_time_limit(5m)
   with_server(() => {
     var world = World()
 
     // With a pass and an outage under way, an early theft still leaves something to repay.
     opening: List<Action> = [:enter(0, 0, 0, 0), :begin_outage(0, 0)]
-    for action in opening + actions {
+    for at, action in opening + actions {
       world.next_second()
       world.act(action)
+      world.settle(settlings[at])
+      for shop in 0..2 { world.expect_same_balance(shop) }
+
       for sheet in world.sheets { world.expect_same_vouchers(sheet) }
 
       world.expect_same_admissions()
