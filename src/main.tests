@@ -109,6 +109,33 @@ test "whatever fails, an acknowledged write is kept, and a retry repays nothing 
   })
 }
 
+test "whatever fails, a retried statement bills each sale once, and a retried payment counts once" {
+  set_time_limit(5m)
+  with_server(() => {
+    town = set_up()
+    for price in [100, 2000] {
+      _ = sell(town.ann, priced_sheet(town, town.ann, price, 0), 1)
+    }
+
+    (statement, payment) =
+      simulate(() => (bill(town.staff, town.ann), pay(town.staff, town.ann, 500, "QAB")))
+    power_loss()
+    start([])
+
+    retries = [
+      (statement, bill(town.staff, town.ann)),
+      (payment, pay(town.staff, town.ann, 500, "QAB")),
+    ]
+    for (first, retry) in retries {
+      if first.end is :status(201) { expect retry.status() == 409 }
+    }
+
+    expect town.staff.get("/shops/{town.ann.id}/statements/1/lines").int_at("lines.size") == 2
+    balance = town.staff.get("/shops/{town.ann.id}/balance")
+    expect ["billed", "paid", "unbilled"].map(field => balance.int_at(field)) == [2100, 500, 0]
+  })
+}
+
 test "a repeated theft report spares the stock that arrived after the first" {
   with_server(() => {
     town = set_up()

@@ -4,8 +4,8 @@ import json
 import server/scenarios { Reply, TestClient, anonymous, wait }
 import server/two_worlds
 import ./scenes {
-  Town, add_account, code_on, enter, inquire, new_code, new_sheet, pass_on, report_theft, sell,
-  set_up, with_server,
+  Town, add_account, bill, code_on, enter, inquire, new_code, new_sheet, pass_on, pay, priced_sheet,
+  report_theft, sell, set_up, with_server,
 }
 
 with scenarios
@@ -116,5 +116,25 @@ test "a shop can't follow a sheet that it has passed on" {
 
     code = code_on(town, sheet, 1)
     expect enter(code).status() == 200 and inquire(code).status() == 200
+  })
+}
+
+// Nor can it judge a balance, which is all numbers.
+test "a shop can't tell what another is billed or pays, even for a sheet that they shared" {
+  set_time_limit(5m)
+  two_worlds.run(with_server, worlds => {
+    town = set_up()
+    sheet = priced_sheet(town, town.ann, 2000, 200)
+    code = code_on(town, sheet, 1)
+    expect enter(code).status() == 200 and inquire(code).status() == 200
+    expect pass_on(town.ann.client, sheet, town.bo).status() == 201
+    outsiders = [town.ann.client, town.technician.client]
+    _ = worlds.secretly(owner: town.bo.client, outsiders: outsiders, () => {
+      expect sell(town.bo, sheet, 2).status() == 200 and bill(town.staff, town.bo).status() == 201
+      pay(town.staff, town.bo, 1000, "QAB")
+    })
+
+    expect bill(town.staff, town.ann).status() == 201
+    for outsider in outsiders { _ = pass_on(outsider, sheet, town.bo) }
   })
 }

@@ -1,5 +1,5 @@
 import tasks
-import server/scenarios { Reply }
+import server/scenarios { Reply, move_clock }
 import ./scenes {
   bill, code_on, enter, new_sheet, pass_on, price_sheet, priced_sheet, report_theft, sell, set_up,
   totals_in, with_server,
@@ -98,5 +98,31 @@ test "statements that race each other, sales and a price bill each sale once" {
     expect made.sum(reply => reply.int_at("due")) == 5180
     expect made.map(reply => reply.int_at("number")).sorted()
       == List.filled_by(made.size, at => at + 1)
+  })
+}
+
+// test/busy_shops.stet does this with 200 sheets of 500, but can't move the clock.
+test "statements that come two at a time add up and leave no gap, though the clock is set back" {
+  set_time_limit(5m)
+  with_server(() => {
+    town = set_up()
+    for turn in 0..6 {
+      sheet = priced_sheet(town, town.ann, 1000, 100, size: 10)
+      for number in 1..=10 {
+        if (turn, number) == (3, 5) { move_clock(-1h) }
+        _ = tasks.map_index(3, at => {
+          if at == number % 3 { sell(town.ann, sheet, number) } else { bill(town.staff, town.ann) }
+        })
+      }
+    }
+
+    _ = bill(town.staff, town.ann)
+    listed = town.ann.client.get("/shops/{town.ann.id}/statements?limit=200")
+    made = List.filled_by(listed.int_at("statements.size"), at => "statements.{at}")
+    for at, statement in made { expect listed.int_at("{statement}.number") == at + 1 }
+
+    for (field, total) in [("sold", 60), ("gross", 60_000), ("commission", 6000), ("due", 54_000)] {
+      expect made.sum(statement => listed.int_at("{statement}.{field}")) == total
+    }
   })
 }

@@ -1,0 +1,113 @@
+// Runs the built server with two shops that each sell 100,000 vouchers. One is billed once, and the
+// other again and again while it sells.
+import exec
+import json { Json }
+import settings
+import tasks
+import web
+
+data Login is Json { token: Text }
+data Created is Json { id: Text }
+data Statement is Json { number: Int, sold: Int, due: Int }
+data Statements is Json { statements: List<Statement>, next: Text? }
+data Line is Json { sheet: Text, sold: Int, due: Int }
+data Lines is Json { lines: List<Line>, next: Text? }
+data Balance is Json { owed: Int, unbilled: Int, stock: Int }
+data Balances is Json { balances: List<Balance> }
+
+const sheet_size = 500
+
+// Starts the server, and waits until it says that it's ready.
+fn start() -> exec.Child {
+  program = settings.program("PROGRAM") else panic("PROGRAM isn't set")
+  options = exec.Start {
+    output: :pipe,
+    error: :inherit,
+    env: [
+      exec.Variable { name: "ADMIN_NAME", value: "owner" },
+      exec.Variable { name: "ADMIN_PASSWORD", value: "owner password" },
+    ],
+    overrides: exec.any_environment(),
+  }
+
+  :started(server) = exec.start(program, options) else panic("the server didn't start")
+  if Exec.stream(server, :output)?.next() is none { panic("the server didn't start") }
+  server
+}
+
+// Returns the new shop's id, and those of its 200 sheets.
+fn add_shop(api: web.Client, name: Str) -> (Text, List<Text>) {
+  account = json.object().put("name", name).put("password", "{name} password").put("role", "shop")
+  shop = api.post_json<Created>("/accounts", account.finish()).id
+  terms = json.object().put("shop", shop).put("minutes", 60).put("size", sheet_size)
+  body = terms.put("price", 1000).put("commission", 100).finish()
+  var sheets = List<Text>()
+  for _ in 0..200 { sheets.push(api.post_json<Created>("/sheets", body).id) }
+
+  (shop, sheets)
+}
+
+fn sell_all(api: web.Client, sheet: Str) {
+  for number in 1..=sheet_size {
+    _ = api.request("/sheets/{sheet}/vouchers/{number}/sale", web.Request { method: "PUT" })
+  }
+}
+
+fn bill(api: web.Client, shop: Str) {
+  request = web.Request { method: "POST" }
+  sent = api.send("/shops/{shop}/statements", request)
+  if sent.status() != 409 { _ = sent.require_success(request) }
+}
+
+fn check_statements(api: web.Client, shop: Str) {
+  var made = List<Statement>(), cursor: Text = ""
+  loop {
+    page = api.get_json<Statements>("/shops/{shop}/statements?from={cursor}")
+    made.extend(page.statements)
+    cursor = page.next else break
+  }
+
+  for at, statement in made {
+    if statement.number != at + 1 { panic("the numbers have a gap") }
+  }
+
+  if made.sum(it => it.sold) != 100_000 or made.sum(it => it.due) != 90_000_000 {
+    panic("the statements don't add up to the sales")
+  }
+}
+
+fn main() {
+  url = settings.url("URL") else panic("URL isn't set")
+  var api = web.Client { site: web.site(url) }, server = start()
+  login = api.post_json<Login>("/login", `{"name":"owner","password":"owner password"}`)
+  api.auth = web.bearer_from_secret(copy login.token, url)
+
+  (ann, anns_sheets) = add_shop(api, "ann")
+  _ = tasks.map(anns_sheets, max_tasks: 32, sheet => sell_all(api, sheet))
+  bill(api, ann)
+
+  (bo, bos_sheets) = add_shop(api, "bo")
+  _ = tasks.map(bos_sheets, max_tasks: 32, sheet => {
+    sell_all(api, sheet)
+    _ = tasks.map([bo, bo], shop => bill(api, shop))
+  })
+
+  bill(api, bo)
+
+  _ = exec.stop(server, :kill, 0s)
+  server = start()
+  for shop in [ann, bo] { check_statements(api, shop) }
+
+  lines = anns_sheets.sorted().map(sheet => Line { sheet, sold: sheet_size, due: 450_000 })
+  if api.get_json<Lines>("/shops/{ann}/statements/1/lines?limit=200")
+      != (Lines { lines, next: none }) {
+    panic("one statement didn't bill every sheet")
+  }
+
+  settled = Balance { owed: 90_000_000, unbilled: 0, stock: 0 }
+  if api.get_json<Balances>("/balances").balances != [settled, settled] {
+    panic("a balance is wrong")
+  }
+
+  if exec.stop(server, :term, 10s) is not :exited(0) { panic("the server didn't stop cleanly") }
+}
