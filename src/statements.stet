@@ -42,8 +42,20 @@ pub fn next_line(state: State, shop: Str, sheet: Str) -> Totals? {
 
 // Saves the lines of the statement with this number, and returns their totals.
 fn add_lines(edit state: State, shop: Str, number: Int) -> Totals {
+  claim has_added_lines(old state, state, shop, number)
+  claim result.sold >= 0
+  claim state.lines.sum_change((old state).lines, line => line.sold) == result.sold
+  claim state.lines.sum_change((old state).lines, line => line.gross) == result.gross
+  claim state.lines.sum_change((old state).lines, line => line.commission) == result.commission
+
   var totals = Totals { sold: 0, gross: 0, commission: 0 }
   for sheet in sheets_sold_from(state, shop) {
+    invariant has_added_lines(old state, state, shop, number) and totals.sold >= 0
+    invariant state.lines.sum_change((old state).lines, line => line.sold) == totals.sold
+    invariant state.lines.sum_change((old state).lines, line => line.gross) == totals.gross
+    invariant state.lines.sum_change((old state).lines, line => line.commission)
+      == totals.commission
+
     line = next_line(state, shop, sheet) else continue
     state.lines.insert((shop, number, sheet), line)
     state.billed_sales.put((shop, sheet), state.billed_to(shop, sheet) + line.sold)
@@ -53,6 +65,37 @@ fn add_lines(edit state: State, shop: Str, number: Int) -> Totals {
   }
 
   totals
+}
+
+// Whether the only new lines are this statement's, and just their sales now count as billed.
+spec fn has_added_lines(before: State, after: State, shop: Str, number: Int) -> Bool {
+  lines_were_due = every id: (Text, Int, Text) {
+    if after.lines.row(id) != before.lines.row(id) {
+      id.0 == shop
+        and id.1 == number
+        and before.lines.row(id) is none
+        and after.lines.row(id) is some(line)
+        and is_due(before, shop, id.2, line)
+        and after.billed_to(shop, id.2) == before.sales_by(shop, id.2)
+    }
+  }
+
+  counts_have_lines = every id: (Text, Text) {
+    if after.billed_sales.row(id) != before.billed_sales.row(id) {
+      id.0 == shop
+        and after.lines.row((shop, number, id.1)) != before.lines.row((shop, number, id.1))
+    }
+  }
+
+  lines_were_due and counts_have_lines
+}
+
+spec fn is_due(state: State, shop: Str, sheet: Str, line: Totals) -> Bool {
+  state.sheets.row(sheet)?.pricing is some(pricing)
+    and line.sold > 0
+    and line.sold == state.sales_by(shop, sheet) - state.billed_to(shop, sheet)
+    and line.gross == line.sold * pricing.price
+    and line.commission == line.sold * pricing.commission
 }
 
 data StatementView is Json {
