@@ -79,6 +79,11 @@ pub data Totals { sold: Int, gross: Int, commission: Int }
 
 pub fn Totals.due(self) -> Int { @gross - @commission }
 
+// Rules and claims add lines up by these. With closures, a proof may not see that two sums match.
+pub fn sold_of(totals: Totals) -> Int { totals.sold }
+pub fn gross_of(totals: Totals) -> Int { totals.gross }
+pub fn commission_of(totals: Totals) -> Int { totals.commission }
+
 pub data Statement { totals: Totals, made_by: Text, at: Moment }
 
 pub type Amount = Int where 1 <= it <= 10_000_000_000
@@ -219,7 +224,7 @@ pub type State {
   pub lines: store.Table<(Text, Int, Text), Totals> = store.Table(),
   // How many sales have been billed, by shop and sheet. A count is enough, since a sale is never
   // removed and a sheet has one price.
-  pub billed_sales: store.Table<(Text, Text), Int> = store.Table(),
+  pub billed_sales: store.Table<(Text, Text), Size> = store.Table(),
   // by shop and id
   pub payments: store.Table<(Text, Text), Payment, store.InMemory, PaymentIndexes> = store.Table(),
 }

@@ -1,5 +1,5 @@
 // The rules that every change follows. They're proved of every route, including any that's added
-// later, and all but the last two are also checked at each change.
+// later, and all but the last three are also checked at each change.
 part of state
 
 pub State is saved_state.Stored {
@@ -80,10 +80,11 @@ pub State is saved_state.Stored {
     kept = tx.keeps_rule("staff record and void payments", staff_take_payments(before, after, tx))
     proved require kept
 
-    // These speak of every pass and every second, so they're proved and never run.
+    // These speak of every pass, second or payment, so they're proved and never run.
     if not tx.skips_proof {
       proved require ended_outages_are_repaid(before, after, tx.now.seconds())
       proved require charges_stand(before, after, tx.now.seconds())
+      proved require receipts_count_once(before, after)
     }
   }
 }
@@ -324,9 +325,9 @@ fn statements_add_up(before: State, after: State) -> Bool {
     totals = statement?.totals else return false
     totals.sold > 0
       and after.lines.all_changes(before.lines, ((shop, number, _), _, _) => (shop, number) == id)
-      and after.lines.total_change(before.lines, line => line.sold) == totals.sold
-      and after.lines.total_change(before.lines, line => line.gross) == totals.gross
-      and after.lines.total_change(before.lines, line => line.commission) == totals.commission
+      and after.lines.total_change(before.lines, sold_of) == totals.sold
+      and after.lines.total_change(before.lines, gross_of) == totals.gross
+      and after.lines.total_change(before.lines, commission_of) == totals.commission
   })
 }
 
@@ -393,6 +394,18 @@ spec fn charges_stand(before: State, after: State, now: Time) -> Bool {
       after.passes.row(id) is some(saved)
         and saved.meter.repaid == known.meter.repaid
         and saved.meter.is_charged(place, time) == known.meter.is_charged(place, time)
+    }
+  }
+}
+
+// No new payment has the reference of another that counts, whichever shop that's for.
+spec fn receipts_count_once(before: State, after: State) -> Bool {
+  every id: (Text, Text), other_id: (Text, Text) {
+    if before.payments.row(id) is none
+        and after.payments.row(id) is some(new)
+        and after.payments.row(other_id) is some(other)
+        and other.reference.lower_ascii() == new.reference.lower_ascii() {
+      other_id == id or other.voided_by is not none
     }
   }
 }

@@ -8,7 +8,7 @@ import ./access
 import ./accounts
 import ./inputs
 import ./paging { Wanted }
-import ./state { database, State, Statement, Totals }
+import ./state { commission_of, database, gross_of, sold_of, State, Statement, Totals, VoucherId }
 
 pub fn add_routes(edit router: http.Router<Text>) {
   // One change bills every sheet, so it can need far more than a request's usual share.
@@ -20,13 +20,36 @@ pub fn add_routes(edit router: http.Router<Text>) {
   router.read("GET /shops/:shop/statements/:number/lines", list_lines)
 }
 
+// Returns one of the shop's sales from the first sheet after `last` that has any.
+fn sale_after(state: State, shop: Str, last: Str) -> VoucherId? {
+  claim every id: VoucherId {
+    if state.sales.row(id)?.shop == shop and last < id.0 { result is some(next) and next.0 <= id.0 }
+  }
+
+  state.sales.all_by(it => it.seller).after((shop, last)).under(shop).limit(1).keys().first()
+}
+
 // Returns each sheet on which the shop has a sale, whoever holds it now. It reads one sale of each.
 pub fn sheets_sold_from(state: State, shop: Str) -> List<Text> {
+  claim every id: VoucherId {
+    if state.sales.row(id)?.shop == shop { result.has(id.0) }
+  }
+
+  claim every sheet: Text {
+    if state.sales_by(shop, sheet) > 0 { result.has(sheet) }
+  }
+
   var found = List<Text>()
-  var next = state.sales.all_by(it => it.seller).under(shop).limit(1).keys()
-  while next is [(sheet, _)] {
+  var next: VoucherId? = state.sales.all_by(it => it.seller).under(shop).limit(1).keys().first()
+  while next is some((sheet, _)) {
+    invariant every id: VoucherId {
+      if state.sales.row(id)?.shop == shop {
+        found.has(id.0) or (next is some(sale) and sale.0 <= id.0)
+      }
+    }
+
     found.push(sheet)
-    next = state.sales.all_by(it => it.seller).under(shop).after((shop, sheet)).limit(1).keys()
+    next = sale_after(state, shop, sheet)
   }
 
   found
@@ -43,18 +66,20 @@ pub fn next_line(state: State, shop: Str, sheet: Str) -> Totals? {
 // Saves the lines of the statement with this number, and returns their totals.
 fn add_lines(edit state: State, shop: Str, number: Int) -> Totals {
   claim has_added_lines(old state, state, shop, number)
+  claim every sheet: Text { not has_sales_to_bill(state, shop, sheet) }
   claim result.sold >= 0
-  claim state.lines.sum_change((old state).lines, line => line.sold) == result.sold
-  claim state.lines.sum_change((old state).lines, line => line.gross) == result.gross
-  claim state.lines.sum_change((old state).lines, line => line.commission) == result.commission
+  claim state.lines.sum_change((old state).lines, sold_of) == result.sold
+  claim state.lines.sum_change((old state).lines, gross_of) == result.gross
+  claim state.lines.sum_change((old state).lines, commission_of) == result.commission
 
   var totals = Totals { sold: 0, gross: 0, commission: 0 }
-  for sheet in sheets_sold_from(state, shop) {
+  sheets = sheets_sold_from(state, shop)
+  for done, sheet in sheets {
+    invariant every earlier in sheets[..done] { not has_sales_to_bill(state, shop, earlier) }
     invariant has_added_lines(old state, state, shop, number) and totals.sold >= 0
-    invariant state.lines.sum_change((old state).lines, line => line.sold) == totals.sold
-    invariant state.lines.sum_change((old state).lines, line => line.gross) == totals.gross
-    invariant state.lines.sum_change((old state).lines, line => line.commission)
-      == totals.commission
+    invariant state.lines.sum_change((old state).lines, sold_of) == totals.sold
+    invariant state.lines.sum_change((old state).lines, gross_of) == totals.gross
+    invariant state.lines.sum_change((old state).lines, commission_of) == totals.commission
 
     line = next_line(state, shop, sheet) else continue
     state.lines.insert((shop, number, sheet), line)
@@ -65,6 +90,11 @@ fn add_lines(edit state: State, shop: Str, number: Int) -> Totals {
   }
 
   totals
+}
+
+spec fn has_sales_to_bill(state: State, shop: Str, sheet: Str) -> Bool {
+  state.sheets.row(sheet)?.pricing is not none
+    and state.billed_to(shop, sheet) < state.sales_by(shop, sheet)
 }
 
 // Whether the only new lines are this statement's, and just their sales now count as billed.
