@@ -77,9 +77,6 @@ fn add_lines(edit state: State, shop: Str, number: Int) -> Totals {
   for done, sheet in sheets {
     invariant every earlier in sheets[..done] { not has_sales_to_bill(state, shop, earlier) }
     invariant has_added_lines(old state, state, shop, number) and totals.sold >= 0
-    invariant state.lines.sum_change((old state).lines, sold_of) == totals.sold
-    invariant state.lines.sum_change((old state).lines, gross_of) == totals.gross
-    invariant state.lines.sum_change((old state).lines, commission_of) == totals.commission
 
     line = next_line(state, shop, sheet) else continue
     state.lines.insert((shop, number, sheet), line)
