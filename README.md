@@ -2,7 +2,8 @@
 
 An HTTP service for a wireless network that sells internet time as printed vouchers. It follows
 sheets of codes from shop to shop, cancels a robbed shop's unsold codes, and gives customers back the
-time that outages took from them. NOTES.md has the open questions and the finer rules.
+time that outages took from them. It also says what each shop owes for its sales. NOTES.md has the open
+questions and the finer rules.
 
 ## Running it
 
@@ -19,7 +20,7 @@ That folder has the codes in it, so guard it and its backups. Then, in another s
     token=$(post /login '{"name":"owner","password":"a long password"}' | field token)
     post /masts '{"id":"kibera","place":"Market roof"}'
     shop=$(post /accounts '{"name":"njeri","password":"her own password","role":"shop"}' | field id)
-    sheet=$(post /sheets '{"shop":"'$shop'","minutes":60,"size":20}' | field id)
+    sheet=$(post /sheets '{"shop":"'$shop'","minutes":60,"size":20,"price":2000}' | field id)
     code=$(get /sheets/$sheet/codes | field code)
 
     post /pass/connect '{"code":"'$code'","device":"aa:bb:cc:00:11:22","mast":"kibera"}'
@@ -27,11 +28,17 @@ That folder has the codes in it, so guard it and its backups. Then, in another s
     post /masts/kibera/outages '{"from":"'$from'","until":"'$until'"}'
     post /shops/$shop/thefts '{}'                # cancels the other 19
     post /pass/status '{"code":"'$code'"}'       # still running, with the outage repaid
+    post /shops/$shop/statements '{}'            # bills the one that was activated
+    get /shops/$shop/balance                     # owes 2000
 
 ## Routes
-Bodies are JSON, times are RFC 3339, and an error is `{"error":"code","message":"…"}`. Staff may use
-every route, for any shop. Send an `Idempotency-Key` header with a write that you may retry. Lists
-of masts, sheets, handovers, thefts and outages take `?limit=`, and `?from=` with the last reply's `next`.
+Bodies are JSON, times are RFC 3339, money is in whole cents, and an error is
+`{"error":"code","message":"…"}`. Staff may use every route, for any shop. Lists of masts, sheets,
+handovers, thefts, outages, statements, lines, payments and balances take `?limit=`, and `?from=` with the
+last reply's `next`.
+
+A signed-in write gets 400 for a query. If it has no body below, it also gets 400 for any but none or
+`{}`. Send an `Idempotency-Key` header with one that you may retry. A customer's key is ignored.
 
 | Who | Route | Body | What it does |
 |-|-|-|-|
@@ -46,16 +53,27 @@ of masts, sheets, handovers, thefts and outages take `?limit=`, and `?from=` wit
 | | `GET /sheets/:id/vouchers` | | Says which are `unsold`, `sold` or `canceled` |
 | | `PUT /sheets/:id/vouchers/:number/sale` | | Records a sale |
 | | `POST`, `GET /sheets/:id/handovers` | `to` | Passes a sheet on, or shows its trail |
-| | `POST`, `GET /shops/:shop/thefts` | none, or `{}` | Cancels the shop's whole unsold stock, or lists the reports |
+| | `POST`, `GET /shops/:shop/thefts` | | Cancels the shop's whole unsold stock, or lists the reports |
+| | `GET /shops/:shop/statements`, `/statements/:number/lines` | | Gives `sold`, `gross`, `commission` and `due`, by statement or by sheet |
+| | `GET /shops/:shop/payments` | | Lists its payments, including voided ones |
+| | `GET /shops/:shop/balance` | | Gives `billed`, `paid`, `owed`, `unbilled`, `unpriced_sales` and `stock` |
 | Technician | `POST`, `GET /masts/:mast/outages` | `from`, and `until` if it's over | Reports an outage, or lists them |
 | | `POST /masts/:mast/outages/:id/end` | `until`, or `{}` for now | Ends an outage |
 | Gateway | `GET /masts/:mast/devices/:device` | | Gives `is_allowed` and `seconds_left` |
-| Staff | `POST /sheets` | `shop`, `minutes`, `size` | Issues a sheet |
-| | `GET /sheets/:id/codes` | | Gives each voucher's number and code, to print |
+| Staff | `POST /sheets` | `shop`, `minutes`, `size`, and optionally `price` and `commission` | Issues a sheet |
+| | `PUT /sheets/:id/price` | `price`, and optionally `commission` | Prices an unpriced sheet, or gives 409 `priced` |
+| | `GET /sheets/:id/codes` | | Gives each voucher's number and code, and the price, to print |
+| | `POST /shops/:shop/statements` | | Bills the shop's unbilled, priced sales, or gives 409 `nothing_to_bill` |
+| | `POST /shops/:shop/payments` | `amount`, `reference` | Records a payment, or gives 409 `duplicate_reference` |
+| | `POST /shops/:shop/payments/:id/void` | | Stops a payment counting, and frees its reference |
+| | `GET /balances` | | Lists every shop's balance, by name |
 | | `POST /masts` | `id`, `place` | |
 | | `POST`, `GET /accounts` | `name`, `password`, `role` | The role is `shop`, `technician`, `gateway` or, from an admin, `staff` |
 | | `POST /accounts/:id/disable`, `/enable` | | |
 | | `PUT /accounts/:id/password` | `password` | |
+
+A voucher's `price` is 0 to 10,000,000, and its `commission` is 0 (the default) to the price. A payment's
+`amount` is 1 to 10,000,000,000, and its `reference` is 1 to 40 ASCII letters and digits.
 
 An account creates only roles below its own, and gets 403 `outranked` for any other. Admins come only
 from `ADMIN_NAME` and `ADMIN_PASSWORD`. An admin can't be disabled, so daily work belongs on staff
@@ -69,22 +87,30 @@ The proofs take the store's word for how it keeps and finds rows, and the server
 and what time it is. They don't rule out a panic, which fails its request and saves nothing.
 
 **Of every change that any route saves** (src/state_rules.stet). These are also checked at each change,
-except the first two. They say nothing of rows that were saved before a rule was added.
+except the first three. They say nothing of rows that were saved before a rule was added.
 - The change that ends an outage gives every pass, expired or not, one second for each second of the
   outage that it was charged for at that mast. Those seconds stop being charged, so an overlapping
   report can't repay them again. The pass keeps its other charges, its device, its count of moves and
   the mast where it's running. Its repaid total and the outage's two counts match what was given back.
 - No other change repays anything, or alters when and where a pass has run.
+- No new payment has the reference, ignoring case, of another that isn't voided, for any shop.
 - A pass is for a sold voucher, and starts with its sheet's minutes. No change removes it, takes time
   from it, or gives it time that isn't on an outage's record.
 - Only a technician or staff report or end an outage, and never ahead of time. Its start never changes,
   and it's never removed.
-- A mast, a code, a handover, a sale, a theft report or an ended outage is never changed or removed.
+- A mast, a code, a handover, a sale, a theft report, an ended outage, a statement or a line is never
+  changed or removed.
 - Only staff issue a sheet. Its size and minutes never change, and no code is added to it later.
+- Only staff price a sheet, and then its price and commission never change.
 - Only its shop or staff pass a sheet on. Each move goes on the end of its trail, and nothing else does.
 - A sale is credited to the shop that held the sheet. That shop or staff record it, or an activation does.
 - Only a shop or staff report its theft. The report marks every sheet that the shop holds, and nothing
-  else marks one. A marked sheet never changes, and none of its unsold codes is ever sold or activated.
+  else marks one. A marked sheet never changes, apart from being priced, and none of its unsold codes is
+  ever sold or activated.
+- Only staff make a statement. It has its shop's next number, and its totals are those of its lines.
+- A line bills its shop's count of sales from that sheet, less those on earlier lines, at the sheet's price
+  and commission. So none is billed twice. That this count is of just the shop's own sales is only tested.
+- Only staff record or void a payment. It's never removed, and never changes except to be voided once.
 - An account that isn't staff keeps to its daily allowance of handovers, outage reports, and theft
   reports whose count of canceled vouchers is 0. That it can use all of the allowance is only tested.
 
@@ -99,6 +125,7 @@ except the first two. They say nothing of rows that were saved before a rule was
   of moves only while it's running and has made at least 5,000.
 - An outage's period is accepted, however late, if it's in the past and at most 90 days long.
 - A theft report leaves every sold voucher sold, and changes no other shop's vouchers.
+- Making a statement's lines leaves none of that shop's counted sales unbilled, on any priced sheet.
 - No route gives an account a role as high as its caller's.
 - Looking up a sheet succeeds for its shop and for staff, and for nobody else.
 - A good code that's typed with one or two characters wrong is refused. One that's typed with the right
@@ -115,11 +142,15 @@ except the first two. They say nothing of rows that were saved before a rule was
 ## What's only tested
 - That each route passes on what it was sent, and reports the answer. A model that lives through each
   second is compared with the routes over sales, handovers, thefts, activations, outages that are over
-  or still going on, and power failures.
+  or still going on, prices, statements, payments, and power failures.
+- Each figure of a balance, including that a shop owes what's due on its statements less its payments
+  that aren't voided, and that `due` is gross less commission. The model bills voucher by voucher.
+- That no route tells a shop another's statements, payments or balance.
 - That a gateway finds a device's pass, that a printed code finds its voucher, that a code with a
   character left out or doubled is refused, and a theft report's count of canceled vouchers.
 - That each character of a new code is random, and that only entering its code changes a pass's device.
-- That a theft report with a query, or a body other than `{}`, is refused, and then cancels nothing.
+- That each signed-in write refuses a query, or a body that it doesn't take, and then changes nothing.
+- That a customer's idempotency key isn't saved.
 - Who may call each route, and manage an account. That includes that each lower role can be created,
   and then disabled by its creator.
 - That no route tells a code to anyone but staff, or a pass's device or mast to a shop, a technician or
@@ -128,11 +159,16 @@ except the first two. They say nothing of rows that were saved before a rule was
   (test/full_register.stet has the test of memory). One that fills up while an entry waits may not.
 - That each rule which is checked at a change refuses a bad one.
 - That an outage at a mast with 150,000 passes fits in one change (test/busy_mast.stet).
+- That 100,000 sales are billed once each, by one statement or by many that race (test/busy_shops.stet).
 - Requests that race, and that an acknowledged write survives a crash or a power failure.
 
 ## Size
 All of the data is in memory, and nothing is ever deleted. On four cores, a million codes took under
 200 MB, and a restart with them took 3 s. Canceling them all took 0.15 s.
+
+A statement or a balance reads each sheet that the shop has ever sold from, but not each sale. Either took
+10 ms for 500,000 sales on 1,000 sheets. With 200,000 sheets at one shop, a statement took 1.3 s, while
+other writes waited, and a balance 0.4 s.
 
 An outage is repaid in one change, which may take five minutes and whatever memory the server has.
 Other writes wait for it, but reads, such as a gateway's, go on. It took 0.5 s for 30,000 passes, 4 s and
