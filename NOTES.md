@@ -1,11 +1,16 @@
 # Notes
 
 ## Open questions
-- **How should a mistyped price be put right?** A price and a statement never change, so every sale from
-  that sheet is billed at the wrong price. Staff can offset too high a bill with a made-up payment, which
-  then counts as `paid`. Nothing makes up for too low a bill.
-- **Should a shop pay for the vouchers that a thief activates before its report?** It does today, since
-  each is a sale that's credited to it.
+- **How should a mistaken sale be put right once it's on a statement?** An undo has no time limit, but
+  this one would leave an unsold voucher billed (rule 14), and a statement never changes (rule 16). So it
+  gets 409 `billed`. The shop can still sell the voucher, and isn't billed for it again. Giving the money
+  back would need a credit note.
+- **Should a sale be undone after its sheet is reported stolen?** The code would either be canceled,
+  though it was recorded as sold at the report (rule 4), or be unsold stock that a thief can use (rule 5).
+  So it gets 409 `stolen`, the code goes on working, and the shop pays for it.
+- **Should a theft report spare a voucher whose sale was undone just before?** It doesn't, since that's
+  unsold. So someone with a shop's login can undo real sales that aren't yet activated or billed, and then
+  cancel them by a report. `undone_by` and `undone_at` show which they were.
 
 ## Rules that must always hold
 1. I get all the time that I paid for: each minute that an outage took comes back, even if my pass
@@ -13,7 +18,7 @@
 2. No lost minute is repaid twice, however the reports overlap, and none is repaid unless the pass was
    running then at that mast.
 3. My voucher works on one device at a time.
-4. A theft report never cancels a code that's recorded as sold.
+4. A theft report never cancels a code that's recorded as sold, even by way of a later undo.
 5. Once my shop reports a theft, none of the unsold codes that it held can ever be sold or used.
 6. Only my shop, or staff, can see, sell, pass on or cancel the sheets that it holds, and only staff
    can read their codes.
@@ -22,23 +27,28 @@
    requests, apart from what an outage's repayment shows.
 9. A pass gets no time but what was bought, and what an outage on record took from it.
 10. The records are true and final: each move of a sheet is on its trail, each sale is credited to the
-    shop that held it, and each canceled code has that shop's theft report behind it.
+    shop that held it, and each canceled code has that shop's theft report behind it. A sale is removed
+    only by an undo, and the voucher shows who made its latest one, and when.
 11. An account that isn't staff adds at most 5,000 handovers, 5,000 outage reports and 5,000 theft
     reports that cancel nothing in a day, so that it can't quickly fill the register.
 12. A theft report that's refused cancels nothing, and one that asks for less than the whole stock is
     refused.
 13. I can disable any account that I can create.
-14. Each sale is billed once and only once, to the shop that's credited with it, at its sheet's price and
-    commission. An unsold or canceled voucher is never billed.
+14. Each sale that isn't undone is billed once and only once, to the shop that's credited with it, at its
+    sheet's price and commission. An unsold or canceled voucher is never billed.
 15. My shop owes exactly what's due on its statements, less its payments that aren't voided, and no
     receipt counts twice.
 16. A price or a statement never changes, and no other shop sees my statements, payments or balance.
 17. A signed-in write with a query changes nothing. Nor does one that takes no body, if it has any but `{}`.
+18. An undo never stops or shortens my pass, even if I enter my code at the same moment.
+19. No shop can undo another shop's sale.
+20. An undo that's refused changes nothing.
 
 ## Other rules
 - Activating a code records its sale, even if a thief does it before the report. A code that's neither
   recorded as sold nor activated is canceled by a theft report, and the shop has to replace it.
-- A sale or a handover that a thief makes with a shop's login isn't undone.
+- A handover that a thief makes with a shop's login isn't undone, and nor is a sale, once the theft is
+  reported.
 - Whoever has a code counts as its customer. A second device that enters it takes over the pass.
 - An expired pass's repaid time waits until its code is next entered, and never lapses.
 - An outage is repaid only when its end is reported. Repaid time is never taken back, even after a
@@ -65,7 +75,10 @@
   query. The refusals for who is calling, a body over 64 KiB and a reused idempotency key come before that,
   except on the routes for accounts, where only those for the caller's own role and the body's size do.
 - A customer's idempotency key is ignored, so an entry that's sent again is another move.
-- Recording a sale again changes nothing, and the first shop keeps the credit.
+- Recording a sale again changes nothing, and the first shop keeps the credit, unless it was undone.
+- Undoing a canceled voucher gets 200 and changes nothing, since it isn't recorded as sold.
+- A sale that was recorded before undoing existed is told from the billed ones on its sheet by its time.
+  If the times leave that in doubt, as after the clock was set back, its undo gets 409 `billed`.
 - Staff can't disable or reset another staff account, but an admin can. Staff choose an account's first
   password and can reset it, so they could act under its name. An account stays when its creator is
   disabled.
