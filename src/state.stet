@@ -66,7 +66,9 @@ pub CodeIndexes is store.Indexes<VoucherId, Text> {
   fn add_keys(edit self, _id: VoucherId, code: Text) { @code.add_unique(code) }
 }
 
-pub data Sale { shop: Text, at: Moment }
+// `billed_before` is how many of the shop's sales from that sheet had been billed when this one was
+// recorded. Sales from before undoing existed don't have it.
+pub data Sale { shop: Text, at: Moment, billed_before: Int? = none }
 
 pub data SaleIndexes { seller: store.Index<(Text, Text)> }  // by shop and sheet
 
@@ -250,6 +252,25 @@ pub fn State.sales_by(self, shop: Str, sheet: Str) -> Int {
 
 pub fn State.billed_to(self, shop: Str, sheet: Str) -> Int {
   @billed_sales.get((shop, sheet)) else 0
+}
+
+// A line bills all of its shop's waiting sales from a sheet, so a sale is billed once the count has
+// grown. That saves a statement from having to mark each one.
+pub fn State.is_billed(self, id: VoucherId) -> Bool {
+  sale = @sales.get(id) else return false
+  billed = @billed_to(sale.shop, id.0)
+  if sale.billed_before is some(billed_before) { return billed > billed_before }
+  billed > 0 and not @follows_billed_sales(sale, id.0)
+}
+
+// A sale with no `billed_before` can only be placed by its time, and the clock may have been set
+// back. So it has to come after both its shop's last statement and as many sales as were billed.
+fn State.follows_billed_sales(self, sale: Sale, sheet: Str) -> Bool {
+  sales = @sales.all_with_key(it => it.seller, (sale.shop, sheet)).values()
+  earlier = sales.count(other => other.billed_before is none and other.at < sale.at)
+  earlier >= @billed_to(sale.shop, sheet)
+    and @statements.get((sale.shop, @next_statement(sale.shop) - 1)) is some(last)
+    and last.at < sale.at
 }
 
 pub fn State.next_statement(self, shop: Str) -> Int { @statements.count_under(shop) + 1 }

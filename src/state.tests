@@ -6,7 +6,7 @@ const now = 1000
 const at = Moment.from_seconds(now)
 
 fn new_sheet() -> Sheet { Sheet { minutes: 1, size: 3, issued_at: at, holder: "ann" } }
-fn sale() -> Sale { Sale { shop: "ann", at } }
+fn sale() -> Sale { Sale { shop: "ann", at, billed_before: 0 } }
 fn theft() -> Theft { Theft { canceled: 1, reported_by: "ann", at } }
 fn handover() -> Handover { Handover { from: "ann", to: "bo", recorded_by: "ann", at } }
 fn totals(sold: Int) -> Totals { Totals { sold, gross: sold * 100, commission: sold * 10 } }
@@ -205,6 +205,50 @@ test "a sale is of a real voucher, and is credited to the shop that holds it" {
 
   id: VoucherId = each(("good", 0), ("good", 4), ("missing", 1))
   expect by_staff(state => state.sales.insert(id, sale())) == rule
+}
+
+test "a sale notes how many were billed before it" {
+  billed_before: Int? = each(none, 0, 1, 2)
+  broken = after_billing(state => state.sales.insert(("good", 3), Sale { ..sale(), billed_before }))
+  expect broken == if billed_before == 1 { none } else { some("a sale is its holder's") }
+}
+
+// Ann made a sale at each of these times, before sales had `billed_before`. Her only statement was
+// made at 20, and billed `count` of them.
+fn old_register(times: [Int], count: Size) -> State {
+  var state = State {}
+  for place, time in times {
+    state.sales.insert(("good", place + 1), Sale { shop: "ann", at: Moment.from_seconds(time) })
+  }
+
+  state.statements.insert(("ann", 1), Statement { ..statement(1), at: Moment.from_seconds(20) })
+  state.billed_sales.insert(("ann", "good"), count)
+  state
+}
+
+fn billed_numbers(state: State) -> List<Int> {
+  state.sales.all().keys().filter(id => state.is_billed(id)).map(id => id.1)
+}
+
+test "an old sale is told from the billed ones by its time" {
+  expect billed_numbers(old_register([30, 10, 30, 10], count: 2)) == [2, 4]
+  expect billed_numbers(old_register([10, 11], count: 2)) == [1, 2]
+
+  // The sheet had no price when the statement was made.
+  expect billed_numbers(old_register([10, 30], count: 0)).is_empty()
+}
+
+test "an old sale counts as billed if a tie or the clock leaves that in doubt" {
+  for times in [[20, 20], [10, 20], [30, 30], [10, 5]] {
+    expect billed_numbers(old_register(times, count: 1)) == [1, 2]
+  }
+
+  // Nor can other shops' sales, or new ones, pass for the ones that were billed.
+  var state = old_register([30], count: 1)
+  earlier = Moment.from_seconds(5)
+  state.sales.insert(("good", 2), Sale { shop: "bo", at: earlier })
+  state.sales.insert(("good", 3), Sale { shop: "ann", at: earlier, billed_before: 1 })
+  expect billed_numbers(state) == [1]
 }
 
 test "anyone but its shop or staff records a sale only by activating the voucher" {

@@ -167,6 +167,7 @@ fn holder_sells(before: State, after: State, tx: Tx) -> Bool {
     1 <= id.1 <= sheet.size
       and sale.shop == sheet.holder
       and sale.at == tx.now
+      and sale.billed_before == after.billed_to(sale.shop, id.0)
       and (acts_for(sheet.holder, tx) or after.passes.has(id))
   })
 }

@@ -17,7 +17,10 @@ pub fn record_sale(edit state: State, id: VoucherId, sheet: Sheet, now: Moment) 
   require 1 <= id.1 <= sheet.size
 
   match state.status(id) {
-    :unsold => state.sales.insert(id, Sale { shop: sheet.holder, at: now })
+    :unsold => {
+      billed_before = state.billed_to(sheet.holder, id.0)
+      state.sales.insert(id, Sale { shop: sheet.holder, at: now, billed_before })
+    }
     :sold => {}
     :canceled => fail error.conflict("this voucher was reported stolen", code: "canceled")
   }
