@@ -76,6 +76,9 @@ pub SaleIndexes is store.Indexes<VoucherId, Sale> {
   fn add_keys(edit self, id: VoucherId, sale: Sale) { @seller.add((sale.shop, id.0)) }
 }
 
+// The latest undoing of a voucher's sale.
+pub data Undo { by: Text, at: Moment }
+
 // What a statement bills, in all or for one sheet. `sold` is a number of vouchers.
 pub data Totals { sold: Int, gross: Int, commission: Int }
 
@@ -215,6 +218,7 @@ pub type State {
   pub handovers: store.Table<(Text, Int), Handover, store.InMemory, RecordIndexes> = store.Table(),
   codes: store.Table<VoucherId, Text, store.InMemory, CodeIndexes> = store.Table(),
   pub sales: store.Table<VoucherId, Sale, store.InMemory, SaleIndexes> = store.Table(),
+  pub undos: store.Table<VoucherId, Undo> = store.Table(),
   // by shop and id
   pub thefts: store.Table<(Text, Text), Theft, store.InMemory, RecordIndexes> = store.Table(),
   pub passes: store.Table<VoucherId, Pass, store.InMemory, PassIndexes> = store.Table(),
@@ -224,8 +228,8 @@ pub type State {
   pub statements: store.Table<(Text, Int), Statement> = store.Table(),
   // by shop, statement and sheet
   pub lines: store.Table<(Text, Int, Text), Totals> = store.Table(),
-  // How many sales have been billed, by shop and sheet. A count is enough, since a sale is never
-  // removed and a sheet has one price.
+  // How many sales have been billed, by shop and sheet. A count is enough, since a billed sale is
+  // never removed and a sheet has one price.
   pub billed_sales: store.Table<(Text, Text), Size> = store.Table(),
   // by shop and id
   pub payments: store.Table<(Text, Text), Payment, store.InMemory, PaymentIndexes> = store.Table(),

@@ -80,7 +80,6 @@ test "what's on record is never removed" {
   expect by_staff(state => state.masts.remove("kibera")) == rule
   expect by_staff(state => state.handovers.remove(("good", 0))) == rule
   expect by_staff(state => state.codes.remove(("good", 1))) == rule
-  expect by_staff(state => state.sales.remove(("good", 1))) == rule
   expect by_staff(state => state.thefts.remove(("ann", "earlier"))) == rule
   expect by_staff(state => state.outages.remove(("mathare", "over"))) == rule
 }
@@ -261,6 +260,80 @@ test "anyone but its shop or staff records a sale only by activating the voucher
   })
 
   expect activation is none
+}
+
+fn undo_sale(edit state: State, by: Str, id: VoucherId = ("good", 2)) {
+  state.sales.remove(id)
+  state.undos.put(id, Undo { by, at })
+}
+
+test "a sale can't be undone once its code is activated, even in the same change" {
+  rule = "an activated sale stands"
+  expect by_staff(state => undo_sale(edit state, "sam", ("good", 1))) == rule
+  at_once = by_staff(state => {
+    state.passes.insert(("good", 2), pass())
+    undo_sale(edit state, "sam")
+  })
+
+  expect at_once == rule
+}
+
+test "a sale can't be undone once it's billed, even in the same change" {
+  rule = "a billed sale stands"
+  expect after_billing(state => undo_sale(edit state, "sam")) == rule
+
+  var before = billed_register()
+  before.sales.put(("good", 2), Sale { ..sale(), billed_before: 1 })
+  expect broken_from(before, "sam", :staff, state => undo_sale(edit state, "sam")) is none
+  at_once = broken_from(before, "sam", :staff, state => {
+    bill_ann(edit state, statement(1), totals(1))
+    undo_sale(edit state, "sam")
+  })
+
+  expect at_once == rule
+}
+
+test "an undo can't leave a shop billed for more than it has sold" {
+  var before = billed_register()
+  before.billed_sales.put(("ann", "good"), 2)
+  before.sales.put(("good", 2), Sale { ..sale(), billed_before: 2 })
+  expect broken_from(before, "sam", :staff, state => undo_sale(edit state, "sam"))
+    == "no more is billed than is sold"
+}
+
+test "only its shop or staff undo a sale, and only while that shop has the sheet" {
+  rule = "an undo is its seller's"
+  expect by_ann(state => undo_sale(edit state, "ann")) is none
+  role = each(access.Role.all)
+  expect broken_by("bo", role, state => undo_sale(edit state, "bo"))
+    == if role is :staff | :admin { none } else { some(rule) }
+
+  var passed_on = register()
+  pass_to_bo(edit passed_on, handover())
+  for by in ["ann", "bo"] {
+    expect broken_from(passed_on, by, role, state => undo_sale(edit state, by)) == rule
+  }
+}
+
+test "a voucher's record of an undo changes exactly when its sale is removed" {
+  rule = "an undo is on record"
+  id = ("good", 2)
+  expect by_ann(state => state.sales.remove(id)) == rule
+  expect by_ann(state => undo_sale(edit state, "bo")) == rule
+  expect by_ann(state => undo_sale(edit state, "ann", ("good", 3))) == rule
+  expect by_ann(state => state.undos.insert(id, Undo { by: "ann", at })) == rule
+
+  var before = register()
+  before.undos.insert(id, Undo { by: "ann", at: at - 1s })
+  expect broken_from(before, "ann", :shop, state => state.sales.remove(id)) == rule
+  expect broken_from(before, "ann", :shop, state => state.undos.remove(id)) == rule
+}
+
+test "a sale on a stolen sheet can't be undone" {
+  var before = register()
+  before.sales.insert(("stolen", 1), sale())
+  expect broken_from(before, "sam", :staff, state => undo_sale(edit state, "sam", ("stolen", 1)))
+    == "a theft is final"
 }
 
 test "a theft is final" {

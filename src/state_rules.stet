@@ -1,5 +1,5 @@
-// The rules that every change follows. They're proved of every route, including any that's added
-// later, and all but the last three are also checked at each change.
+// The rules that every change follows. All but the `guard_rule` are proved of every route,
+// including any that's added later, and all but the last three are checked at each change.
 part of state
 
 pub State is saved_state.Stored {
@@ -13,6 +13,7 @@ pub State is saved_state.Stored {
       handovers: _,
       codes: _,
       sales: _,
+      undos: _,
       thefts: _,
       passes: _,
       outages: _,
@@ -39,6 +40,16 @@ pub State is saved_state.Stored {
     proved require kept
     kept = tx.keeps_rule("a sale is its holder's", holder_sells(before, after, tx))
     proved require kept
+
+    kept = tx.keeps_rule("an activated sale stands", activated_sales_stand(before, after))
+    proved require kept
+    kept = tx.keeps_rule("a billed sale stands", billed_sales_stand(before, after))
+    proved require kept
+    kept = tx.keeps_rule("an undo is its seller's", seller_undoes(before, after, tx))
+    proved require kept
+    kept = tx.keeps_rule("an undo is on record", undos_match(before, after, tx))
+    proved require kept
+    tx.guard_rule("no more is billed than is sold", bills_are_covered(before, after))
 
     kept = tx.keeps_rule("a theft is final", thefts_are_final(before, after))
     proved require kept
@@ -92,7 +103,10 @@ pub State is saved_state.Stored {
 fn records_are_final(before: State, after: State) -> Bool {
   after.masts.all_old_rows(before.masts, _ => false)
     and after.handovers.all_old_rows(before.handovers, _ => false)
-    and after.sales.all_old_rows(before.sales, _ => false)
+    and after.sales.all_changes(
+      before.sales,
+      (_, old_sale, sale) => old_sale is none or sale is none,
+    )
     and after.thefts.all_old_rows(before.thefts, _ => false)
     and after.outages.all_old_rows(before.outages, outage => outage.end is none)
     and after.codes.all_old_rows(before.codes, _ => false)
@@ -162,7 +176,7 @@ fn trails_match(before: State, after: State, tx: Tx) -> Bool {
 // customer does, by activating it.
 fn holder_sells(before: State, after: State, tx: Tx) -> Bool {
   after.sales.all_changes(before.sales, (id, _, row) => {
-    sale = row else return false
+    sale = row else return true
     sheet = before.sheets.get(id.0) else return false
     1 <= id.1 <= sheet.size
       and sale.shop == sheet.holder
@@ -172,14 +186,61 @@ fn holder_sells(before: State, after: State, tx: Tx) -> Bool {
   })
 }
 
-// A stolen sheet stays as it is, apart from being priced, and nothing more on it is sold.
+fn activated_sales_stand(before: State, after: State) -> Bool {
+  after.sales.all_changes(
+    before.sales,
+    (id, _, sale) => sale is not none or not after.passes.has(id),
+  )
+}
+
+// That includes a sale which the same change bills.
+fn billed_sales_stand(before: State, after: State) -> Bool {
+  after.sales.all_changes(before.sales, (id, old_sale, _) => {
+    undone = old_sale else return true
+    not before.is_billed(id)
+      and after.billed_to(undone.shop, id.0) == before.billed_to(undone.shop, id.0)
+  })
+}
+
+// The shop that's credited with a sale, or staff, undo it, and only while that shop has the sheet.
+fn seller_undoes(before: State, after: State, tx: Tx) -> Bool {
+  after.sales.all_changes(before.sales, (id, old_sale, _) => {
+    undone = old_sale else return true
+    acts_for(undone.shop, tx) and before.sheets.get(id.0)?.holder == undone.shop
+  })
+}
+
+// Each sale that's removed leaves who did it and when, and nothing else changes that record.
+fn undos_match(before: State, after: State, tx: Tx) -> Bool {
+  removals_are_recorded = after.sales.all_changes(before.sales, (id, _, sale) => {
+    sale is not none or after.undos.get(id) == (Undo { by: tx.user_id, at: tx.now })
+  })
+
+  records_are_true = after.undos.all_changes(before.undos, (id, _, _) => {
+    before.sales.has(id) and not after.sales.has(id)
+  })
+
+  removals_are_recorded and records_are_true
+}
+
+// This doesn't rely on `is_billed`. If an undo left a count ahead of its sales, the shop would have
+// paid for an unsold voucher, and its next sale would be skipped.
+fn bills_are_covered(before: State, after: State) -> Bool {
+  after.sales.all_changes(before.sales, (id, old_sale, _) => {
+    undone = old_sale else return true
+    after.billed_to(undone.shop, id.0) <= after.sales_by(undone.shop, id.0)
+  })
+}
+
+// A stolen sheet stays as it is, apart from being priced, and no sale on it is made or undone.
 fn thefts_are_final(before: State, after: State) -> Bool {
   sheets_stay = after.sheets.all_changes(before.sheets, (_, old_sheet, sheet) => {
     known = old_sheet else return true
     known.theft is none or sheet == Sheet { ..known, pricing: sheet?.pricing }
   })
 
-  sheets_stay and after.sales.all_changes(before.sales, (id, _, _) => before.status(id) is :unsold)
+  sheets_stay
+    and after.sales.all_changes(before.sales, (id, _, _) => before.sheets.get(id.0)?.theft is none)
 }
 
 // A sheet is marked only by a report that's being made now, for the shop that holds it.
