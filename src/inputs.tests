@@ -46,6 +46,8 @@ fn every_write(town: Town) -> List<Write> {
     Write { route: "POST /sheets", body: `{"minutes":1,"size":1,"shop":"` + ann + `"}` },
     Write { route: "PUT /sheets/:id/price", values: [sheet], body: `{"price":100}` },
     Write { route: "PUT /sheets/:id/vouchers/:number/sale", values: [sheet, "1"] },
+    Write { route: "PUT /sheets/:id/vouchers/:number/sale", values: [sheet, "2"] },
+    Write { route: "DELETE /sheets/:id/vouchers/:number/sale", values: [sheet, "2"] },
     Write { route: "POST /sheets/:id/handovers", values: [sheet], body: `{"to":"` + bo + `"}` },
     Write { route: "POST /shops/:shop/thefts", values: [bo] },
     Write { route: "POST /shops/:shop/statements", values: [ann] },

@@ -7,7 +7,7 @@ import server/scenarios { Reply, TestClient, power_loss, start, wait }
 import ./scenes {
   add_account, add_mast, bill, code_on, enter, inquire, is_online, new_sheet, pass_on, pay,
   price_sheet, priced_sheet, report_outage, report_theft, sell, set_up, signed_in, start_pass,
-  statuses, with_server,
+  statuses, undo_sale, with_server,
 }
 
 with scenarios
@@ -29,7 +29,9 @@ fn set_up_shop(name: Str) -> Customer {
   _ = report_theft(shop.client, shop)
   sheet = new_sheet(town, other)
   _ = pass_on(other.client, sheet, shop)
-  _ = sell(shop, sheet, 1)
+  for number in [1, 3] { _ = sell(shop, sheet, number) }
+
+  _ = undo_sale(shop.client, sheet, 3)
   code = code_on(town, sheet, 2)
   _ = enter(code, mast: mast)
   _ = inquire(code)
@@ -43,6 +45,7 @@ fn set_up_shop(name: Str) -> Customer {
   _ = price_sheet(staff, sheet, 2000, 200)
   _ = bill(staff, shop)
   _ = pay(staff, shop, 1000, "{name}1")
+  _ = sell(shop, sheet, 3)  // This one can still be undone.
   Customer {
     people: [shop.client, other.client],
     staff: [staff, technician.client, gateway],
@@ -72,6 +75,7 @@ test "each route keeps shops apart, and each role to its own work" {
   access_test.run(with_server, set_up_shop, [
     :shared("GET /shops"),
     :shared("GET /masts"),
+    :shared_input("POST /sheets/:id/handovers", "to"),  // A sheet may go to any open shop.
     :shared_input("POST /pass/connect", "code"),
     :shared_input("POST /pass/status", "code"),
   ])

@@ -71,6 +71,10 @@ pub fn sell(shop: Account, sheet: Str, number: Int) -> Reply {
   shop.client.put("/sheets/{sheet}/vouchers/{number}/sale", "")
 }
 
+pub fn undo_sale(client: TestClient, sheet: Str, number: Int) -> Reply {
+  client.delete("/sheets/{sheet}/vouchers/{number}/sale")
+}
+
 // Returns the status of each voucher on the sheet, as in "sold unsold unsold".
 pub fn statuses(town: Town, sheet: Str) -> Text {
   reply = town.staff.get("/sheets/{sheet}/vouchers")

@@ -1,5 +1,8 @@
-import server/scenarios { wait }
-import ./scenes { new_sheet, pass_on, set_up, statuses, with_server }
+import server/scenarios { TestClient, anonymous, day, kill, move_clock, start, stored_rows, wait }
+import ./scenes {
+  Account, Town, add_account, bill, code_on, enter, inquire, is_online, new_sheet, pass_on,
+  price_sheet, priced_sheet, report_theft, set_up, statuses, totals_in, with_server,
+}
 
 with scenarios
 
@@ -26,5 +29,194 @@ test "a shop can't sell a voucher that it doesn't hold" {
     for number in [-1, 0, 4] { expect scenes.sell(town.ann, id, number).status() == 404 }
 
     expect statuses(town, id) == "unsold unsold unsold"
+  })
+}
+
+fn figure(town: Town, shop: Account, field: Str) -> Int {
+  town.staff.get("/shops/{shop.id}/balance").int_at(field)
+}
+
+fn stock_and_unbilled(town: Town, shop: Account) -> (Int, Int) {
+  (figure(town, shop, "stock"), figure(town, shop, "unbilled"))
+}
+
+fn listed(town: Town, sheet: Str, number: Int) -> VoucherView {
+  json.decode_strict<Vouchers>(town.staff.get("/sheets/{sheet}/vouchers").body).vouchers[number - 1]
+}
+
+// Expects an undo to get 200, with the voucher as its sheet's list shows it.
+fn undone(town: Town, client: TestClient, sheet: Str, number: Int) -> VoucherView {
+  reply = scenes.undo_sale(client, sheet, number)
+  expect reply.status() == 200 and not reply.body.contains("null")
+  voucher = json.decode_strict<VoucherView>(reply.body)
+  expect voucher == listed(town, sheet, number) and voucher.number == number
+  expect voucher is VoucherView { status: :unsold, sold_by: none, sold_at: none, .. }
+  voucher
+}
+
+// Expects an undo to get 409 and change nothing, and returns its error.
+fn refusal(client: TestClient, sheet: Str, number: Int) -> Text {
+  before = stored_rows()
+  reply = scenes.undo_sale(client, sheet, number)
+  expect reply.status() == 409 and stored_rows() == before
+  reply.text_at("error")
+}
+
+// The functions from here to the next test go on from each other.
+fn undo_a_slip(town: Town, njeri: Account, sheet: Str) {
+  for number in [1, 2, 7] { expect scenes.sell(njeri, sheet, number).status() == 200 }
+
+  expect stock_and_unbilled(town, njeri) == (7, 5400)
+  wait(1m)
+  asked_at = Moment.from_ms(Clock.now().ms())  // A change is timed in whole milliseconds.
+  seven = undone(town, njeri.client, sheet, 7)
+  expect seven.undone_by == njeri.id
+    and seven.undone_at is some(at)
+    and asked_at <= at <= Clock.now()
+  expect stock_and_unbilled(town, njeri) == (8, 3600)
+
+  kill()
+  start([])
+  expect listed(town, sheet, 7) == seven
+  for number in [1, 2] {
+    expect listed(town, sheet, number) is VoucherView { status: :sold, undone_by: none, .. }
+  }
+
+  expect undone(town, town.staff, sheet, 7) == seven
+  expect undone(town, njeri.client, sheet, 9)
+    is VoucherView { undone_by: none, undone_at: none, .. }
+  expect stock_and_unbilled(town, njeri) == (8, 3600)
+}
+
+fn activate_two(town: Town, njeri: Account, sheet: Str, printed_seven: Str) {
+  code = code_on(town, sheet, 2)
+  expect enter(code).status() == 200
+  expect refusal(njeri.client, sheet, 2) == "activated"
+  expect scenes.undo_sale(town.staff, sheet, 2).body
+    == scenes.undo_sale(njeri.client, sheet, 2).body
+  expect inquire(code).text_at("status") == "running" and is_online(town.staff)
+
+  before = listed(town, sheet, 7)
+  expect enter(printed_seven).int_at("seconds_left") == 3600
+  seven = listed(town, sheet, 7)
+  expect seven.status is :sold and seven.sold_by == njeri.id
+  expect (seven.undone_by, seven.undone_at) == (before.undone_by, before.undone_at)
+  expect stock_and_unbilled(town, njeri) == (7, 5400)
+}
+
+fn share_the_sheet(town: Town, njeri: Account, sheet: Str) {
+  (sam, otieno) =
+    (add_account(town.staff, "sam", "staff"), add_account(town.staff, "otieno", "shop"))
+  expect scenes.sell(njeri, sheet, 3).status() == 200
+  expect undone(town, sam.client, sheet, 3).undone_by == sam.id
+
+  expect pass_on(njeri.client, sheet, otieno).status() == 201
+  expect scenes.undo_sale(njeri.client, sheet, 1).status() == 404
+  for client in [otieno.client, sam.client] { expect refusal(client, sheet, 1) == "other_shop" }
+
+  expect refusal(otieno.client, sheet, 2) == "activated"
+  resold = scenes.sell(otieno, sheet, 3)
+  expect resold.text_at("sold_by") == otieno.id and resold.text_at("undone_by") == sam.id
+  expect figure(town, njeri, "unbilled") == 5400 and stock_and_unbilled(town, otieno) == (6, 1800)
+
+  expect pass_on(otieno.client, sheet, njeri).status() == 201
+  _ = undone(town, njeri.client, sheet, 1)
+  expect stock_and_unbilled(town, njeri) == (7, 3600)
+}
+
+fn ask_wrongly(town: Town, njeri: Account, sheet: Str) {
+  expect scenes.sell(njeri, sheet, 4).status() == 200
+  (path, before) = ("/sheets/{sheet}/vouchers/4/sale", stored_rows())
+  expect town.technician.client.delete(path).status() == 403
+  expect anonymous().delete(path).status() == 401
+  expect njeri.client.call("DELETE", path, `{"number":5}`).status() == 400
+  expect njeri.client.delete("{path}?reason=slip").status() == 400
+  for number in [0, 11] {
+    expect scenes.undo_sale(njeri.client, sheet, number).status() == 404
+  }
+
+  expect scenes.undo_sale(town.staff, "missing", 4).status() == 404
+  expect stored_rows() == before and listed(town, sheet, 4).status is :sold
+}
+
+test "a shop undoes its own mistaken sales, and none that a customer or another shop has" {
+  with_server(() => {
+    town = set_up()
+    njeri = add_account(town.staff, "njeri", "shop")
+    sheet = priced_sheet(town, njeri, 2000, 200, size: 10)
+    printed_seven = code_on(town, sheet, 7)
+    undo_a_slip(town, njeri, sheet)
+    activate_two(town, njeri, sheet, printed_seven)
+    share_the_sheet(town, njeri, sheet)
+    ask_wrongly(town, njeri, sheet)
+  })
+}
+
+test "an old sale can be undone unless it was activated, and only the latest undo shows" {
+  with_server(() => {
+    town = set_up()
+    sheet = new_sheet(town, town.ann)
+    expect scenes.sell(town.ann, sheet, 1).status() == 200
+    first = undone(town, town.ann.client, sheet, 1)
+    code = code_on(town, sheet, 2)
+    expect scenes.sell(town.ann, sheet, 1).status() == 200 and enter(code).status() == 200
+
+    move_clock(29 * day)
+    expect inquire(code).text_at("status") == "expired"
+    expect refusal(town.ann.client, sheet, 2) == "activated"
+    latest = undone(town, town.staff, sheet, 1)
+    expect latest.undone_by != first.undone_by and latest.undone_at != first.undone_at
+  })
+}
+
+test "a sale that's on a statement can't be undone, and a later one can, whatever the clock does" {
+  with_server(() => {
+    town = set_up()
+    (ann, sheet) = (town.ann, priced_sheet(town, town.ann, 2000, 200))
+    expect scenes.sell(ann, sheet, 2).status() == 200 and bill(town.staff, ann).status() == 201
+    move_clock(each(-1h, 1h))
+    for number in [1, 3] { expect scenes.sell(ann, sheet, number).status() == 200 }
+
+    for client in [ann.client, town.staff] { expect refusal(client, sheet, 2) == "billed" }
+
+    _ = undone(town, ann.client, sheet, 1)
+    expect totals_in(bill(town.staff, ann)) == (1, 2000, 200, 1800)
+    expect refusal(ann.client, sheet, 3) == "billed"
+
+    // The other shop isn't told what's on this one's statements.
+    expect pass_on(ann.client, sheet, town.bo).status() == 201
+    expect refusal(town.bo.client, sheet, 2) == "other_shop"
+  })
+}
+
+test "a sale that a statement left out for want of a price can be undone" {
+  with_server(() => {
+    town = set_up()
+    (ann, unpriced) = (town.ann, new_sheet(town, town.ann))
+    for sheet in [unpriced, priced_sheet(town, ann, 2000, 200)] {
+      expect scenes.sell(ann, sheet, 1).status() == 200
+    }
+
+    expect bill(town.staff, ann).status() == 201
+    expect price_sheet(town.staff, unpriced, 500, 0).status() == 200
+    _ = undone(town, ann.client, unpriced, 1)
+    expect bill(town.staff, ann).text_at("error") == "nothing_to_bill"
+  })
+}
+
+test "a theft report cancels a voucher that was undone before it, and none is undone after it" {
+  with_server(() => {
+    town = set_up()
+    (ann, sheet) = (town.ann.client, new_sheet(town, town.ann))
+    for number in [1, 2] { expect scenes.sell(town.ann, sheet, number).status() == 200 }
+
+    _ = undone(town, ann, sheet, 1)
+    expect report_theft(ann, town.ann).int_at("canceled") == 2
+    for client in [ann, town.staff] { expect refusal(client, sheet, 2) == "stolen" }
+
+    canceled = scenes.undo_sale(ann, sheet, 3)
+    expect canceled.status() == 200 and canceled.body == `{"number":3,"status":"canceled"}`
+    expect statuses(town, sheet) == "canceled sold canceled"
+    expect enter(code_on(town, sheet, 2)).status() == 200
   })
 }
