@@ -1,14 +1,15 @@
 // Compares the register with a plain model, which is written from SPEC.md's words and lives through
 // each second in turn.
 import json
-import server/scenarios { Reply, power_loss, start, wait }
+import server/scenarios { Reply, anonymous, power_loss, start, wait }
 import ./gateway
 import ./meter { Period }
 import ./outages
 import ./passes
 import ./scenes {
   Account, Town, bill, code_on, enter, inquire, new_sheet, pass_on, pay, price_sheet,
-  report_ongoing, report_outage, report_theft, sell, set_up, totals_in, void_payment, with_server,
+  report_ongoing, report_outage, report_theft, sell, set_up, totals_in, undo_sale, void_payment,
+  with_server,
 }
 import ./state { Mast, Sheet, State }
 
@@ -141,6 +142,7 @@ const masts: [Str; 2] = ["kibera", "mathare"]
 type Action =
   | wait(Pause)
   | sell(by: Choice?, sheet: Choice, voucher: Choice)
+  | undo(by: Choice?, sheet: Choice, voucher: Choice)
   | pass_on(by: Choice?, sheet: Choice, to: Choice)
   | theft(by: Choice?, shop: Choice)
   | enter(sheet: Choice, voucher: Choice, device: Choice, mast: Choice)
@@ -163,6 +165,7 @@ data ModelVoucher {
   sold_by: Int? = none,
   pass: ModelPass? = none,
   is_billed: Bool = false,
+  undone_by: Text? = none,
 }
 
 data ModelPrice { commission: Int, due: Int }
@@ -180,6 +183,7 @@ data Ongoing { id: Text, mast: Int, from: Int }
 
 data World {
   town: Town,
+  staff_id: Text,
   now: Int,
   sheets: List<ModelSheet>,
   ongoing: List<Ongoing> = [],
@@ -197,12 +201,13 @@ fn World.new() -> World {
     sheets.push(ModelSheet { id, holder, vouchers })
   }
 
-  World { town, now: Clock.now().seconds(), sheets }
+  staff_id = anonymous().post("/login", "name=owner&password=owner+password", :form).text_at("id")
+  World { town, staff_id, now: Clock.now().seconds(), sheets }
 }
 
 fn World.account(self, shop: Int?) -> Account {
   match shop {
-    none => Account { id: "", client: @town.staff }
+    none => Account { id: @staff_id, client: @town.staff }
     some(0) => @town.ann
     some(_) => @town.bo
   }
@@ -234,6 +239,28 @@ fn World.sell(edit self, by: Int?, at: Int, number: Int) {
   } else {
     expect reply.status() == 200
     sheet.vouchers[number].sold_by = sheet.vouchers[number].sold_by else sheet.holder
+  }
+}
+
+fn World.undo(edit self, by: Int?, at: Int, number: Int) {
+  caller = @account(by)
+  reply = undo_sale(caller.client, @sheets[at].id, number + 1)
+  edit sheet = @sheets[at]
+  edit voucher = sheet.vouchers[number]
+  if by is some(shop) and shop != sheet.holder {
+    expect reply.status() == 404
+  } else if voucher.sold_by is none {
+    expect reply.status() == 200
+  } else if voucher.pass is not none {
+    expect reply.text_at("error") == "activated"
+  } else if voucher.sold_by != sheet.holder {
+    expect reply.text_at("error") == "other_shop"
+  } else if sheet.is_stolen or voucher.is_billed {
+    expect reply.text_at("error") == if sheet.is_stolen { "stolen" } else { "billed" }
+  } else {
+    expect reply.text_at("status") == "unsold"
+    voucher.sold_by = none
+    voucher.undone_by = caller.id
   }
 }
 
@@ -321,6 +348,7 @@ fn World.act(edit self, action: Action) {
       @next_second()
     }
     :sell(by, sheet, voucher) => @sell(by, sheet, voucher)
+    :undo(by, sheet, voucher) => @undo(by, sheet, voucher)
     :pass_on(by, sheet, to) => @pass_on(by, sheet, to)
     :theft(by, shop) => @report_theft(by, shop)
     :enter(sheet, voucher, device, mast) => @sheets[sheet].enter(voucher, device, mast)
@@ -433,6 +461,8 @@ fn ModelVoucher.statuses(self, is_stolen: Bool) -> (Text, Text) {
   if pass.device_and_mast is none { ("sold", "paused") } else { ("sold", "running") }
 }
 
+data Names is json.Json { sold_by: Text?, undone_by: Text? }
+
 fn World.expect_same_vouchers(self, sheet: ModelSheet) {
   path = "/sheets/{sheet.id}/vouchers"
   expect @account(1 - sheet.holder).client.get(path).status() == 404
@@ -440,9 +470,10 @@ fn World.expect_same_vouchers(self, sheet: ModelSheet) {
   for at, voucher in sheet.vouchers {
     (for_shop, for_customer) = voucher.statuses(sheet.is_stolen)
     expect listed.text_at("vouchers.{at}.status") == for_shop
-    if voucher.sold_by is some(shop) {
-      expect listed.text_at("vouchers.{at}.sold_by") == @account(shop).id
-    }
+    expect json.decode<Names>(listed.json_at("vouchers.{at}")) == (Names {
+      sold_by: voucher.sold_by.map(shop => @account(shop).id),
+      undone_by: voucher.undone_by,
+    })
 
     shown = inquire(voucher.code)
     expect shown.text_at("status") == for_customer
@@ -508,6 +539,34 @@ test "the server's routes match the model" (actions: [Action; 24], settlings: [S
 
       world.expect_same_admissions()
       expect Clock.now().seconds() == world.now
+    }
+  })
+}
+
+// Above, a theft or an activation soon puts most sales past undoing. Here only a statement does.
+type Trade =
+  | sell(voucher: Choice)
+  | undo(by: Choice?, voucher: Choice)
+  | pass_on(to: Choice)
+  | bill(shop: Choice)
+
+test "undos between statements match the model" (trades: [Trade; 16], priced_at: Choice)
+    with scenarios {
+  set_time_limit(5m)
+  with_server(() => {
+    var world = World()
+    for at, trade in trades {
+      if at == priced_at * 8 { world.price(0, ModelPrice { commission: 200, due: 1800 }) }
+      match trade {
+        :sell(voucher) => world.sell(none, 0, voucher)
+        :undo(by, voucher) => world.undo(by, 0, voucher)
+        :pass_on(to) => world.pass_on(none, 0, to)
+        :bill(shop) => world.bill(shop)
+      }
+
+      for shop in 0..2 { world.expect_same_balance(shop) }
+
+      world.expect_same_vouchers(world.sheets[0])
     }
   })
 }

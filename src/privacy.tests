@@ -5,7 +5,7 @@ import server/scenarios { Reply, TestClient, anonymous, wait }
 import server/two_worlds
 import ./scenes {
   Town, add_account, bill, code_on, enter, inquire, new_code, new_sheet, pass_on, pay, priced_sheet,
-  report_theft, sell, set_up, with_server,
+  report_theft, sell, set_up, undo_sale, with_server,
 }
 
 with scenarios
@@ -135,6 +135,9 @@ test "a shop can't tell what another is billed or pays, even for a sheet that th
     })
 
     expect bill(town.staff, town.ann).status() == 201
-    for outsider in outsiders { _ = pass_on(outsider, sheet, town.bo) }
+    for outsider in outsiders {
+      _ = pass_on(outsider, sheet, town.bo)
+      _ = undo_sale(outsider, sheet, 2)
+    }
   })
 }

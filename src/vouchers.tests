@@ -1,4 +1,7 @@
-import server/scenarios { TestClient, anonymous, day, kill, move_clock, start, stored_rows, wait }
+import tasks
+import server/scenarios {
+  TestClient, anonymous, day, kill, move_clock, power_loss, start, stored_rows, wait,
+}
 import ./scenes {
   Account, Town, add_account, bill, code_on, enter, inquire, is_online, new_sheet, pass_on,
   price_sheet, priced_sheet, report_theft, set_up, statuses, totals_in, with_server,
@@ -218,5 +221,67 @@ test "a theft report cancels a voucher that was undone before it, and none is un
     expect canceled.status() == 200 and canceled.body == `{"number":3,"status":"canceled"}`
     expect statuses(town, sheet) == "canceled sold canceled"
     expect enter(code_on(town, sheet, 2)).status() == 200
+  })
+}
+
+// test/busy_shops.stet does this with a sheet of 500.
+test "an undo that races its customer's first entry leaves the voucher sold and its pass whole" {
+  with_server(() => {
+    town = set_up()
+    sheet = new_sheet(town, town.ann, size: 1)
+    code = code_on(town, sheet, 1)
+    expect scenes.sell(town.ann, sheet, 1).status() == 200
+    replies = simulate(only: [], () => tasks.map_index(2, at => match at {
+      0 => scenes.undo_sale(town.ann.client, sheet, 1)
+      else => enter(code)
+    }))
+
+    was_undone = listed(town, sheet, 1).undone_by is not none
+    expect if was_undone {
+      replies[0].status() == 200
+    } else {
+      replies[0].text_at("error") == "activated"
+    }
+
+    expect replies[1].int_at("seconds_left") == 3600 and is_online(town.staff)
+    expect inquire(code).text_at("ends_at") == replies[1].text_at("ends_at")
+    expect statuses(town, sheet) == "sold" and figure(town, town.ann, "unpriced_sales") == 1
+  })
+}
+
+test "an undo that races a statement or a theft report either comes first or is refused" {
+  with_server(() => {
+    town = set_up()
+    sheet = priced_sheet(town, town.ann, 2000, 200, size: 1)
+    expect scenes.sell(town.ann, sheet, 1).status() == 200
+    replies = simulate(only: [], () => tasks.map_index(3, at => match at {
+      0 => scenes.undo_sale(town.ann.client, sheet, 1)
+      1 => bill(town.staff, town.ann)
+      else => report_theft(town.staff, town.ann)
+    }))
+
+    outcome =
+      (statuses(town, sheet), figure(town, town.ann, "billed"), replies[2].int_at("canceled"))
+    if replies[0].status() == 200 {
+      expect outcome == ("canceled", 0, 1)
+    } else {
+      expect replies[0].text_at("error") is "billed" | "stolen" and outcome == ("sold", 1800, 0)
+    }
+  })
+}
+
+test "whatever fails, an undo is saved whole or not at all, and is kept once it's acknowledged" {
+  set_time_limit(5m)
+  with_server(() => {
+    town = set_up()
+    sheet = new_sheet(town, town.ann, size: 1)
+    expect scenes.sell(town.ann, sheet, 1).status() == 200
+    reply = simulate(() => scenes.undo_sale(town.ann.client, sheet, 1))
+
+    power_loss()
+    start([])
+    voucher = listed(town, sheet, 1)
+    expect (voucher.status is :unsold) == (voucher.undone_by == town.ann.id)
+    if reply.end is :status(200) { expect voucher.status is :unsold }
   })
 }

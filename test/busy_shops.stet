@@ -1,5 +1,6 @@
 // Runs the built server with two shops that each sell 100,000 vouchers. One is billed once, and the
-// other again and again while it sells.
+// other again and again while it sells. A third undoes its sales as its customers enter their
+// codes.
 import exec
 import json { Json }
 import settings
@@ -14,6 +15,13 @@ data Line is Json { sheet: Text, sold: Int, due: Int }
 data Lines is Json { lines: List<Line>, next: Text? }
 data Balance is Json { owed: Int, unbilled: Int, stock: Int }
 data Balances is Json { balances: List<Balance> }
+data Stock is Json { unpriced_sales: Int, stock: Int }
+data Printed is Json { number: Int, code: Text }
+data Printout is Json { vouchers: List<Printed> }
+data Voucher is Json { status: Text, undone_by: Text? }
+data Vouchers is Json { vouchers: List<Voucher> }
+data Pass is Json { status: Text, seconds_left: Int }
+data Refusal is Json { error: Text }
 
 const sheet_size = 500
 
@@ -76,6 +84,60 @@ fn check_statements(api: web.Client, shop: Str) {
   }
 }
 
+// Returns false if the code had been activated.
+fn undo(api: web.Client, sheet: Str, number: Int) -> Bool {
+  request = web.Request { method: "DELETE" }
+  :response(reply) =
+    api.send("/sheets/{sheet}/vouchers/{number}/sale", request) else panic("an undo got no reply")
+  if reply.status == 200 { return true }
+  if reply.status != 409 or reply.parse_json<Refusal>().error != "activated" {
+    panic("an undo was refused for the wrong reason")
+  }
+
+  false
+}
+
+fn enter(api: web.Client, code: Str) {
+  body = json.object().put("code", code).put("device", "phone").put("mast", "kibera").finish()
+  customer = web.Client { site: api.site }
+  if customer.post_json<Pass>("/pass/connect", body)
+      != (Pass { status: "running", seconds_left: 3600 }) {
+    panic("an entry didn't start its pass")
+  }
+}
+
+fn undo_while_codes_are_entered(api: web.Client) {
+  _ = api.post_json<Created>("/masts", `{"id":"kibera","place":"Roof"}`)
+  shop =
+    api.post_json<Created>("/accounts", `{"name":"cy","password":"cy password","role":"shop"}`).id
+  terms = json.object().put("shop", shop).put("minutes", 60).put("size", sheet_size).finish()
+  sheet = api.post_json<Created>("/sheets", terms).id
+  sell_all(api, sheet)
+  sold_out = Stock { unpriced_sales: sheet_size, stock: 0 }
+  if api.get_json<Stock>("/shops/{shop}/balance") != sold_out { panic("a sale is missing") }
+
+  printed = api.get_json<Printout>("/sheets/{sheet}/codes").vouchers
+  were_undone = tasks.map(printed, max_tasks: 16, voucher => {
+    // Each of the two gets a turn at being sent first.
+    tasks
+      .map_index(2, at => {
+        if at == voucher.number % 2 { return undo(api, sheet, voucher.number) }
+        enter(api, voucher.code)
+        false
+      })
+      .has(true)
+  })
+
+  listed = api.get_json<Vouchers>("/sheets/{sheet}/vouchers").vouchers
+  for at, voucher in listed {
+    if voucher.status != "sold" or (voucher.undone_by is not none) != were_undone[at] {
+      panic("a voucher isn't as its replies said")
+    }
+  }
+
+  if api.get_json<Stock>("/shops/{shop}/balance") != sold_out { panic("an undo lost a sale") }
+}
+
 fn main() {
   url = settings.url("URL") else panic("URL isn't set")
   var api = web.Client { site: web.site(url) }, server = start()
@@ -109,5 +171,6 @@ fn main() {
     panic("a balance is wrong")
   }
 
+  undo_while_codes_are_entered(api)
   if exec.stop(server, :term, 10s) is not :exited(0) { panic("the server didn't stop cleanly") }
 }
