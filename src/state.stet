@@ -268,13 +268,13 @@ pub fn State.is_billed(self, id: VoucherId) -> Bool {
 }
 
 // A sale with no `billed_before` can only be placed by its time, and the clock may have been set
-// back. So it has to come after both its shop's last statement and as many sales as were billed.
+// back. So it must follow as many sales as were billed, and not predate its shop's last statement.
 fn State.follows_billed_sales(self, sale: Sale, sheet: Str) -> Bool {
   sales = @sales.all_with_key(it => it.seller, (sale.shop, sheet)).values()
   earlier = sales.count(other => other.billed_before is none and other.at < sale.at)
   earlier >= @billed_to(sale.shop, sheet)
     and @statements.get((sale.shop, @next_statement(sale.shop) - 1)) is some(last)
-    and last.at < sale.at
+    and last.at <= sale.at
 }
 
 pub fn State.next_statement(self, shop: Str) -> Int { @statements.count_under(shop) + 1 }

@@ -232,13 +232,14 @@ fn billed_numbers(state: State) -> List<Int> {
 test "an old sale is told from the billed ones by its time" {
   expect billed_numbers(old_register([30, 10, 30, 10], count: 2)) == [2, 4]
   expect billed_numbers(old_register([10, 11], count: 2)) == [1, 2]
+  expect billed_numbers(old_register([10, 20], count: 1)) == [1]
 
   // The sheet had no price when the statement was made.
   expect billed_numbers(old_register([10, 30], count: 0)).is_empty()
 }
 
 test "an old sale counts as billed if a tie or the clock leaves that in doubt" {
-  for times in [[20, 20], [10, 20], [30, 30], [10, 5]] {
+  for times in [[20, 20], [30, 30], [10, 5]] {
     expect billed_numbers(old_register(times, count: 1)) == [1, 2]
   }
 
