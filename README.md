@@ -52,6 +52,7 @@ A signed-in write gets 400 for a query. If it has no body below, it also gets 40
 | | `GET /shops/:shop/sheets`, `GET /sheets/:id` | | Shows the sheets that it holds |
 | | `GET /sheets/:id/vouchers` | | Says which are `unsold`, `sold` or `canceled` |
 | | `PUT /sheets/:id/vouchers/:number/sale` | | Records a sale |
+| | `DELETE /sheets/:id/vouchers/:number/sale` | | Undoes a sale |
 | | `POST`, `GET /sheets/:id/handovers` | `to` | Passes a sheet on, or shows its trail |
 | | `POST`, `GET /shops/:shop/thefts` | | Cancels the shop's whole unsold stock, or lists the reports |
 | | `GET /shops/:shop/statements`, `/statements/:number/lines` | | Gives `sold`, `gross`, `commission` and `due`, by statement or by sheet |
@@ -74,6 +75,20 @@ A signed-in write gets 400 for a query. If it has no body below, it also gets 40
 
 A voucher's `price` is 0 to 10,000,000, and its `commission` is 0 (the default) to the price. A payment's
 `amount` is 1 to 10,000,000,000, and its `reference` is 1 to 40 ASCII letters and digits.
+
+A mistyped price stands, since a price and a statement never change. And a shop pays for the vouchers that
+a thief activates before its report, since each is a sale that's credited to it.
+
+An undo makes a voucher `unsold` again, with the same code, however old the sale is. From then on, the
+voucher shows `undone_by` and `undone_at` for its latest undo. One that isn't recorded as sold gets 200,
+and nothing changes. Otherwise, the first of these that applies gets 409:
+
+| Error | When |
+|-|-|
+| `activated` | Its code was ever activated |
+| `other_shop` | The sale is credited to a shop that doesn't hold the sheet now |
+| `stolen` | A theft report covered the sheet |
+| `billed` | The sale is on a statement |
 
 An account creates only roles below its own, and gets 403 `outranked` for any other. Admins come only
 from `ADMIN_NAME` and `ADMIN_PASSWORD`. An admin can't be disabled, so daily work belongs on staff
@@ -98,12 +113,16 @@ except the first three. They say nothing of rows that were saved before a rule w
   from it, or gives it time that isn't on an outage's record.
 - Only a technician or staff report or end an outage, and never ahead of time. Its start never changes,
   and it's never removed.
-- A mast, a code, a handover, a sale, a theft report, an ended outage, a statement or a line is never
-  changed or removed.
+- A mast, a code, a handover, a theft report, an ended outage, a statement or a line is never changed or
+  removed.
 - Only staff issue a sheet. Its size and minutes never change, and no code is added to it later.
 - Only staff price a sheet, and then its price and commission never change.
 - Only its shop or staff pass a sheet on. Each move goes on the end of its trail, and nothing else does.
 - A sale is credited to the shop that held the sheet. That shop or staff record it, or an activation does.
+- A sale never changes, except to be undone. Only the shop that's credited with it, or staff, undo it, and
+  only while that shop holds the sheet. Each undo records who made it and when, and nothing else does.
+- A sale is never undone if its code was activated, its sheet was reported stolen, or it's found to be
+  billed. Finding whether it's billed is only tested.
 - Only a shop or staff report its theft. The report marks every sheet that the shop holds, and nothing
   else marks one. A marked sheet never changes, apart from being priced, and none of its unsold codes is
   ever sold or activated.
@@ -123,6 +142,8 @@ except the first three. They say nothing of rows that were saved before a rule w
   The route also refuses a code that's entered too often in an hour, or when the register is nearly full.
 - Each accepted entry of a code is one move, and a refused one leaves its pass as it was. A pass is out
   of moves only while it's running and has made at least 5,000.
+- Undoing a sale is refused only for the four reasons under Routes, and then it changes nothing. Otherwise
+  it removes that sale. It never touches a pass, a code or another sale.
 - An outage's period is accepted, however late, if it's in the past and at most 90 days long.
 - A theft report leaves every sold voucher sold, and changes no other shop's vouchers.
 - Making a statement's lines leaves none of that shop's counted sales unbilled, on any priced sheet.
@@ -141,8 +162,10 @@ except the first three. They say nothing of rows that were saved before a rule w
 
 ## What's only tested
 - That each route passes on what it was sent, and reports the answer. A model that lives through each
-  second is compared with the routes over sales, handovers, thefts, activations, outages that are over
-  or still going on, prices, statements, payments, and power failures.
+  second is compared with the routes over sales, undos, handovers, thefts, activations, outages that are
+  over or still going on, prices, statements, payments, and power failures.
+- Which sales are on a statement, and so can't be undone. It's also checked at each undo that the shop
+  isn't left billed for more of that sheet's vouchers than it has sold.
 - Each figure of a balance, including that a shop owes what's due on its statements less its payments
   that aren't voided, and that `due` is gross less commission. The model bills voucher by voucher.
 - That no route tells a shop another's statements, payments or balance.
@@ -160,11 +183,13 @@ except the first three. They say nothing of rows that were saved before a rule w
 - That each rule which is checked at a change refuses a bad one.
 - That an outage at a mast with 150,000 passes fits in one change (test/busy_mast.stet).
 - That 100,000 sales are billed once each, by one statement or by many that race (test/busy_shops.stet).
+- That 500 undos which race their customers' entries leave every voucher sold, and every pass started
+  (test/busy_shops.stet).
 - Requests that race, and that an acknowledged write survives a crash or a power failure.
 
 ## Size
-All of the data is in memory, and nothing is ever deleted. On four cores, a million codes took under
-200 MB, and a restart with them took 3 s. Canceling them all took 0.15 s.
+All of the data is in memory, and nothing but an undone sale is ever deleted. On four cores, a million codes
+took under 200 MB, and a restart with them took 3 s. Canceling them all took 0.15 s.
 
 A statement or a balance reads each sheet that the shop has ever sold from, but not each sale. Either took
 10 ms for 500,000 sales on 1,000 sheets. With 200,000 sheets at one shop, a statement took 1.3 s, while
