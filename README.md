@@ -99,14 +99,15 @@ to ask again while a device is on, say once a minute.
 
 ## What's proved
 The proofs take the store's word for how it keeps and finds rows, and the server's for who is calling
-and what time it is. They don't rule out a panic, which fails its request and saves nothing.
+and what time it is. They don't rule out a request failing, by a panic or for lack of time or memory. So
+they say what a saved theft report does, but not that every report is saved.
 
-**Of every change that any route saves** (src/state_rules.stet). These are also checked at each change,
-except the first three. They say nothing of rows that were saved before a rule was added.
-- The change that ends an outage gives every pass, expired or not, one second for each second of the
-  outage that it was charged for at that mast. Those seconds stop being charged, so an overlapping
-  report can't repay them again. The pass keeps its other charges, its device, its count of moves and
-  the mast where it's running. Its repaid total and the outage's two counts match what was given back.
+**Of every change that any route saves** (src/state_rules.stet). All but the first three are also
+checked at each change. They say nothing of rows that were saved before a rule was added.
+- When an outage's end is reported, every pass, expired or not, gets back each second of the outage in
+  which it was running at that mast. An overlapping report can't repay those seconds again. The rest of
+  the pass's history stands, and so do its device, its mast and its count of moves. The totals that are
+  saved with the pass and the outage match what was given back.
 - No other change repays anything, or alters when and where a pass has run.
 - No new payment has the reference, ignoring case, of another that isn't voided, for any shop.
 - A pass is for a sold voucher, and starts with its sheet's minutes. No change removes it, takes time
@@ -122,18 +123,26 @@ except the first three. They say nothing of rows that were saved before a rule w
 - A sale never changes, except to be undone. Only the shop that's credited with it, or staff, undo it, and
   only while that shop holds the sheet. Each undo records who made it and when, and nothing else does.
 - A sale is never undone if its code was activated, its sheet was reported stolen, or it's found to be
-  billed. Finding whether it's billed is only tested.
-- Only a shop or staff report its theft. The report marks every sheet that the shop holds, and nothing
-  else marks one. A marked sheet never changes, apart from being priced, and none of its unsold codes is
-  ever sold or activated.
+  on a statement.
+- Only the shop itself, or staff, report a shop's theft. The report marks every sheet that the shop holds
+  as stolen, and nothing else does. A stolen sheet never changes, apart from being priced, and none of its
+  unsold codes is ever sold or activated.
 - Only staff make a statement. It has its shop's next number, and its totals are those of its lines.
-- A line bills its shop's count of sales from that sheet, less those on earlier lines, at the sheet's price
-  and commission. So none is billed twice. That this count is of just the shop's own sales is only tested.
+- A statement's line bills the number of sales that the shop has on a sheet, less the number already
+  billed, at the sheet's price and commission.
 - Only staff record or void a payment. It's never removed, and never changes except to be voided once.
-- An account that isn't staff keeps to its daily allowance of handovers, outage reports, and theft
-  reports whose count of canceled vouchers is 0. That it can use all of the allowance is only tested.
+- An account that isn't staff can't add a handover, an outage report or a theft report that cancels
+  nothing, once it's found to have used its daily allowance.
 
-**Of the functions that the routes call**
+Two of the owner's rules are proved only in part:
+- *Each sale is billed once, to its own shop, and no unsold voucher is billed.* The arithmetic is proved.
+  Counting a shop's own sales is only tested. So is finding whether a sale is on a statement, which is
+  what keeps a billed voucher from being undone, and then sold and billed again.
+- *5,000 records of each kind a day.* The refusal is proved. Counting an account's records for the day,
+  and that the limit is 5,000, are only tested.
+
+**Of the functions that the routes call.** That a route passes on what it was sent, and replies with just
+the answer, is only tested. That goes for the secrets below too.
 - A pass's charged time and its remaining time always add up to what was bought, and no moment is
   charged twice.
 - A voucher lets on only the one device that it's saved with, at the mast where it's running.
@@ -142,11 +151,12 @@ except the first three. They say nothing of rows that were saved before a rule w
   The route also refuses a code that's entered too often in an hour, or when the register is nearly full.
 - Each accepted entry of a code is one move, and a refused one leaves its pass as it was. A pass is out
   of moves only while it's running and has made at least 5,000.
-- Undoing a sale is refused only for the four reasons under Routes, and then it changes nothing. Otherwise
-  it removes that sale. It never touches a pass, a code or another sale.
+- An undo from someone who may ask is refused only for the four reasons under Routes, and then it changes
+  nothing. Otherwise it removes that sale. It never touches a pass, a code or another sale.
 - An outage's period is accepted, however late, if it's in the past and at most 90 days long.
-- A theft report leaves every sold voucher sold, and changes no other shop's vouchers.
-- Making a statement's lines leaves none of that shop's counted sales unbilled, on any priced sheet.
+- A theft report leaves every sold voucher sold, and changes no other shop's vouchers. A voucher whose
+  sale was undone counts as unsold, and is canceled.
+- A statement misses no priced sheet on which its shop has sales to bill.
 - No route gives an account a role as high as its caller's.
 - Looking up a sheet succeeds for its shop and for staff, and for nobody else.
 - A good code that's typed with one or two characters wrong is refused. One that's typed with the right
@@ -154,11 +164,11 @@ except the first three. They say nothing of rows that were saved before a rule w
 
 **Of secrets**
 - Only the printout reads the saved codes, and only for staff. Only a customer's two routes look one up.
-  That's the limit for code outside src/state.stet and its parts, which alone can reach the table.
-- Over any number of entries and inquiries, whatever the clock does, each gets the same reply or refusal
-  as it would if the passes had been on other devices and at other masts (src/privacy.stet). A code does
-  show its pass's time left and repaid, and whether it's out of moves. The proof leaves out outages
-  between the requests, the hourly limit, a register that's nearly full, and how long a reply takes.
+  This doesn't cover a new way to read them that's added to src/state.stet or its parts.
+- Entering a code or asking its status doesn't reveal its pass's device or mast, however often it's done
+  and whatever the clock does (src/privacy.stet). It does show the time left and repaid, and whether the
+  pass is out of moves. The proof leaves out outages between the requests, the hourly limit, a register
+  that's nearly full, and how long a reply takes.
 
 ## What's only tested
 - That each route passes on what it was sent, and reports the answer. A model that lives through each
