@@ -1,7 +1,8 @@
 import tasks
-import server/scenarios { day, wait }
+import server/scenarios { day, kill, start, wait }
 import ./scenes {
-  enter, inquire, is_online, report_ongoing, report_outage, set_up, start_pass, with_server,
+  add_account, enter, inquire, is_online, report_ongoing, report_outage, set_up, start_pass,
+  with_server,
 }
 
 with scenarios
@@ -136,5 +137,112 @@ test "a technician can report 5,000 outages in a day, and can always end one" {
     expect tom.post("/masts/kibera/outages/{id}/end", body).int_at("seconds_repaid") == 300
     wait(day)
     expect report_outage(tom, began, began + 6m).int_at("seconds_repaid") == 60
+  })
+}
+
+fn needs_staff(reply: scenarios.Reply) -> Bool {
+  reply.status() == 403 and reply.text_at("error") == "needs_staff"
+}
+
+// Returns the status, `passes_extended` and `seconds_repaid`.
+fn repayment(reply: scenarios.Reply) -> (Int, Int, Int) {
+  (reply.status(), reply.int_at("passes_extended"), reply.int_at("seconds_repaid"))
+}
+
+fn is_expired_unrepaid(code: Str) -> Bool {
+  pass = inquire(code)
+  pass.text_at("status") == "expired" and pass.int_at("seconds_repaid") == 0
+}
+
+test "a report that starts a month early repays nothing, unless staff send it" {
+  with_server(() => {
+    town = set_up()
+    tom = town.technician.client
+    staff = if each(true, false) {
+      add_account(town.staff, "sam", "staff").client
+    } else {
+      town.staff
+    }
+
+    (code, _) = start_pass(town, minutes: 1440)
+    wait(10 * day)
+    now = Clock.now()
+    refusal = report_outage(tom, now - 31 * day, now)
+    expect needs_staff(refusal)
+    expect refusal.text_at("message")
+      == "this is over 72 hours, so check the dates, and then ask staff or report it in parts"
+    expect is_expired_unrepaid(code)
+    expect tom.get("/masts/kibera/outages").int_at("outages.size") == 0
+
+    expect repayment(report_outage(staff, now - 31 * day, now)) == (201, 1, 86_400)
+  })
+}
+
+test "a technician reports a long outage in parts of at most 72 hours" {
+  with_server(() => {
+    town = set_up()
+    tom = town.technician.client
+    (code, began) = start_pass(town, minutes: 30 * 1440, mast: "mathare")
+    wait(10 * day)
+    expect needs_staff(report_outage(tom, began, began + 72h + 1s, "mathare"))
+    expect repayment(report_outage(tom, began, began + 72h, "mathare")) == (201, 1, 259_200)
+    expect repayment(report_outage(tom, began + 72h, began + 96h, "mathare")) == (201, 1, 86_400)
+    expect inquire(code).int_at("seconds_repaid") == 345_600
+
+    too_long = report_outage(tom, Clock.now() - 91 * day, Clock.now(), "mathare")
+    expect too_long.status() == 400 and too_long.text_at("error") == "bad_period"
+  })
+}
+
+test "a forgotten outage stays open until it's given its real end, or staff end it" {
+  with_server(() => {
+    town = set_up()
+    tom = town.technician.client
+    began = Moment.from_seconds(Clock.now().seconds())
+    forgotten = report_ongoing(tom, began)
+    path = "/masts/kibera/outages/{forgotten.text_at("id")}/end"
+    wait(2 * day)
+    (code, _) = start_pass(town)
+    wait(5 * day)
+    expect needs_staff(tom.post(path, `{}`))
+    for restarts in [false, true] {
+      if restarts {
+        kill()
+        start([])
+      }
+
+      listed = tom.get("/masts/kibera/outages").json_at("outages.0")
+      expect listed == forgotten.body and not listed.contains("until")
+      expect is_expired_unrepaid(code)
+    }
+
+    real_end = json.object().put("until", "{began + 1h}").finish()
+    expect repayment(tom.post(path, real_end)) == (200, 0, 0)
+    repeat = tom.post(path, `{}`)
+    expect repeat.status() == 409 and repeat.text_at("error") == "ended"
+
+    again = report_ongoing(tom, began)
+    expect again.status() == 201
+    expect repayment(town.staff.post("/masts/kibera/outages/{again.text_at("id")}/end", `{}`))
+      == (200, 1, 3600)
+  })
+}
+
+test "a long outage is refused for any other fault before it's sent to staff" {
+  with_server(() => {
+    town = set_up()
+    tom = town.technician.client
+    now = Clock.now()
+    period = json.object().put("from", "{now - 5 * day}").put("until", "{now}").finish()
+    expect town.ann.client.post("/masts/kibera/outages", period).text_at("error") == "not_allowed"
+    expect tom.post("/masts/kisumu/outages", period).status() == 404
+    expect tom.post("/masts/kibera/outages?sure=1", period).text_at("error") == "bad_request"
+    expect report_outage(tom, now - 5 * day, now + 1h).text_at("error") == "bad_period"
+
+    path = "/masts/kibera/outages/{report_ongoing(tom, now - 89 * day).text_at("id")}/end"
+    expect tom.post("{path}?sure=1", `{}`).text_at("error") == "bad_request"
+    expect needs_staff(tom.post(path, json.object().put("until", "{now}").finish()))
+    wait(2 * day)
+    expect tom.post(path, `{}`).text_at("error") == "bad_period"
   })
 }

@@ -116,13 +116,12 @@ pub fn report_ongoing(client: TestClient, from: Moment, mast: Str = "kibera") ->
   client.post("/masts/{mast}/outages", json.object().put("from", "{from}").finish())
 }
 
-// Activates a new voucher for an hour, and returns its code and when its pass began.
-pub fn start_pass(town: Town) -> (Text, Moment) {
-  code = new_code(town)
-  (code, end_of(code) - 1h)
+// Activates a new voucher, and returns its code and when its pass began.
+pub fn start_pass(town: Town, minutes: Int = 60, mast: Str = "kibera") -> (Text, Moment) {
+  code = code_on(town, new_sheet(town, town.ann, minutes, size: 1), 1)
+  ends_at = json.decode<Moment>(enter(code, mast: mast).json_at("ends_at"))
+  (code, ends_at - minutes * 1m)
 }
-
-fn end_of(code: Str) -> Moment { json.decode<Moment>(enter(code).json_at("ends_at")) }
 
 pub fn bill(client: TestClient, shop: Account) -> Reply {
   client.post("/shops/{shop.id}/statements", "")
