@@ -1,7 +1,7 @@
 // Compares the register with a plain model, which is written from SPEC.md's words and lives through
 // each second in turn.
 import json
-import server/scenarios { Reply, anonymous, power_loss, start, wait }
+import server/scenarios { Reply, TestClient, anonymous, day, power_loss, start, wait }
 import ./gateway
 import ./meter { Period }
 import ./outages
@@ -322,7 +322,48 @@ fn World.expect_repaid(edit self, reply: Reply, mast: Int, from: Int, until: Int
   expect reply.int_at("seconds_repaid") == repaid.sum()
 }
 
-fn World.end_outage(edit self, at: Int, ended_ago: Int?) {
+fn World.reporter(self, is_staff: Bool) -> TestClient {
+  if is_staff { @town.staff } else { @town.technician.client }
+}
+
+// Returns whether the period is accepted.
+fn World.expect_settled(
+  edit self,
+  reply: Reply,
+  is_staff: Bool,
+  mast: Int,
+  from: Int,
+  until: Int,
+) -> Bool {
+  length = (until - from) * 1s
+  if length < 0s or length > 90 * day {
+    expect reply.text_at("error") == "bad_period"
+    return false
+  }
+
+  if length > 72h and not is_staff {
+    expect reply.status() == 403 and reply.text_at("error") == "needs_staff"
+    return false
+  }
+
+  @expect_repaid(reply, mast, from, until)
+  true
+}
+
+fn World.report_outage(edit self, is_staff: Bool, mast: Int, ended_ago: Int, length: Int) {
+  (from, until) = (@now - ended_ago - length, @now - ended_ago)
+  client = @reporter(is_staff)
+  reply = report_outage(client, Moment.from_seconds(from), Moment.from_seconds(until), masts[mast])
+  _ = @expect_settled(reply, is_staff, mast, from, until)
+}
+
+fn World.begin_outage(edit self, is_staff: Bool, mast: Int, began_ago: Int) {
+  from = @now - began_ago
+  id = report_ongoing(@reporter(is_staff), Moment.from_seconds(from), masts[mast]).text_at("id")
+  @ongoing.push(Ongoing { id, mast, from })
+}
+
+fn World.end_outage(edit self, is_staff: Bool, at: Int, ended_ago: Int?) {
   Ongoing { id, mast, from } = copy @ongoing[at]
   until = @now - (ended_ago else 0)
   body: Text = if ended_ago is none {
@@ -331,17 +372,11 @@ fn World.end_outage(edit self, at: Int, ended_ago: Int?) {
     json.object().put("until", "{Moment.from_seconds(until)}").finish()
   }
 
-  reply = @town.technician.client.post("/masts/{masts[mast]}/outages/{id}/end", body)
-  if until < from {
-    expect reply.text_at("error") == "bad_period"
-  } else {
-    @expect_repaid(reply, mast, from, until)
-    @ongoing.remove(at)
-  }
+  reply = @reporter(is_staff).post("/masts/{masts[mast]}/outages/{id}/end", body)
+  if @expect_settled(reply, is_staff, mast, from, until) { @ongoing.remove(at) }
 }
 
 fn World.act(edit self, action: Action) {
-  tom = copy @town.technician.client
   match action {
     :wait(seconds) => {
       wait(seconds * 1s)
@@ -352,18 +387,10 @@ fn World.act(edit self, action: Action) {
     :pass_on(by, sheet, to) => @pass_on(by, sheet, to)
     :theft(by, shop) => @report_theft(by, shop)
     :enter(sheet, voucher, device, mast) => @sheets[sheet].enter(voucher, device, mast)
-    :outage(mast, ended_ago, length) => {
-      (from, until) = (@now - ended_ago - length, @now - ended_ago)
-      reply = report_outage(tom, Moment.from_seconds(from), Moment.from_seconds(until), masts[mast])
-      @expect_repaid(reply, mast, from, until)
-    }
-    :begin_outage(mast, began_ago) => {
-      from = @now - began_ago
-      id = report_ongoing(tom, Moment.from_seconds(from), masts[mast]).text_at("id")
-      @ongoing.push(Ongoing { id, mast, from })
-    }
+    :outage(mast, ended_ago, length) => @report_outage(is_staff: false, mast, ended_ago, length)
+    :begin_outage(mast, began_ago) => @begin_outage(is_staff: false, mast, began_ago)
     :end_outage(is_oldest, ended_ago) => if not @ongoing.is_empty() {
-      @end_outage(if is_oldest { 0 } else { @ongoing.size - 1 }, ended_ago)
+      @end_outage(is_staff: false, if is_oldest { 0 } else { @ongoing.size - 1 }, ended_ago)
     }
     :power_loss => {
       power_loss()
@@ -565,6 +592,42 @@ test "undos between statements match the model" (trades: [Trade; 16], priced_at:
       }
 
       for shop in 0..2 { world.expect_same_balance(shop) }
+
+      world.expect_same_vouchers(world.sheets[0])
+    }
+  })
+}
+
+// Above, outages last minutes. Here they're around the lengths at which a report is refused.
+table Length  | seconds: Int {
+  minute      | 60
+  nearly_72h  | 259_198
+  exactly_72h | 259_200
+  over_72h    | 259_201
+  month       | 31 * 86_400
+  ninety_days | 90 * 86_400
+}
+
+type Reporting =
+  | whole(ended_ago: Choice, length: Length)
+  | begin(began_ago: Length)
+  | end(ended_ago: Choice?)
+
+test "long outages match the model" (reports: [(Bool, Reporting); 12]) with scenarios {
+  set_time_limit(5m)
+  with_server(() => {
+    var world = World()
+    world.next_second()
+    world.act(:enter(0, 0, 0, 0))
+    for (is_staff, report) in reports {
+      world.next_second()
+      match report {
+        :whole(ended_ago, length) => world.report_outage(is_staff, 0, ended_ago, length.seconds)
+        :begin(began_ago) => world.begin_outage(is_staff, 0, began_ago.seconds)
+        :end(ended_ago) => if not world.ongoing.is_empty() {
+          world.end_outage(is_staff, world.ongoing.size - 1, ended_ago)
+        }
+      }
 
       world.expect_same_vouchers(world.sheets[0])
     }

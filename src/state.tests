@@ -429,6 +429,18 @@ test "an outage is at a known mast, in the past, and under its reporter's name" 
   }
 }
 
+test "only staff report or end an outage of over 72 hours" {
+  role = each(access.Role.technician, :staff, :admin)
+  (is_new, excess) = (each(true, false), each(0, 1))
+  id = ("kibera", "long")
+  outage = Outage { ..ended(now), from: now - 259_200 - excess }
+  var before = register()
+  if not is_new { before.outages.insert(id, Outage { ..outage, end: none }) }
+
+  expect broken_from(before, "tom", role, state => state.outages.put(id, outage))
+    == if role is :technician and excess > 0 { some("only staff end a long outage") } else { none }
+}
+
 test "a pass is for a sold voucher, has its sheet's minutes, and is kept" {
   rule = "a pass is paid for"
   moved = Pass { ..spent_pass(), device: "laptop" }

@@ -1,5 +1,5 @@
 // The rules that every change follows. All but the `guard_rule` are proved of every route,
-// including any that's added later, and all but the last three are checked at each change.
+// including any that's added later, and all but the last four are checked at each change.
 part of state
 
 pub State is saved_state.Stored {
@@ -65,6 +65,8 @@ pub State is saved_state.Stored {
     kept =
       tx.keeps_rule("an outage is a technician's report", technicians_report(before, after, tx))
     proved require kept
+    kept = tx.keeps_rule("only staff end a long outage", staff_end_long_outages(before, after, tx))
+    proved require kept
 
     kept = tx.keeps_rule("a pass is paid for", passes_are_paid_for(before, after))
     proved require kept
@@ -95,6 +97,7 @@ pub State is saved_state.Stored {
     if not tx.skips_proof {
       proved require ended_outages_are_repaid(before, after, tx.now.seconds())
       proved require charges_stand(before, after, tx.now.seconds())
+      proved require only_staff_repay_much(before, after, tx)
       proved require receipts_count_once(before, after)
     }
   }
@@ -292,6 +295,14 @@ fn technicians_report(before: State, after: State, tx: Tx) -> Bool {
   })
 }
 
+// That includes an outage that's first reported with its end.
+fn staff_end_long_outages(before: State, after: State, tx: Tx) -> Bool {
+  access.is_staff(tx.role) or after.outages.all_changes(before.outages, (_, _, outage) => {
+    saved = outage else return true
+    saved.end is not some(end) or end.until - saved.from <= 72 * 3_600
+  })
+}
+
 // A pass is for a sold voucher, has its sheet's minutes, and is never removed.
 fn passes_are_paid_for(before: State, after: State) -> Bool {
   after.passes.all_changes(before.passes, (id, old_pass, pass) => {
@@ -456,6 +467,15 @@ spec fn charges_stand(before: State, after: State, now: Time) -> Bool {
       after.passes.row(id) is some(saved)
         and saved.meter.repaid == known.meter.repaid
         and saved.meter.is_charged(place, time) == known.meter.is_charged(place, time)
+    }
+  }
+}
+
+// Whatever anyone else sends, no pass gets back more than 72 hours by it.
+spec fn only_staff_repay_much(before: State, after: State, tx: Tx) -> Bool {
+  every id: VoucherId {
+    if not access.is_staff(tx.role) and before.passes.row(id) is some(known) {
+      after.passes.row(id) is some(saved) and saved.meter.repaid - known.meter.repaid <= 72 * 3_600
     }
   }
 }
