@@ -43,6 +43,7 @@
 18. An undo never stops or shortens my pass, even if I enter my code at the same moment.
 19. No shop can undo another shop's sale.
 20. An undo that's refused changes nothing.
+21. No single report or ending by a technician repays more than 72 hours of an outage.
 
 ## Other rules
 - Activating a code records its sale, even if a thief does it before the report. A code that's neither
@@ -87,6 +88,8 @@
 - A sheet has 1 to 500 vouchers, each of 1 minute to 366 days.
 - An outage can't be in the future, and one report covers at most 90 days. To withdraw a false alarm
   that has no end yet, end it at its own start.
+- A technician's 72 hours are counted after each time's fraction of a second is dropped, and apply
+  whoever reported the outage's start. `needs_staff` comes after every other refusal but `daily_limit`.
 - The daily allowance goes by the UTC day, and a record past it gets 429 `daily_limit`. It never stops a
   theft report that cancels something, or the end of an outage. 5,000 a day is enough, and staff, who have
   no limit, can act for an account that reaches it.

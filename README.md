@@ -79,6 +79,11 @@ A voucher's `price` is 0 to 10,000,000, and its `commission` is 0 (the default) 
 A mistyped price stands, since a price and a statement never change. And a shop pays for the vouchers that
 a thief activates before its report, since each is a sale that's credited to it.
 
+A technician reports or ends an outage of at most 72 hours, however long ago it was. A longer one gets 403
+`needs_staff`, and nothing changes. Check its dates, and then report it in parts, or ask staff, who may
+report or end up to 90 days. A report with no `until` isn't held to the 72 hours until it's ended. The limit
+catches only a long slip: a shorter one, a slip by staff or a false report is still repaid for good.
+
 An undo makes a voucher `unsold` again, with the same code, however old the sale is. From then on, the
 voucher shows `undone_by` and `undone_at` for its latest undo. One that isn't recorded as sold gets 200,
 and nothing changes. Otherwise, the first of these that applies gets 409:
@@ -102,18 +107,20 @@ The proofs take the store's word for how it keeps and finds rows, and the server
 and what time it is. They don't rule out a request failing, by a panic or for lack of time or memory. So
 they say what a saved theft report does, but not that every report is saved.
 
-**Of every change that any route saves** (src/state_rules.stet). All but the first three are also
+**Of every change that any route saves** (src/state_rules.stet). All but the first four are also
 checked at each change. They say nothing of rows that were saved before a rule was added.
 - When an outage's end is reported, every pass, expired or not, gets back each second of the outage in
   which it was running at that mast. An overlapping report can't repay those seconds again. The rest of
   the pass's history stands, and so do its device, its mast and its count of moves. The totals that are
   saved with the pass and the outage match what was given back.
 - No other change repays anything, or alters when and where a pass has run.
+- No change by a technician, or by anyone else but staff, gives a pass back more than 72 hours.
 - No new payment has the reference, ignoring case, of another that isn't voided, for any shop.
 - A pass is for a sold voucher, and starts with its sheet's minutes. No change removes it, takes time
   from it, or gives it time that isn't on an outage's record.
 - Only a technician or staff report or end an outage, and never ahead of time. Its start never changes,
   and it's never removed.
+- Only staff save the end of an outage that's over 72 hours long.
 - A mast, a code, a handover, a theft report, an ended outage, a statement or a line is never changed or
   removed.
 - Only staff issue a sheet. Its size and minutes never change, and no code is added to it later.
@@ -153,7 +160,8 @@ the answer, is only tested. That goes for the secrets below too.
   of moves only while it's running and has made at least 5,000.
 - An undo from someone who may ask is refused only for the four reasons under Routes, and then it changes
   nothing. Otherwise it removes that sale. It never touches a pass, a code or another sale.
-- An outage's period is accepted, however late, if it's in the past and at most 90 days long.
+- An outage's period is accepted, however late, if it's in the past and at most 72 hours long, or 90 days
+  for staff.
 - A theft report leaves every sold voucher sold, and changes no other shop's vouchers. A voucher whose
   sale was undone counts as unsold, and is canceled.
 - A statement misses no priced sheet on which its shop has sales to bill.
@@ -173,7 +181,7 @@ the answer, is only tested. That goes for the secrets below too.
 ## What's only tested
 - That each route passes on what it was sent, and reports the answer. A model that lives through each
   second is compared with the routes over sales, undos, handovers, thefts, activations, outages that are
-  over or still going on, prices, statements, payments, and power failures.
+  over, still going on or too long, prices, statements, payments, and power failures.
 - Which sales are on a statement, and so can't be undone. It's also checked at each undo that the shop
   isn't left billed for more of that sheet's vouchers than it has sold.
 - Each figure of a balance, including that a shop owes what's due on its statements less its payments

@@ -50,6 +50,20 @@ pub fn require_within_allowance(made_today: Int, rank: Int) {
   }
 }
 
+// A slip in a date looks just like a long outage, and repaid time is never taken back.
+const longest_technicians_outage = 72 * 60 * 60
+
+pub fn require_may_repay(outage_seconds: Int, rank: Int) {
+  claim succeeds == (outage_seconds <= 72 * 3_600 or rank >= Role.staff.rank)
+
+  if outage_seconds > longest_technicians_outage and not is_staff(rank) {
+    fail error.forbidden(
+      "this is over 72 hours, so check the dates, and then ask staff or report it in parts",
+      code: "needs_staff",
+    )
+  }
+}
+
 fn require_role(rank: Int, role: Role) {
   if rank != role.rank and not is_staff(rank) { fail error.forbidden(code: "not_allowed") }
 }

@@ -112,6 +112,7 @@ pub fn repay_passes(edit state: State, mast: Str, period: Period, now: Time) -> 
 fn settle(edit state: State, tx: Tx, mast: Str, from: Time, until: Time) -> OutageEnd {
   now = tx.now.seconds()
   period = checked_period(from, until, now)
+  access.require_may_repay(until - from, tx.role)
   (passes_extended, seconds_repaid) = repay_passes(edit state, mast, period, now)
   OutageEnd { until, reported_by: tx.user_id, passes_extended, seconds_repaid }
 }
