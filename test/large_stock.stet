@@ -16,10 +16,10 @@ data Pass is Json { status: Text }
 data Refusal is Json { error: Text }
 
 const sheet_count = 250_000
-const price = 2000
+pub const price = 2000
 
 // Starts the server, and waits until it says that it's ready.
-fn start() -> exec.Child {
+pub fn start() -> exec.Child {
   program = settings.program("PROGRAM") else panic("PROGRAM isn't set")
   options = exec.Start {
     output: :pipe,
@@ -36,28 +36,28 @@ fn start() -> exec.Child {
   server
 }
 
-fn signed_in(url: Url, name: Str) -> web.Client {
+pub fn signed_in(url: Url, name: Str) -> web.Client {
   var client = web.Client { site: web.site(url) }
   body = json.object().put("name", name).put("password", "{name} password").finish()
   client.auth = web.bearer_from_secret(copy client.post_json<Login>("/login", body).token, url)
   client
 }
 
-fn add_account(staff: web.Client, name: Str, role: Str) -> Text {
+pub fn add_account(staff: web.Client, name: Str, role: Str) -> Text {
   body = json.object().put("name", name).put("password", "{name} password").put("role", role)
   staff.post_json<Created>("/accounts", body.finish()).id
 }
 
 // Returns the ids of the shop's new sheets, each of one voucher.
-fn issue_stock(staff: web.Client, shop: Str) -> List<Text> {
+pub fn issue_stock(staff: web.Client, shop: Str, count: Int) -> List<Text> {
   body =
     json.object().put("shop", shop).put("minutes", 60).put("size", 1).put("price", price).finish()
-  tasks.map(List.filled(sheet_count, 0), max_tasks: 64, _ => {
+  tasks.map(List.filled(count, 0), max_tasks: 64, _ => {
     staff.post_json<Created>("/sheets", body).id
   })
 }
 
-fn sell(client: web.Client, sheet: Str) {
+pub fn sell(client: web.Client, sheet: Str) {
   _ = client.request("/sheets/{sheet}/vouchers/1/sale", web.Request { method: "PUT" })
 }
 
@@ -88,7 +88,7 @@ fn report_theft(client: web.Client, shop: Str) -> Int {
 }
 
 // Returns how many answers the gateway got before this task was canceled.
-fn keep_asking(gateway: web.Client) -> Int {
+pub fn keep_asking(gateway: web.Client) -> Int {
   var answers = 0
   loop {
     sent = gateway.send("/masts/kibera/devices/phone", web.Request {})
@@ -108,7 +108,7 @@ fn main() {
   shop = add_account(staff, "ann", "shop")
   (ann, gateway) = (signed_in(url, "ann"), signed_in(url, "gate"))
 
-  sheets = issue_stock(staff, shop)
+  sheets = issue_stock(staff, shop, sheet_count)
   sell(ann, sheets[0])
   (canceled, answers) = tasks.race(() => report_theft(ann, shop), () => keep_asking(gateway))
   if canceled != sheet_count - 1 { panic("the report missed a sheet") }
