@@ -1,32 +1,28 @@
-// Sends each request that has to cover all of a shop's sheets, to a shop that has a million. None
-// of them can ask for less, so none may be refused for its size, or keep a gateway waiting.
+// Sends each request that has to cover all of a shop's sheets, or all of a mast's passes, when
+// there are over a million. Each write then needs more than the 10 s of CPU time that a route gets
+// by default. None may be refused for its size, or keep a gateway waiting. It needs about 4 GB.
 //
 //     stet build && stet build slow/huge_shop.stet --dev -o tmp/huge_shop
 //     DATA=$(mktemp -d) PROGRAM=tmp/main URL=http://127.0.0.1:8080 tmp/huge_shop 2> tmp/log
 import exec
+import json
 import settings
 import tasks
 import web
-import /test/large_stock { add_account, issue_stock, keep_asking, price, sell, signed_in, start }
+import /test/large_stock { add_account, enter, issue_stock, keep_asking, price, signed_in, start }
 
-const sheet_count = 1_000_000
-const sold = sheet_count / 2
+const sheet_count = 1_500_000
+const sold = 1_250_000
 
-// Checks that the reply has this field and value, and that the gateway was answered meanwhile.
-fn check_reply(
-  staff: web.Client,
-  gateway: web.Client,
-  method: Str,
-  path: Url,
-  field: Str,
-  value: Int,
-) {
-  request = web.Request { method, timeout: 5m }
-  (sent, answers) = tasks.race(() => staff.send(path, request), () => keep_asking(gateway))
-  body = sent.require_success(request).body.utf8_lossy()
-  wanted = "\"{field}\":{value}"
-  if not (body.contains("{wanted},") or body.contains("{wanted}}")) { panic("{field} is wrong") }
-  if answers < 10 { panic("the gateway had to wait") }
+data Callers { staff: web.Client, gateway: web.Client }
+
+// Returns whether the reply has this field and value, and the gateway was answered meanwhile.
+fn Callers.check(self, path: Url, request: web.Request, field: Str, value: Int) -> Bool {
+  (sent, answers) = tasks.race(() => @staff.send(path, request), () => keep_asking(@gateway))
+  Console.print("{field}: status {sent.status() else 0}, and {answers} answers to the gateway")
+  :response(reply) = sent else return false
+  (body, wanted) = (reply.body.utf8_lossy(), "\"{field}\":{value}")
+  (body.contains("{wanted},") or body.contains("{wanted}}")) and answers >= 10
 }
 
 fn main() {
@@ -35,16 +31,29 @@ fn main() {
   staff = signed_in(url, "owner")
   _ = staff.post("/masts", :json(`{"id":"kibera","place":"Market roof"}`))
   _ = add_account(staff, "gate", "gateway")
-  gateway = signed_in(url, "gate")
   shop = add_account(staff, "ann", "shop")
   sheets = issue_stock(staff, shop, sheet_count)
-  _ = tasks.map(sheets[..sold], max_tasks: 64, sheet => sell(staff, sheet))
+  _ = tasks.map(sheets[..sold], max_tasks: 64, sheet => enter(staff, sheet))
 
-  check_reply(staff, gateway, "GET", "/shops/{shop}/balance", "stock", sheet_count - sold)
-  check_reply(staff, gateway, "POST", "/shops/{shop}/statements", "sold", sold)
-  check_reply(staff, gateway, "GET", "/balances", "owed", sold * price)
-  check_reply(staff, gateway, "POST", "/shops/{shop}/thefts", "canceled", sheet_count - sold)
-  check_reply(staff, gateway, "POST", "/shops/{shop}/thefts", "canceled", 0)
-  check_reply(staff, gateway, "GET", "/shops/{shop}/balance", "stock", 0)
+  // Every pass loses the next second.
+  began = Clock.now()
+  _ = tasks.sleep(1100ms)
+  period = json.object().put("from", "{began}").put("until", "{began + 1s}").finish()
+
+  callers = Callers { staff, gateway: signed_in(url, "gate") }
+  get = web.Request { timeout: 5m }
+  post = web.Request { method: "POST", timeout: 5m }
+  outage = web.Request { ..post, body: :json(period) }
+  passed = [
+    callers.check("/masts/kibera/outages", outage, "seconds_repaid", sold),
+    callers.check("/shops/{shop}/balance", get, "stock", sheet_count - sold),
+    callers.check("/shops/{shop}/statements", post, "sold", sold),
+    callers.check("/balances", get, "owed", sold * price),
+    callers.check("/shops/{shop}/thefts", post, "canceled", sheet_count - sold),
+    callers.check("/shops/{shop}/thefts", post, "canceled", 0),
+    callers.check("/shops/{shop}/balance", get, "stock", 0),
+  ]
+
   if exec.stop(server, :term, 30s) is not :exited(0) { panic("the server didn't stop cleanly") }
+  if passed.has(false) { panic("a request failed") }
 }

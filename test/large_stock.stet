@@ -57,12 +57,12 @@ pub fn issue_stock(staff: web.Client, shop: Str, count: Int) -> List<Text> {
   })
 }
 
-pub fn sell(client: web.Client, sheet: Str) {
+fn sell(client: web.Client, sheet: Str) {
   _ = client.request("/sheets/{sheet}/vouchers/1/sale", web.Request { method: "PUT" })
 }
 
 // Returns the pass's status, or the error if the sheet's code is refused with 409.
-fn enter(staff: web.Client, sheet: Str) -> Text {
+pub fn enter(staff: web.Client, sheet: Str) -> Text {
   code = staff.get_json<Printout>("/sheets/{sheet}/codes").vouchers[0].code
   body = json.object().put("code", code).put("device", "phone").put("mast", "kibera").finish()
   customer = web.Client { site: staff.site }
