@@ -1,6 +1,11 @@
 # Notes
 
 ## Open questions
+- **Will a shop ever hold about a million sheets?** A theft report is meant to go through however many
+  there are, and on a quiet server it does. But the store gives up a change that has run for 10 s while
+  another write waits, and has no setting for that. A report on a million sheets takes about that long, so
+  on a busy server it gets 503 and cancels nothing, until it's sent while nobody else writes. Lifting this
+  would mean saving thefts and stock by shop, in place of a mark on each sheet.
 - **How should a mistaken sale be put right once it's on a statement?** An undo has no time limit, but
   this one would leave an unsold voucher billed (rule 14), and a statement never changes (rule 16). So it
   gets 409 `billed`. The shop can still sell the voucher, and isn't billed for it again. Giving the money
@@ -31,8 +36,8 @@
     only by an undo, and the voucher shows who made its latest one, and when.
 11. An account that isn't staff adds at most 5,000 handovers, 5,000 outage reports and 5,000 theft
     reports that cancel nothing in a day, so that it can't quickly fill the register.
-12. A theft report that's refused cancels nothing, and one that asks for less than the whole stock is
-    refused.
+12. A theft report cancels all of my shop's unsold codes, or it's refused and cancels none. One that asks
+    for less than the whole stock is refused.
 13. I can disable any account that I can create.
 14. Each sale that isn't undone is billed once and only once, to the shop that's credited with it, at its
     sheet's price and commission. An unsold or canceled voucher is never billed.

@@ -200,6 +200,9 @@ the answer, is only tested. That goes for the secrets below too.
   (test/full_register.stet has the test of memory). One that fills up while an entry waits may not.
 - That each rule which is checked at a change refuses a bad one.
 - That an outage at a mast with 150,000 passes fits in one change (test/busy_mast.stet).
+- That a theft report covers 250,000 sheets, while a gateway is answered (test/large_stock.stet). So do
+  a theft report, a statement and an outage of over a million rows, if nobody else writes
+  (slow/huge_shop.stet, which is run by hand).
 - That 100,000 sales are billed once each, by one statement or by many that race (test/busy_shops.stet).
 - That 500 undos which race their customers' entries leave every voucher sold, and every pass started
   (test/busy_shops.stet).
@@ -207,13 +210,19 @@ the answer, is only tested. That goes for the secrets below too.
 
 ## Size
 All of the data is in memory, and nothing but an undone sale is ever deleted. On four cores, a million codes
-took under 200 MB, and a restart with them took 3 s. Canceling them all took 0.15 s.
+took under 200 MB, and a restart with them took 3 s. On full sheets, canceling them all took 0.15 s.
 
 A statement or a balance reads each sheet that the shop has ever sold from, but not each sale. Either took
 10 ms for 500,000 sales on 1,000 sheets. With 200,000 sheets at one shop, a statement took 1.3 s, while
 other writes waited, and a balance 0.4 s.
 
-An outage is repaid in one change, which may take five minutes and whatever memory the server has.
-Other writes wait for it, but reads, such as a gateway's, go on. It took 0.5 s for 30,000 passes, 4 s and
-a server with 800 MB for 300,000, and 8 s and over 2 GB for 3,000 that had each moved 4,900 times. If
-memory runs out, the report gets 507 or 500. Add memory and send it again, which repays nothing twice.
+A theft report, a statement or an outage's repayment is one change, which may take 40 minutes of CPU time
+and whatever memory the server has. Other writes wait for it, but reads, such as a gateway's, go on.
+- A theft report took about 2 s for 250,000 sheets, 9 s and a server with 1.2 GB for a million, and 90 s
+  and 4.7 GB for nearly five million.
+- An outage took 0.5 s for 30,000 passes, 4 s and a server with 800 MB for 300,000, and 8 s and over 2 GB
+  for 3,000 that had each moved 4,900 times.
+- If memory runs out, the request gets 507 or 500. Add memory and send it again, which repays and bills
+  nothing twice.
+- Other writes wait for only 10 s. If one is waiting after that, it goes first, and the long request gets
+  503 and changes nothing. Send it again while nobody else is writing (NOTES.md).

@@ -1,19 +1,18 @@
 // A technician's report of an outage, which repays the passes that it affected.
 import error
 import json { Json }
-import system
 import server/http { Created, Reply, Request, Response, SignedIn }
 import server/saved_state { Tx }
 import server/verbs { Verbs }
 import ./access
+import ./bulk
 import ./inputs
 import ./meter { Period, Time }
 import ./paging { Wanted }
 import ./state { authorship, database, day_of, is_made_good, Outage, OutageEnd, State, VoucherId }
 
 pub fn add_routes(edit router: http.Router<Text>) {
-  // One change repays every pass at the mast, so it can need far more than a request's usual share.
-  router.with(http.Options { time_limit: 5m, memory: system.no_limit }, group => {
+  router.with(bulk.limits, group => {
     group.write("POST /masts/:mast/outages", report)
     group.write("POST /masts/:mast/outages/:id/end", report_end)
   })

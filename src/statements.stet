@@ -1,21 +1,17 @@
 // Billing a shop for its sales.
 import error
 import json { Json }
-import system
 import server/http { Created, Reply, Request, Response, SignedIn, Staff }
 import server/verbs { Verbs }
 import ./access
 import ./accounts
+import ./bulk
 import ./inputs
 import ./paging { Wanted }
 import ./state { commission_of, database, gross_of, sold_of, State, Statement, Totals, VoucherId }
 
 pub fn add_routes(edit router: http.Router<Text>) {
-  // One change bills every sheet, so it can need far more than a request's usual share.
-  router.with(http.Options { time_limit: 5m, memory: system.no_limit }, group => {
-    group.write("POST /shops/:shop/statements", make)
-  })
-
+  router.with(bulk.limits, group => group.write("POST /shops/:shop/statements", make))
   router.read("GET /shops/:shop/statements", list)
   router.read("GET /shops/:shop/statements/:number/lines", list_lines)
 }

@@ -4,12 +4,13 @@ import server/http { Created, Reply, Request, Response, SignedIn }
 import server/verbs { Verbs }
 import ./access
 import ./accounts
+import ./bulk
 import ./inputs
 import ./paging { Wanted }
 import ./state { authorship, database, State, Theft }
 
 pub fn add_routes(edit router: http.Router<Text>) {
-  router.write("POST /shops/:shop/thefts", report)
+  router.with(bulk.limits, group => group.write("POST /shops/:shop/thefts", report))
   router.read("GET /shops/:shop/thefts", list)
 }
 
