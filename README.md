@@ -200,9 +200,9 @@ the answer, is only tested. That goes for the secrets below too.
   (test/full_register.stet has the test of memory). One that fills up while an entry waits may not.
 - That each rule which is checked at a change refuses a bad one.
 - That an outage at a mast with 150,000 passes fits in one change (test/busy_mast.stet).
-- That a theft report covers 250,000 sheets, while a gateway is answered (test/large_stock.stet). So do
-  a theft report, a statement and an outage of over a million rows, if nobody else writes
-  (slow/huge_shop.stet, which is run by hand).
+- That a theft report covers 100,000 sheets, while a gateway is answered (test/large_stock.stet). The
+  scripts in slow/, which are run by hand, try 250,000, and then a theft report, a statement and an outage
+  of over a million rows each, while nobody else writes.
 - That 100,000 sales are billed once each, by one statement or by many that race (test/busy_shops.stet).
 - That 500 undos which race their customers' entries leave every voucher sold, and every pass started
   (test/busy_shops.stet).

@@ -15,7 +15,6 @@ data Balance is Json { unbilled: Int, stock: Int }
 data Pass is Json { status: Text }
 data Refusal is Json { error: Text }
 
-const sheet_count = 250_000
 pub const price = 2000
 
 // Starts the server, and waits until it says that it's ready.
@@ -99,7 +98,7 @@ pub fn keep_asking(gateway: web.Client) -> Int {
   }
 }
 
-fn main() {
+pub fn rob_shop(sheet_count: Int) {
   url = settings.url("URL") else panic("URL isn't set")
   var server = start()
   staff = signed_in(url, "owner")
@@ -133,3 +132,6 @@ fn main() {
   if report_theft(ann, shop) != 0 { panic("a voucher was canceled twice") }
   if exec.stop(server, :term, 10s) is not :exited(0) { panic("the server didn't stop cleanly") }
 }
+
+// This is enough on the gate's development build. slow/larger_stock.stet has more.
+fn main() { rob_shop(100_000) }
