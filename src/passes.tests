@@ -78,6 +78,26 @@ test "one customer's flood doesn't shut out another at the same address" with sc
   })
 }
 
+fn is_unknown_mast(reply: Reply) -> Bool {
+  reply.status() == 400 and reply.text_at("error") == "unknown_mast"
+}
+
+test "entries at a mast that doesn't exist don't lock a code" with scenarios {
+  with_server(() => {
+    code = new_code(set_up())
+    expect enter("32222-22222-222FK", mast: "nowhere").text_at("error") == "mistyped"
+    expect enter("32222-22222-222KF", mast: "nowhere").text_at("error") == "unknown_code"
+    for _ in 0..200 { expect is_unknown_mast(enter(code, mast: "nowhere")) }
+
+    expect inquire(code).text_at("status") == "unused"
+    first = enter(code)
+    expect first.status() == 200 and first.int_at("seconds_left") == 3600
+    for _ in 1..120 { expect enter(code).status() == 200 }
+
+    expect enter(code).status() == 429 and is_unknown_mast(enter(code, mast: "nowhere"))
+  })
+}
+
 test "a pass that has moved too often goes on working, and doesn't say where" {
   var state = State(), meter = Meter(6000, 0)
   for mast in ["a", "b"] { state.masts.insert(mast, Mast { place: "Roof" }) }
