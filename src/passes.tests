@@ -98,6 +98,40 @@ test "entries at a mast that doesn't exist don't lock a code" with scenarios {
   })
 }
 
+type Repeats = Int where it is 1 | 60 | 120
+
+type Entries =
+  | at_known_mast(is_kibera: Bool, times: Repeats)
+  | at_other_mast(name: Text, times: Repeats)
+  | none_for_an_hour
+
+test "a code's hourly limit counts just its entries at real masts" (runs: [Entries; 5])
+    with scenarios {
+  set_time_limit(5m)
+  with_server(() => {
+    code = year_code(set_up())
+    var counted = 0
+    for run in runs[..] + [Entries.at_known_mast(true, 1)] {
+      match run {
+        :at_known_mast(is_kibera, times) => for _ in 0..times {
+          reply = enter(code, mast: if is_kibera { "kibera" } else { "mathare" })
+          expect reply.status() == if counted < 120 { 200 } else { 429 }
+          counted += 1
+        }
+        // Few drawn names could be a mast's id, so each is also tried in a form that could.
+        :at_other_mast(name, times) => for _ in 0..times {
+          expect enter(code, mast: "x{name}").status() == 400
+          expect is_unknown_mast(enter(code, mast: "kibera-{name.size}"))
+        }
+        :none_for_an_hour => {
+          wait(1h + 1s)
+          counted = 0
+        }
+      }
+    }
+  })
+}
+
 test "a pass that has moved too often goes on working, and doesn't say where" {
   var state = State(), meter = Meter(6000, 0)
   for mast in ["a", "b"] { state.masts.insert(mast, Mast { place: "Roof" }) }
