@@ -49,6 +49,7 @@
 19. No shop can undo another shop's sale.
 20. An undo that's refused changes nothing.
 21. No single report or ending by a technician repays more than 72 hours of an outage.
+22. An entry at a mast that doesn't exist never keeps me from using my code.
 
 ## Other rules
 - Activating a code records its sale, even if a thief does it before the report. A code that's neither
@@ -98,7 +99,9 @@
 - The daily allowance goes by the UTC day, and a record past it gets 429 `daily_limit`. It never stops a
   theft report that cancels something, or the end of an outage. 5,000 a day is enough, and staff, who have
   no limit, can act for an account that reaches it.
-- A code can be entered 120 times an hour.
+- A code can be entered 120 times an hour at real masts, counting entries that are refused there. One at
+  any other mast doesn't count, and gets 400 `unknown_mast` even past the limit. `mistyped` and
+  `unknown_code` come before that.
 - Every accepted entry of a code is a move, including the first, at any mast and on any device. Refused
   entries, inquiries and outages aren't. A pass that was saved with no count of moves starts at 0.
 - After 5,000 moves, a running pass's code gets 409 `too_many_moves` everywhere, and the pass goes on

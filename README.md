@@ -191,6 +191,7 @@ the answer, is only tested. That goes for the secrets below too.
   character left out or doubled is refused, and a theft report's count of canceled vouchers.
 - That each character of a new code is random, and that only entering its code changes a pass's device.
 - That each signed-in write refuses a query, or a body that it doesn't take, and then changes nothing.
+- That a code's 120 entries an hour leave out those at a mast that doesn't exist.
 - That a customer's idempotency key isn't saved.
 - Who may call each route, and manage an account. That includes that each lower role can be created,
   and then disabled by its creator.

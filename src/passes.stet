@@ -37,6 +37,10 @@ pub fn find_voucher(state: State, typed: Str) -> VoucherId {
     else fail error.new(404, "no voucher has this code", code: "unknown_code")
 }
 
+fn require_mast(state: State, mast: Str) {
+  error.check(state.masts.has(mast), "no mast has that id", code: "unknown_mast")
+}
+
 // Whether it has run out of time, or of moves.
 spec fn is_used_up(pass: Pass, now: Time) -> Bool {
   pass.meter.seconds_left(now) == 0 or (pass.moves >= 5_000 and pass.meter.mast is not none)
@@ -79,7 +83,7 @@ pub fn connect(edit state: State, id: VoucherId, device: Str, mast: Str, now: Mo
     identical(state.passes.row(id), (old state).passes.row(id))
   }
 
-  error.check(state.masts.has(mast), "no mast has that id", code: "unknown_mast")
+  require_mast(state, mast)
   sheet = state.sheets.get(id.0) else panic("every voucher is on a sheet")
   vouchers.record_sale(edit state, id, sheet, now)
 
@@ -137,8 +141,10 @@ pub fn view(state: State, id: VoucherId, now: Moment) -> PassView {
 data Connection is Json { code: Text, device: Device, mast: MastId }
 
 fn enter_code(_: Anyone<NoLimit>, request: Request, wanted: Connection) -> Response {
-  // A code never changes its voucher, so it's safe to look it up before the change.
+  // A code never changes its voucher, and a mast is never removed, so it's safe to look them up
+  // before the change. Only an entry at a real mast counts toward the hourly limit.
   id = find_voucher(database.state(), wanted.code)
+  require_mast(database.state(), wanted.mast)
   rate.enforce(connections, "{id.0}/{id.1}")
   has_room = config.has_memory_for_growth()
 
