@@ -100,7 +100,8 @@ from `ADMIN_NAME` and `ADMIN_PASSWORD`. An admin can't be disabled, so daily wor
 accounts.
 
 The register only answers questions. For a voucher to stop working on its old device, the gateway has
-to ask again while a device is on, say once a minute.
+to ask again while a device is on, say once a minute. A login lasts 30 days, even while it's in use, so a
+gateway has to log in again by itself when it gets 401. Until it does, it can check no customer.
 
 ## What's proved
 The proofs take the store's word for how it keeps and finds rows, and the server's for who is calling
@@ -193,6 +194,7 @@ the answer, is only tested. That goes for the secrets below too.
 - That each signed-in write refuses a query, or a body that it doesn't take, and then changes nothing.
 - That a code's 120 entries an hour leave out those at a mast that doesn't exist.
 - That a customer's idempotency key isn't saved.
+- That a login ends after 30 days.
 - Who may call each route, and manage an account. That includes that each lower role can be created,
   and then disabled by its creator.
 - That no route tells a code to anyone but staff, or a pass's device or mast to a shop, a technician or

@@ -1,6 +1,6 @@
 import tasks
-import server/scenarios { wait }
-import ./scenes { add_account, enter, is_online, new_code, set_up, with_server }
+import server/scenarios { day, wait }
+import ./scenes { add_account, enter, is_online, new_code, set_up, signed_in, with_server }
 
 with scenarios
 
@@ -54,5 +54,24 @@ test "a shop or a technician can't look up a device" {
     }
 
     expect town.staff.get("/masts/kisumu/devices/phone").status() == 404
+  })
+}
+
+const question = "/masts/kibera/devices/phone"
+
+test "a gateway that asks every day has to log in again after 30 days" {
+  with_server(() => {
+    gateway = add_account(set_up().staff, "gate", "gateway").client
+    for _ in 1..=29 {
+      wait(day)
+      expect gateway.get(question).status() == 200
+    }
+
+    for _ in 30..=31 {
+      wait(day)
+      expect gateway.get(question).status() == 401
+    }
+
+    expect signed_in("gate").get(question).status() == 200
   })
 }
