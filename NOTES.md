@@ -6,16 +6,6 @@
   another write waits, and has no setting for that. A report on a million sheets takes about that long, so
   on a busy server it gets 503 and cancels nothing, until it's sent while nobody else writes. Lifting this
   would mean saving thefts and stock by shop, in place of a mark on each sheet.
-- **How should a mistaken sale be put right once it's on a statement?** An undo has no time limit, but
-  this one would leave an unsold voucher billed (rule 14), and a statement never changes (rule 16). So it
-  gets 409 `billed`. The shop can still sell the voucher, and isn't billed for it again. Giving the money
-  back would need a credit note.
-- **Should a sale be undone after its sheet is reported stolen?** The code would either be canceled,
-  though it was recorded as sold at the report (rule 4), or be unsold stock that a thief can use (rule 5).
-  So it gets 409 `stolen`, the code goes on working, and the shop pays for it.
-- **Should a theft report spare a voucher whose sale was undone just before?** It doesn't, since that's
-  unsold. So someone with a shop's login can undo real sales that aren't yet activated or billed, and then
-  cancel them by a report. `undone_by` and `undone_at` show which they were.
 
 ## Rules that must always hold
 1. I get all the time that I paid for: each minute that an outage took comes back, even if my pass
@@ -83,14 +73,17 @@
   except on the routes for accounts, where only those for the caller's own role and the body's size do.
 - A customer's idempotency key is ignored, so an entry that's sent again is another move.
 - Recording a sale again changes nothing, and the first shop keeps the credit, unless it was undone.
+- A sale that can't be undone because it's billed stands, and there are no credit notes. The shop can still
+  hand over that voucher, and isn't billed for it again.
+- A sale on a stolen sheet can't be undone, so its code goes on working, and the shop pays for it.
 - Undoing a canceled voucher gets 200 and changes nothing, since it isn't recorded as sold.
 - A sale that was recorded before undoing existed is told from the billed ones on its sheet by its time.
   If the times leave that in doubt, as after the clock was set back, its undo gets 409 `billed`.
 - Staff can't disable or reset another staff account, but an admin can. Staff choose an account's first
   password and can reset it, so they could act under its name. An account stays when its creator is
   disabled.
-- A login lasts 30 days, including a gateway's. An account has at most 20, and one more ends the oldest,
-  so give each gateway its own account. Any gateway may ask about any mast.
+- A login lasts 30 days, including a gateway's. An account has at most 20, and one more ends the one
+  that has gone unused longest, so give each gateway its own account. Any gateway may ask about any mast.
 - A sheet has 1 to 500 vouchers, each of 1 minute to 366 days.
 - An outage can't be in the future, and one report covers at most 90 days. To withdraw a false alarm
   that has no end yet, end it at its own start.

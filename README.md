@@ -95,6 +95,10 @@ and nothing changes. Otherwise, the first of these that applies gets 409:
 | `stolen` | A theft report covered the sheet |
 | `billed` | The sale is on a statement |
 
+A theft report cancels a voucher whose sale was undone, since it's unsold. So someone with a shop's login
+can undo real sales that aren't yet activated or billed, and then cancel them for good by a report.
+`undone_by` and `undone_at` show which they were.
+
 An account creates only roles below its own, and gets 403 `outranked` for any other. Admins come only
 from `ADMIN_NAME` and `ADMIN_PASSWORD`. An admin can't be disabled, so daily work belongs on staff
 accounts.
@@ -194,7 +198,7 @@ the answer, is only tested. That goes for the secrets below too.
 - That each signed-in write refuses a query, or a body that it doesn't take, and then changes nothing.
 - That a code's 120 entries an hour leave out those at a mast that doesn't exist.
 - That a customer's idempotency key isn't saved.
-- That a login ends after 30 days.
+- That a login ends after 30 days, and which one a 21st ends.
 - Who may call each route, and manage an account. That includes that each lower role can be created,
   and then disabled by its creator.
 - That no route tells a code to anyone but staff, or a pass's device or mast to a shop, a technician or

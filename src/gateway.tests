@@ -1,6 +1,8 @@
 import tasks
 import server/scenarios { day, wait }
-import ./scenes { add_account, enter, is_online, new_code, set_up, signed_in, with_server }
+import ./scenes {
+  add_account, ask_for_account, enter, is_online, new_code, set_up, signed_in, with_server,
+}
 
 with scenarios
 
@@ -73,5 +75,23 @@ test "a gateway that asks every day has to log in again after 30 days" {
     }
 
     expect signed_in("gate").get(question).status() == 200
+  })
+}
+
+test "a 21st login ends the one that has gone unused longest" {
+  with_server(() => {
+    expect ask_for_account(set_up().staff, "gate", "gateway").status() == 201
+    var logins = List<scenarios.TestClient>()
+    for _ in 0..20 {
+      logins.push(signed_in("gate"))
+      wait(5s)
+    }
+
+    wait(2m)
+    expect logins[0].get(question).status() == 200
+    logins.push(signed_in("gate"))
+    for at, login in logins {
+      expect login.get(question).status() == if at == 1 { 401 } else { 200 }
+    }
   })
 }
