@@ -88,7 +88,8 @@
 - An outage can't be in the future, and one report covers at most 90 days. To withdraw a false alarm
   that has no end yet, end it at its own start.
 - A technician's 72 hours are counted after each time's fraction of a second is dropped, and apply
-  whoever reported the outage's start. `needs_staff` comes after every other refusal but `daily_limit`.
+  whoever reported the outage's start. `needs_staff` comes after the refusals for the caller, the mast,
+  the request's form, `ended` and `bad_period`, and before `daily_limit`.
 - The daily allowance goes by the UTC day, and a record past it gets 429 `daily_limit`. It never stops a
   theft report that cancels something, or the end of an outage. 5,000 a day is enough, and staff, who have
   no limit, can act for an account that reaches it.
