@@ -225,7 +225,7 @@ other writes waited, and a balance 0.4 s.
 
 A theft report, a statement or an outage's repayment is one change, which may take 40 minutes of CPU time
 and whatever memory the server has. Other writes wait for it, but reads, such as a gateway's, go on.
-- A theft report took about 2 s for 250,000 sheets, 9 s and a server with 1.2 GB for a million, and 90 s
+- A theft report took about 3 s for 250,000 sheets, 9 s and a server with 1.2 GB for a million, and 90 s
   and 4.7 GB for nearly five million.
 - An outage took 0.5 s for 30,000 passes, 4 s and a server with 800 MB for 300,000, and 8 s and over 2 GB
   for 3,000 that had each moved 4,900 times.
