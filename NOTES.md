@@ -1,12 +1,5 @@
 # Notes
 
-## Open questions
-- **Will a shop ever hold about a million sheets?** A theft report is meant to go through however many
-  there are, and on a quiet server it does. But the store gives up a change that has run for 10 s while
-  another write waits, and has no setting for that. A report on a million sheets takes about that long, so
-  on a busy server it gets 503 and cancels nothing, until it's sent while nobody else writes. Lifting this
-  would mean saving thefts and stock by shop, in place of a mark on each sheet.
-
 ## Rules that must always hold
 1. I get all the time that I paid for: each minute that an outage took comes back, even if my pass
    has expired since.
@@ -42,27 +35,17 @@
 22. An entry at a mast that doesn't exist never keeps me from using my code.
 
 ## Other rules
-- Activating a code records its sale, even if a thief does it before the report. A code that's neither
-  recorded as sold nor activated is canceled by a theft report, and the shop has to replace it.
-- A handover that a thief makes with a shop's login isn't undone, and nor is a sale, once the theft is
-  reported.
+- Activating a code records its sale.
 - Whoever has a code counts as its customer. A second device that enters it takes over the pass.
 - An expired pass's repaid time waits until its code is next entered, and never lapses.
-- An outage is repaid only when its end is reported. Repaid time is never taken back, even after a
-  mistaken report.
-- A repayment may show where a pass was, since a code shows how much it was repaid, and a report how many
-  passes it extended.
 - An outage report with both times in a mistyped past year is accepted, and shows that it extended no
   passes, unless some were running there then.
-- Time that's charged while the server's clock is wrongly ahead is put right by reporting an outage for
-  that stretch, once it's really past.
 - A pass runs by the clock from when its code is first entered, whether or not it's in use. An unused
   voucher never expires.
 - A pass is at the mast where its code was last entered, and works only there. So naming a mast that's
   down, to be repaid, gets a customer no service elsewhere.
 - Time is counted in whole seconds, so part of a minute is repaid as just that part.
 - Repaid time that's lost in another outage is repaid again. Time that's waiting to be used can't be lost.
-- If the server's clock is set back past a code's last entry or repayment, its pass runs free until then.
 - Two passes on one device run side by side, and each is repaid.
 - A device's id ignores case, but `aa:bb` and `aa-bb` are different devices.
 - A handover takes effect at once, without the other shop's consent. A disabled shop can't be given a
@@ -73,15 +56,11 @@
   except on the routes for accounts, where only those for the caller's own role and the body's size do.
 - A customer's idempotency key is ignored, so an entry that's sent again is another move.
 - Recording a sale again changes nothing, and the first shop keeps the credit, unless it was undone.
-- A sale that can't be undone because it's billed stands, and there are no credit notes. The shop can still
-  hand over that voucher, and isn't billed for it again.
-- A sale on a stolen sheet can't be undone, so its code goes on working, and the shop pays for it.
 - Undoing a canceled voucher gets 200 and changes nothing, since it isn't recorded as sold.
 - A sale that was recorded before undoing existed is told from the billed ones on its sheet by its time.
   If the times leave that in doubt, as after the clock was set back, its undo gets 409 `billed`.
-- Staff can't disable or reset another staff account, but an admin can. Staff choose an account's first
-  password and can reset it, so they could act under its name. An account stays when its creator is
-  disabled.
+- Staff can't disable or reset another staff account, but an admin can. An account stays when its creator
+  is disabled.
 - A login lasts 30 days, including a gateway's. An account has at most 20, and one more ends the one
   that has gone unused longest, so give each gateway its own account. Any gateway may ask about any mast.
 - A sheet has 1 to 500 vouchers, each of 1 minute to 366 days.

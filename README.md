@@ -2,8 +2,8 @@
 
 An HTTP service for a wireless network that sells internet time as printed vouchers. It follows
 sheets of codes from shop to shop, cancels a robbed shop's unsold codes, and gives customers back the
-time that outages took from them. It also says what each shop owes for its sales. NOTES.md has the open
-questions and the finer rules.
+time that outages took from them. It also says what each shop owes for its sales. NOTES.md has the
+finer rules.
 
 ## Running it
 
@@ -76,13 +76,9 @@ A signed-in write gets 400 for a query. If it has no body below, it also gets 40
 A voucher's `price` is 0 to 10,000,000, and its `commission` is 0 (the default) to the price. A payment's
 `amount` is 1 to 10,000,000,000, and its `reference` is 1 to 40 ASCII letters and digits.
 
-A mistyped price stands, since a price and a statement never change. And a shop pays for the vouchers that
-a thief activates before its report, since each is a sale that's credited to it.
-
 A technician reports or ends an outage of at most 72 hours, however long ago it was. A longer one gets 403
 `needs_staff`, and nothing changes. Check its dates, and then report it in parts, or ask staff, who may
-report or end up to 90 days. A report with no `until` isn't held to the 72 hours until it's ended. The limit
-catches only a long slip: a shorter one, a slip by staff or a false report is still repaid for good.
+report or end up to 90 days. A report with no `until` isn't held to the 72 hours until it's ended.
 
 An undo makes a voucher `unsold` again, with the same code, however old the sale is. From then on, the
 voucher shows `undone_by` and `undone_at` for its latest undo. One that isn't recorded as sold gets 200,
@@ -95,17 +91,60 @@ and nothing changes. Otherwise, the first of these that applies gets 409:
 | `stolen` | A theft report covered the sheet |
 | `billed` | The sale is on a statement |
 
-A theft report cancels a voucher whose sale was undone, since it's unsold. So someone with a shop's login
-can undo real sales that aren't yet activated or billed, and then cancel them for good by a report.
-`undone_by` and `undone_at` show which they were.
-
 An account creates only roles below its own, and gets 403 `outranked` for any other. Admins come only
-from `ADMIN_NAME` and `ADMIN_PASSWORD`. An admin can't be disabled, so daily work belongs on staff
-accounts.
+from `ADMIN_NAME` and `ADMIN_PASSWORD`.
 
 The register only answers questions. For a voucher to stop working on its old device, the gateway has
 to ask again while a device is on, say once a minute. A login lasts 30 days, even while it's in use, so a
 gateway has to log in again by itself when it gets 401. Until it does, it can check no customer.
+
+## Known limits
+### Sales and money
+- A mistyped price stands, since a price and a statement never change.
+- A mistaken sale can't be undone once it's on a statement, and there are no credit notes. The shop can
+  still sell that voucher, and isn't billed for it again.
+- A shop can pass on a sheet with sales that it never recorded, or has undone. The next shop is billed for
+  them when their customers enter the codes.
+
+### Thefts
+- A theft report cancels a voucher that was sold, if its sale wasn't recorded and its code hasn't been
+  entered. The shop has to replace it.
+- A shop pays for the vouchers that a thief activates before its report, since each counts as its sale.
+- A thief with a shop's login can record its stock as sold. Staff must undo those sales before the theft
+  report. After it, no sale on those sheets can be undone, so the codes work and the shop pays for them.
+- Such a thief can also undo real sales that aren't yet activated or billed, and then cancel them for good
+  by a theft report. `undone_by` and `undone_at` show which they were.
+- A theft report doesn't undo a handover that a thief has made.
+
+### Passes and outages
+- Topping up early loses the overlap, since two passes on one device run side by side.
+- Someone who has seen a code can use up its 5,000 moves on their own device, and so keep the pass. Staff
+  have no way to move it back.
+- An outage is repaid only when its end is reported. A pass that runs out while an outage is open stays
+  expired until then, even at a mast that's working.
+- Repaid time is never taken back. A technician's limit of 72 hours catches only a long slip, so a shorter
+  one, a slip by staff or a false report is repaid for good.
+- A repayment may show where a pass was, since a code shows how much it was repaid, and a report shows how
+  many passes it extended.
+
+### A wrong clock
+- A code that's entered while the server's clock is ahead runs free, once the clock is put right, until
+  that time really comes. So does a running pass that was repaid while the clock was ahead.
+- A code that's entered while the clock is behind loses that much time when the clock is put right.
+- Time that a pass lost to a wrong clock, ahead or behind, is cured by reporting an outage for that stretch,
+  once it's really past. That repays everyone who was at that mast.
+
+### Accounts
+- Staff choose an account's first password and can reset it, so they can act under its name.
+- Staff who have been disabled can still use the codes that they read, and the passwords that they chose.
+- An admin can't be disabled, so daily work belongs on staff accounts.
+
+### Very large requests
+- A theft report on about a million sheets may get 503 on a busy server, and then cancels nothing. The store
+  gives up a change that has run for 10 s if another write is waiting, and that goes for a statement or an
+  outage too. Send it again while nobody else is writing.
+- If memory runs out, a theft report, a statement or an outage gets 507 or 500. Add memory and send it
+  again, which repays and bills nothing twice.
 
 ## What's proved
 The proofs take the store's word for how it keeps and finds rows, and the server's for who is calling
@@ -202,7 +241,7 @@ the answer, is only tested. That goes for the secrets below too.
 - Who may call each route, and manage an account. That includes that each lower role can be created,
   and then disabled by its creator.
 - That no route tells a code to anyone but staff, or a pass's device or mast to a shop, a technician or
-  whoever has its code. The exception is what a repayment shows (NOTES.md).
+  whoever has its code. The exception is what a repayment shows (see Known limits).
 - That a register that's short of memory or disk refuses a running pass's code alike at every mast
   (test/full_register.stet has the test of memory). One that fills up while an entry waits may not.
 - That each rule which is checked at a change refuses a bad one.
@@ -229,7 +268,3 @@ and whatever memory the server has. Other writes wait for it, but reads, such as
   and 4.7 GB for nearly five million.
 - An outage took 0.5 s for 30,000 passes, 4 s and a server with 800 MB for 300,000, and 8 s and over 2 GB
   for 3,000 that had each moved 4,900 times.
-- If memory runs out, the request gets 507 or 500. Add memory and send it again, which repays and bills
-  nothing twice.
-- Other writes wait for only 10 s. If one is waiting after that, it goes first, and the long request gets
-  503 and changes nothing. Send it again while nobody else is writing (NOTES.md).
