@@ -4,12 +4,11 @@
 //
 //     stet build && stet build slow/huge_shop.stet --dev -o tmp/huge_shop
 //     DATA=$(mktemp -d) PROGRAM=tmp/main URL=http://127.0.0.1:8080 tmp/huge_shop 2> tmp/log
-import exec
 import json
-import settings
 import tasks
 import web
-import /test/large_stock { add_account, enter, issue_stock, keep_asking, price, signed_in, start }
+import /test/large_stock { add_account, enter, issue_stock, keep_asking, price }
+import /test/support/built { Server }
 
 const sheet_count = 1_500_000
 const sold = 1_250_000
@@ -26,9 +25,8 @@ fn Callers.check(self, path: Url, request: web.Request, field: Str, value: Int) 
 }
 
 fn main() {
-  url = settings.url("URL") else panic("URL isn't set")
-  var server = start()
-  staff = signed_in(url, "owner")
+  server = Server.start()
+  staff = server.log_in("owner")
   _ = staff.post("/masts", :json(`{"id":"kibera","place":"Market roof"}`))
   _ = add_account(staff, "gate", "gateway")
   shop = add_account(staff, "ann", "shop")
@@ -40,7 +38,7 @@ fn main() {
   _ = tasks.sleep(1100ms)
   period = json.object().put("from", "{began}").put("until", "{began + 1s}").finish()
 
-  callers = Callers { staff, gateway: signed_in(url, "gate") }
+  callers = Callers { staff, gateway: server.log_in("gate") }
   get = web.Request { timeout: 5m }
   post = web.Request { method: "POST", timeout: 5m }
   outage = web.Request { ..post, body: :json(period) }
@@ -54,6 +52,6 @@ fn main() {
     callers.check("/shops/{shop}/balance", get, "stock", 0),
   ]
 
-  if exec.stop(server, :term, 30s) is not :exited(0) { panic("the server didn't stop cleanly") }
+  server.stop(time_limit: 30s)
   if passed.has(false) { panic("a request failed") }
 }

@@ -1,13 +1,11 @@
 // Runs the built server with far more passes at one mast than a request's usual limits would let it
 // repay. Both ways of ending an outage have to reach them all, since a report can't be split by
 // pass.
-import exec
 import json { Json }
-import settings
 import tasks
 import web
+import ./support/built { Server }
 
-data Login is Json { token: Text }
 data Created is Json { id: Text }
 data Voucher is Json { code: Text }
 data Printout is Json { vouchers: List<Voucher> }
@@ -16,24 +14,6 @@ data Outage is Json { seconds_repaid: Int }
 
 const sheets = 300
 const sheet_size = 500
-
-// Starts the server, and waits until it says that it's ready.
-fn start() -> exec.Child {
-  program = settings.program("PROGRAM") else panic("PROGRAM isn't set")
-  options = exec.Start {
-    output: :pipe,
-    error: :inherit,
-    env: [
-      exec.Variable { name: "ADMIN_NAME", value: "owner" },
-      exec.Variable { name: "ADMIN_PASSWORD", value: "owner password" },
-    ],
-    overrides: exec.any_environment(),
-  }
-
-  :started(server) = exec.start(program, options) else panic("the server didn't start")
-  if Exec.stream(server, :output)?.next() is none { panic("the server didn't start") }
-  server
-}
 
 // Issues a sheet of day passes and activates them all. Returns one of its codes.
 fn fill_sheet(api: web.Client, shop: Str) -> Text {
@@ -49,10 +29,8 @@ fn fill_sheet(api: web.Client, shop: Str) -> Text {
 }
 
 fn main() {
-  url = settings.url("URL") else panic("URL isn't set")
-  var api = web.Client { site: web.site(url) }, server = start()
-  login = api.post_json<Login>("/login", `{"name":"owner","password":"owner password"}`)
-  api.auth = web.bearer_from_secret(copy login.token, url)
+  var server = Server.start()
+  api = server.log_in("owner")
   _ = api.post_json<Created>("/masts", `{"id":"kibera","place":"Market roof"}`)
   shop =
     api.post_json<Created>("/accounts", `{"name":"ann","password":"ann password","role":"shop"}`).id
@@ -71,12 +49,11 @@ fn main() {
   ended = api.post_json<Outage>("/masts/kibera/outages/{id}/end", end)
   if ended.seconds_repaid != sheets * sheet_size { panic("the end missed a pass") }
 
-  _ = exec.stop(server, :kill, 0s)
-  server = start()
+  server.kill_and_restart()
   for code in codes {
     pass = api.post_json<Pass>("/pass/status", json.object().put("code", code).finish())
     if pass.seconds_repaid != 2 { panic("a repayment is lost") }
   }
 
-  if exec.stop(server, :term, 10s) is not :exited(0) { panic("the server didn't stop cleanly") }
+  server.stop()
 }

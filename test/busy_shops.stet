@@ -1,13 +1,11 @@
 // Runs the built server with two shops that each sell 100,000 vouchers. One is billed once, and the
 // other again and again while it sells. A third undoes its sales as its customers enter their
 // codes.
-import exec
 import json { Json }
-import settings
 import tasks
 import web
+import ./support/built { Server }
 
-data Login is Json { token: Text }
 data Created is Json { id: Text }
 data Statement is Json { number: Int, sold: Int, due: Int }
 data Statements is Json { statements: List<Statement>, next: Text? }
@@ -24,24 +22,6 @@ data Pass is Json { status: Text, seconds_left: Int }
 data Refusal is Json { error: Text }
 
 const sheet_size = 500
-
-// Starts the server, and waits until it says that it's ready.
-fn start() -> exec.Child {
-  program = settings.program("PROGRAM") else panic("PROGRAM isn't set")
-  options = exec.Start {
-    output: :pipe,
-    error: :inherit,
-    env: [
-      exec.Variable { name: "ADMIN_NAME", value: "owner" },
-      exec.Variable { name: "ADMIN_PASSWORD", value: "owner password" },
-    ],
-    overrides: exec.any_environment(),
-  }
-
-  :started(server) = exec.start(program, options) else panic("the server didn't start")
-  if Exec.stream(server, :output)?.next() is none { panic("the server didn't start") }
-  server
-}
 
 // Returns the new shop's id, and those of its 200 sheets.
 fn add_shop(api: web.Client, name: Str) -> (Text, List<Text>) {
@@ -139,10 +119,8 @@ fn undo_while_codes_are_entered(api: web.Client) {
 }
 
 fn main() {
-  url = settings.url("URL") else panic("URL isn't set")
-  var api = web.Client { site: web.site(url) }, server = start()
-  login = api.post_json<Login>("/login", `{"name":"owner","password":"owner password"}`)
-  api.auth = web.bearer_from_secret(copy login.token, url)
+  var server = Server.start()
+  api = server.log_in("owner")
 
   (ann, anns_sheets) = add_shop(api, "ann")
   _ = tasks.map(anns_sheets, max_tasks: 32, sheet => sell_all(api, sheet))
@@ -156,8 +134,7 @@ fn main() {
 
   bill(api, bo)
 
-  _ = exec.stop(server, :kill, 0s)
-  server = start()
+  server.kill_and_restart()
   for shop in [ann, bo] { check_statements(api, shop) }
 
   lines = anns_sheets.sorted().map(sheet => Line { sheet, sold: sheet_size, due: 450_000 })
@@ -172,5 +149,5 @@ fn main() {
   }
 
   undo_while_codes_are_entered(api)
-  if exec.stop(server, :term, 10s) is not :exited(0) { panic("the server didn't stop cleanly") }
+  server.stop()
 }

@@ -1,13 +1,11 @@
 // Runs the built server out of memory, which a scene can't do. Its refusals mustn't tell someone
 // who has a code whether they've guessed its pass's mast.
-import exec
 import json { Json }
-import settings
 import tasks
 import uuid
 import web
+import ./support/built { Server }
 
-data Login is Json { token: Text }
 data Created is Json { id: Text }
 data Voucher is Json { code: Text }
 data Printout is Json { vouchers: List<Voucher> }
@@ -15,25 +13,6 @@ data Admission is Json { is_allowed: Bool }
 
 // A pass takes more room at a mast with a longer id.
 const masts: [Str; 3] = ["a-mast-with-a-very-long-id", "kibera-market", "k"]
-
-// Starts the server, and waits until it says that it's ready.
-fn start() -> exec.Child {
-  program = settings.program("PROGRAM") else panic("PROGRAM isn't set")
-  options = exec.Start {
-    output: :pipe,
-    error: :inherit,
-    env: [
-      exec.Variable { name: "ADMIN_NAME", value: "owner" },
-      exec.Variable { name: "ADMIN_PASSWORD", value: "owner password" },
-      exec.Variable { name: "STET_MEMORY", value: "128M" },
-    ],
-    overrides: exec.any_environment(),
-  }
-
-  :started(server) = exec.start(program, options) else panic("the server didn't start")
-  if Exec.stream(server, :output)?.next() is none { panic("the server didn't start") }
-  server
-}
 
 // This and the next two functions return none or false if there's no room for the write.
 fn post(client: web.Client, path: Url, body: json.Whole) -> web.Response? {
@@ -66,10 +45,8 @@ fn fill(api: web.Client, shop: Str, has_key: Bool) {
 }
 
 fn main() {
-  url = settings.url("URL") else panic("URL isn't set")
-  var api = web.Client { site: web.site(url) }, server = start()
-  login = api.post_json<Login>("/login", `{"name":"owner","password":"owner password"}`)
-  api.auth = web.bearer_from_secret(copy login.token, url)
+  server = Server.start(memory: "128M")
+  api = server.log_in("owner")
   for mast in masts {
     _ = api.post_json<Created>(
       "/masts",
@@ -99,5 +76,5 @@ fn main() {
 
   admission = api.get_json<Admission>("/masts/{masts[1]}/devices/phone")
   if not admission.is_allowed { panic("the pass stopped working") }
-  if exec.stop(server, :term, 10s) is not :exited(0) { panic("the server didn't stop cleanly") }
+  server.stop()
 }

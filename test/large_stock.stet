@@ -1,12 +1,10 @@
 // Runs the built server with a shop that holds far more sheets than a request's usual limits would
 // let it cancel. Its theft report has to reach them all, since a report can't ask for less.
-import exec
 import json { Json }
-import settings
 import tasks
 import web
+import ./support/built { Server }
 
-data Login is Json { token: Text }
 data Created is Json { id: Text }
 data Voucher is Json { code: Text }
 data Printout is Json { vouchers: List<Voucher> }
@@ -16,31 +14,6 @@ data Pass is Json { status: Text }
 data Refusal is Json { error: Text }
 
 pub const price = 2000
-
-// Starts the server, and waits until it says that it's ready.
-pub fn start() -> exec.Child {
-  program = settings.program("PROGRAM") else panic("PROGRAM isn't set")
-  options = exec.Start {
-    output: :pipe,
-    error: :inherit,
-    env: [
-      exec.Variable { name: "ADMIN_NAME", value: "owner" },
-      exec.Variable { name: "ADMIN_PASSWORD", value: "owner password" },
-    ],
-    overrides: exec.any_environment(),
-  }
-
-  :started(server) = exec.start(program, options) else panic("the server didn't start")
-  if Exec.stream(server, :output)?.next() is none { panic("the server didn't start") }
-  server
-}
-
-pub fn signed_in(url: Url, name: Str) -> web.Client {
-  var client = web.Client { site: web.site(url) }
-  body = json.object().put("name", name).put("password", "{name} password").finish()
-  client.auth = web.bearer_from_secret(copy client.post_json<Login>("/login", body).token, url)
-  client
-}
 
 pub fn add_account(staff: web.Client, name: Str, role: Str) -> Text {
   body = json.object().put("name", name).put("password", "{name} password").put("role", role)
@@ -99,13 +72,12 @@ pub fn keep_asking(gateway: web.Client) -> Int {
 }
 
 pub fn rob_shop(sheet_count: Int) {
-  url = settings.url("URL") else panic("URL isn't set")
-  var server = start()
-  staff = signed_in(url, "owner")
+  var server = Server.start()
+  staff = server.log_in("owner")
   _ = staff.post_json<Created>("/masts", `{"id":"kibera","place":"Market roof"}`)
   _ = add_account(staff, "gate", "gateway")
   shop = add_account(staff, "ann", "shop")
-  (ann, gateway) = (signed_in(url, "ann"), signed_in(url, "gate"))
+  (ann, gateway) = (server.log_in("ann"), server.log_in("gate"))
 
   sheets = issue_stock(staff, shop, sheet_count)
   sell(ann, sheets[0])
@@ -114,10 +86,7 @@ pub fn rob_shop(sheet_count: Int) {
   if answers < 10 { panic("the gateway had to wait for the report") }
 
   for restarts in [false, true] {
-    if restarts {
-      _ = exec.stop(server, :kill, 0s)
-      server = start()
-    }
+    if restarts { server.kill_and_restart() }
 
     if enter(staff, sheets[0]) != "running" { panic("the sold code doesn't work") }
     for at in [1, sheet_count / 2, sheet_count - 1] {
@@ -130,7 +99,7 @@ pub fn rob_shop(sheet_count: Int) {
   }
 
   if report_theft(ann, shop) != 0 { panic("a voucher was canceled twice") }
-  if exec.stop(server, :term, 10s) is not :exited(0) { panic("the server didn't stop cleanly") }
+  server.stop()
 }
 
 // This is enough on the gate's development build. slow/larger_stock.stet has more.

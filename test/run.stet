@@ -1,12 +1,10 @@
 // Runs the built server with the largest sheet, the longest pass and the longest outage, and kills
 // it to see that what it saved is really on the disk.
-import exec
 import json { Json }
-import settings
 import tasks
 import web
+import ./support/built { Server }
 
-data Login is Json { token: Text }
 data Created is Json { id: Text }
 data Voucher is Json { code: Text }
 data Printout is Json { vouchers: List<Voucher> }
@@ -17,24 +15,6 @@ data Theft is Json { canceled: Int }
 const largest_sheet = 500
 const longest_pass = 366 * 24 * 60
 const longest_outage = 90 * 24h
-
-// Starts the server, and waits until it says that it's ready.
-fn start() -> exec.Child {
-  program = settings.program("PROGRAM") else panic("PROGRAM isn't set")
-  options = exec.Start {
-    output: :pipe,
-    error: :inherit,
-    env: [
-      exec.Variable { name: "ADMIN_NAME", value: "owner" },
-      exec.Variable { name: "ADMIN_PASSWORD", value: "owner password" },
-    ],
-    overrides: exec.any_environment(),
-  }
-
-  :started(server) = exec.start(program, options) else panic("the server didn't start")
-  if Exec.stream(server, :output)?.next() is none { panic("the server didn't start") }
-  server
-}
 
 fn issue_codes(api: web.Client, shop: Str) -> List<Text> {
   body = json.object().put("shop", shop).put("minutes", longest_pass).put("size", largest_sheet)
@@ -47,10 +27,8 @@ fn inquire(api: web.Client, code: Str) -> Pass {
 }
 
 fn main() {
-  url = settings.url("URL") else panic("URL isn't set")
-  var api = web.Client { site: web.site(url) }, server = start()
-  login = api.post_json<Login>("/login", `{"name":"owner","password":"owner password"}`)
-  api.auth = web.bearer_from_secret(copy login.token, url)
+  var server = Server.start()
+  api = server.log_in("owner")
   _ = api.post_json<Created>("/masts", `{"id":"kibera","place":"Market roof"}`)
   shop =
     api.post_json<Created>("/accounts", `{"name":"ann","password":"ann password","role":"shop"}`).id
@@ -69,13 +47,12 @@ fn main() {
   theft = api.post_json<Theft>("/shops/{shop}/thefts", `{}`)
   if theft.canceled != largest_sheet { panic("the theft canceled the wrong vouchers") }
 
-  _ = exec.stop(server, :kill, 0s)
-  server = start()
+  server.kill_and_restart()
   pass = inquire(api, used[0])
   if pass.status != "running" or pass.seconds_repaid == 0 { panic("the repaid pass is lost") }
   if inquire(api, stolen[0]).status != "canceled" { panic("the theft report is lost") }
   again = api.post_json<Outage>("/masts/kibera/outages", period)
   if again.passes_extended != 0 { panic("the outage was repaid twice") }
 
-  if exec.stop(server, :term, 10s) is not :exited(0) { panic("the server didn't stop cleanly") }
+  server.stop()
 }
