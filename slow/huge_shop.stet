@@ -7,17 +7,18 @@
 import json
 import tasks
 import web
-import /test/large_stock { add_account, enter, issue_stock, keep_asking, price }
+import /test/large_stock { issue_stock, price }
+import /test/support/api
 import /test/support/built { Server }
 
 const sheet_count = 1_500_000
 const sold = 1_250_000
 
-data Callers { staff: web.Client, gateway: web.Client }
+data Callers { admin: web.Client, gateway: web.Client }
 
 // Returns whether the reply has this field and value, and the gateway was answered meanwhile.
 fn Callers.check(self, path: Url, request: web.Request, field: Str, value: Int) -> Bool {
-  (sent, answers) = tasks.race(() => @staff.send(path, request), () => keep_asking(@gateway))
+  (sent, answers) = tasks.race(() => @admin.send(path, request), () => api.keep_asking(@gateway))
   Console.print("{field}: status {sent.status() else 0}, and {answers} answers to the gateway")
   :response(reply) = sent else return false
   (body, wanted) = (reply.body.utf8_lossy(), "\"{field}\":{value}")
@@ -26,19 +27,21 @@ fn Callers.check(self, path: Url, request: web.Request, field: Str, value: Int) 
 
 fn main() {
   server = Server.start()
-  staff = server.log_in("owner")
-  _ = staff.post("/masts", :json(`{"id":"kibera","place":"Market roof"}`))
-  _ = add_account(staff, "gate", "gateway")
-  shop = add_account(staff, "ann", "shop")
-  sheets = issue_stock(staff, shop, sheet_count)
-  _ = tasks.map(sheets[..sold], max_tasks: 64, sheet => enter(staff, sheet))
+  (admin, customer) = (server.log_in("owner"), server.customer())
+  api.add_mast(admin)
+  _ = api.add_account(admin, "gate", "gateway")
+  shop = api.add_account(admin, "ann", "shop")
+  sheets = issue_stock(admin, shop, sheet_count)
+  _ = tasks.map(sheets[..sold], max_tasks: 64, sheet => {
+    api.activate(customer, api.codes_on(admin, sheet)[0])
+  })
 
   // Every pass loses the next second.
   began = Clock.now()
   _ = tasks.sleep(1100ms)
   period = json.object().put("from", "{began}").put("until", "{began + 1s}").finish()
 
-  callers = Callers { staff, gateway: server.log_in("gate") }
+  callers = Callers { admin, gateway: server.log_in("gate") }
   get = web.Request { timeout: 5m }
   post = web.Request { method: "POST", timeout: 5m }
   outage = web.Request { ..post, body: :json(period) }

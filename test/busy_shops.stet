@@ -4,53 +4,38 @@
 import json { Json }
 import tasks
 import web
+import ./support/api { largest_sheet, Balance, NewSheet }
 import ./support/built { Server }
 
-data Created is Json { id: Text }
 data Statement is Json { number: Int, sold: Int, due: Int }
 data Statements is Json { statements: List<Statement>, next: Text? }
 data Line is Json { sheet: Text, sold: Int, due: Int }
 data Lines is Json { lines: List<Line>, next: Text? }
-data Balance is Json { owed: Int, unbilled: Int, stock: Int }
 data Balances is Json { balances: List<Balance> }
-data Stock is Json { unpriced_sales: Int, stock: Int }
-data Printed is Json { number: Int, code: Text }
-data Printout is Json { vouchers: List<Printed> }
 data Voucher is Json { status: Text, undone_by: Text? }
 data Vouchers is Json { vouchers: List<Voucher> }
-data Pass is Json { status: Text, seconds_left: Int }
-data Refusal is Json { error: Text }
-
-const sheet_size = 500
 
 // Returns the new shop's id, and those of its 200 sheets.
-fn add_shop(api: web.Client, name: Str) -> (Text, List<Text>) {
-  account = json.object().put("name", name).put("password", "{name} password").put("role", "shop")
-  shop = api.post_json<Created>("/accounts", account.finish()).id
-  terms = json.object().put("shop", shop).put("minutes", 60).put("size", sheet_size)
-  body = terms.put("price", 1000).put("commission", 100).finish()
-  var sheets = List<Text>()
-  for _ in 0..200 { sheets.push(api.post_json<Created>("/sheets", body).id) }
-
-  (shop, sheets)
+fn add_shop(admin: web.Client, name: Str) -> (Text, List<Text>) {
+  shop = api.add_account(admin, name, "shop")
+  full = NewSheet { shop, size: largest_sheet, price: 1000, commission: 100 }
+  (shop, List.filled_by(200, _ => api.issue_sheet(admin, full)))
 }
 
-fn sell_all(api: web.Client, sheet: Str) {
-  for number in 1..=sheet_size {
-    _ = api.request("/sheets/{sheet}/vouchers/{number}/sale", web.Request { method: "PUT" })
-  }
+fn sell_all(admin: web.Client, sheet: Str) {
+  for number in 1..=largest_sheet { api.sell(admin, sheet, number) }
 }
 
-fn bill(api: web.Client, shop: Str) {
+fn bill(admin: web.Client, shop: Str) {
   request = web.Request { method: "POST" }
-  sent = api.send("/shops/{shop}/statements", request)
+  sent = admin.send("/shops/{shop}/statements", request)
   if sent.status() != 409 { _ = sent.require_success(request) }
 }
 
-fn check_statements(api: web.Client, shop: Str) {
+fn check_statements(admin: web.Client, shop: Str) {
   var made = List<Statement>(), cursor: Text = ""
   loop {
-    page = api.get_json<Statements>("/shops/{shop}/statements?from={cursor}")
+    page = admin.get_json<Statements>("/shops/{shop}/statements?from={cursor}")
     made.extend(page.statements)
     cursor = page.next else break
   }
@@ -65,89 +50,77 @@ fn check_statements(api: web.Client, shop: Str) {
 }
 
 // Returns false if the code had been activated.
-fn undo(api: web.Client, sheet: Str, number: Int) -> Bool {
+fn undo(admin: web.Client, sheet: Str, number: Int) -> Bool {
   request = web.Request { method: "DELETE" }
-  :response(reply) =
-    api.send("/sheets/{sheet}/vouchers/{number}/sale", request) else panic("an undo got no reply")
-  if reply.status == 200 { return true }
-  if reply.status != 409 or reply.parse_json<Refusal>().error != "activated" {
-    panic("an undo was refused for the wrong reason")
-  }
-
-  false
-}
-
-fn enter(api: web.Client, code: Str) {
-  body = json.object().put("code", code).put("device", "phone").put("mast", "kibera").finish()
-  customer = web.Client { site: api.site }
-  if customer.post_json<Pass>("/pass/connect", body)
-      != (Pass { status: "running", seconds_left: 3600 }) {
-    panic("an entry didn't start its pass")
+  match api.attempt<Voucher>(admin, "/sheets/{sheet}/vouchers/{number}/sale", request) {
+    :accepted(_) => true
+    :refused(409, "activated") => false
+    :refused(_, _) => panic("an undo was refused for the wrong reason")
   }
 }
 
-fn undo_while_codes_are_entered(api: web.Client) {
-  _ = api.post_json<Created>("/masts", `{"id":"kibera","place":"Roof"}`)
-  shop =
-    api.post_json<Created>("/accounts", `{"name":"cy","password":"cy password","role":"shop"}`).id
-  terms = json.object().put("shop", shop).put("minutes", 60).put("size", sheet_size).finish()
-  sheet = api.post_json<Created>("/sheets", terms).id
-  sell_all(api, sheet)
-  sold_out = Stock { unpriced_sales: sheet_size, stock: 0 }
-  if api.get_json<Stock>("/shops/{shop}/balance") != sold_out { panic("a sale is missing") }
+fn undo_while_codes_are_entered(admin: web.Client, customer: web.Client) {
+  api.add_mast(admin)
+  shop = api.add_account(admin, "cy", "shop")
+  sheet = api.issue_sheet(admin, NewSheet { shop, size: largest_sheet })
+  sell_all(admin, sheet)
+  sold_out = Balance { owed: 0, unbilled: 0, unpriced_sales: largest_sheet, stock: 0 }
+  if api.balance(admin, shop) != sold_out { panic("a sale is missing") }
 
-  printed = api.get_json<Printout>("/sheets/{sheet}/codes").vouchers
-  were_undone = tasks.map(printed, max_tasks: 16, voucher => {
+  codes = api.codes_on(admin, sheet)
+  numbers = List.filled_by(largest_sheet, at => at + 1)
+  were_undone = tasks.map(numbers, max_tasks: 16, number => {
     // Each of the two gets a turn at being sent first.
     tasks
       .map_index(2, at => {
-        if at == voucher.number % 2 { return undo(api, sheet, voucher.number) }
-        enter(api, voucher.code)
+        if at == number % 2 { return undo(admin, sheet, number) }
+        pass = api.activate(customer, codes[number - 1])
+        if pass.seconds_left != 3600 { panic("a pass didn't get its whole hour") }
         false
       })
       .has(true)
   })
 
-  listed = api.get_json<Vouchers>("/sheets/{sheet}/vouchers").vouchers
+  listed = admin.get_json<Vouchers>("/sheets/{sheet}/vouchers").vouchers
   for at, voucher in listed {
     if voucher.status != "sold" or (voucher.undone_by is not none) != were_undone[at] {
       panic("a voucher isn't as its replies said")
     }
   }
 
-  if api.get_json<Stock>("/shops/{shop}/balance") != sold_out { panic("an undo lost a sale") }
+  if api.balance(admin, shop) != sold_out { panic("an undo lost a sale") }
 }
 
 fn main() {
   var server = Server.start()
-  api = server.log_in("owner")
+  (admin, customer) = (server.log_in("owner"), server.customer())
 
-  (ann, anns_sheets) = add_shop(api, "ann")
-  _ = tasks.map(anns_sheets, max_tasks: 32, sheet => sell_all(api, sheet))
-  bill(api, ann)
+  (ann, anns_sheets) = add_shop(admin, "ann")
+  _ = tasks.map(anns_sheets, max_tasks: 32, sheet => sell_all(admin, sheet))
+  bill(admin, ann)
 
-  (bo, bos_sheets) = add_shop(api, "bo")
+  (bo, bos_sheets) = add_shop(admin, "bo")
   _ = tasks.map(bos_sheets, max_tasks: 32, sheet => {
-    sell_all(api, sheet)
-    _ = tasks.map([bo, bo], shop => bill(api, shop))
+    sell_all(admin, sheet)
+    _ = tasks.map([bo, bo], shop => bill(admin, shop))
   })
 
-  bill(api, bo)
+  bill(admin, bo)
 
   server.kill_and_restart()
-  for shop in [ann, bo] { check_statements(api, shop) }
+  for shop in [ann, bo] { check_statements(admin, shop) }
 
-  lines = anns_sheets.sorted().map(sheet => Line { sheet, sold: sheet_size, due: 450_000 })
-  if api.get_json<Lines>("/shops/{ann}/statements/1/lines?limit=200")
+  lines = anns_sheets.sorted().map(sheet => Line { sheet, sold: largest_sheet, due: 450_000 })
+  if admin.get_json<Lines>("/shops/{ann}/statements/1/lines?limit=200")
       != (Lines { lines, next: none }) {
     panic("one statement didn't bill every sheet")
   }
 
-  settled = Balance { owed: 90_000_000, unbilled: 0, stock: 0 }
-  if api.get_json<Balances>("/balances").balances != [settled, settled] {
+  settled = Balance { owed: 90_000_000, unbilled: 0, unpriced_sales: 0, stock: 0 }
+  if admin.get_json<Balances>("/balances").balances != [settled, settled] {
     panic("a balance is wrong")
   }
 
-  undo_while_codes_are_entered(api)
+  undo_while_codes_are_entered(admin, customer)
   server.stop()
 }
