@@ -246,7 +246,7 @@ the answer, is only tested. That goes for the secrets below too.
   (test/full_register.stet has the test of memory). One that fills up while an entry waits may not.
 - That each rule which is checked at a change refuses a bad one.
 - That an outage at a mast with 150,000 passes fits in one change (test/busy_mast.stet).
-- That a theft report covers 100,000 sheets, while a gateway is answered (test/large_stock.stet). The
+- That a theft report covers 100,000 sheets, while a gateway is answered (test/theft_of_100k_sheets.stet). The
   scripts in slow/, which are run by hand, try 250,000, and then a theft report, a statement and an outage
   of over a million rows each, while nobody else writes.
 - That 100,000 sales are billed once each, by one statement or by many that race (test/busy_shops.stet).

@@ -7,9 +7,9 @@
 import json
 import tasks
 import web
-import /test/large_stock { issue_stock, price }
 import /test/support/api
 import /test/support/built { Server }
+import /test/support/stock { issue_stock, price }
 
 const sheet_count = 1_500_000
 const sold = 1_250_000

@@ -1,9 +1,8 @@
-// Runs the built server with a shop that holds far more sheets than a request's usual limits would
-// let it cancel. Its theft report has to reach them all, since a report can't ask for less.
+// A shop with a great many sheets, for the scripts in test/ and slow/ that try one.
 import tasks
 import web
-import ./support/api { Balance, NewSheet }
-import ./support/built { Server }
+import ./api { Balance, NewSheet }
+import ./built { Server }
 
 pub const price = 2000
 
@@ -13,6 +12,8 @@ pub fn issue_stock(admin: web.Client, shop: Str, count: Int) -> List<Text> {
   tasks.map(List.filled(count, 0), max_tasks: 64, _ => api.issue_sheet(admin, single))
 }
 
+// Runs the built server with a shop that holds far more sheets than a request's usual limits would
+// let it cancel. Its theft report has to reach them all, since a report can't ask for less.
 pub fn rob_shop(sheet_count: Int) {
   var server = Server.start()
   (admin, customer) = (server.log_in("owner"), server.customer())
@@ -50,6 +51,3 @@ pub fn rob_shop(sheet_count: Int) {
   if api.report_theft(ann, shop) != 0 { panic("a voucher was canceled twice") }
   server.stop()
 }
-
-// This is enough on the gate's development build. slow/larger_stock.stet has more.
-fn main() { rob_shop(100_000) }
