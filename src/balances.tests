@@ -8,7 +8,7 @@ import ./scenes {
 with scenarios
 
 fn balance(town: Town, shop: Account) -> Balance {
-  json.decode_strict<Balance>(town.staff.get("/shops/{shop.id}/balance").body)
+  json.decode_strict<Balance>(town.admin.get("/shops/{shop.id}/balance").body)
 }
 
 // The functions from here to the next test go on from each other.
@@ -30,13 +30,13 @@ fn share_a_sheet(town: Town, njeri: Account, otieno: Account) -> Text {
 }
 
 fn expect_nothing_to_bill(town: Town, shop: Account) {
-  refusal = bill(town.staff, shop)
+  refusal = bill(town.admin, shop)
   expect refusal.status() == 409 and refusal.text_at("error") == "nothing_to_bill"
 }
 
 fn bill_around_a_theft(town: Town, njeri: Account, otieno: Account, sheet: Str) {
   path = "/shops/{njeri.id}/statements"
-  first = bill(town.staff, njeri)
+  first = bill(town.admin, njeri)
   expect first.status() == 201 and first.int_at("number") == 1
   expect totals_in(first) == (4, 8000, 800, 7200)
   lines = njeri.client.get("{path}/1/lines")
@@ -50,24 +50,24 @@ fn bill_around_a_theft(town: Town, njeri: Account, otieno: Account, sheet: Str) 
   expect sell(njeri, sheet, 7).status() == 200
   expect report_theft(njeri.client, njeri).int_at("canceled") == 13
   expect balance(town, njeri).stock == 0
-  second = bill(town.staff, njeri)
+  second = bill(town.admin, njeri)
   expect second.int_at("number") == 2 and totals_in(second) == (1, 2000, 200, 1800)
   expect njeri.client.get(path).json_at("statements.0") == first.body
   expect njeri.client.get("{path}/1/lines").body == lines.body
 
-  expect town.staff.post("/accounts/{otieno.id}/disable", "").status() == 204
-  last = bill(town.staff, otieno)
+  expect town.admin.post("/accounts/{otieno.id}/disable", "").status() == 204
+  last = bill(town.admin, otieno)
   expect last.int_at("number") == 1 and totals_in(last) == (2, 4000, 400, 3600)
 }
 
 fn move_a_receipt(town: Town, njeri: Account, otieno: Account) {
-  mistake = pay(town.staff, njeri, 10_000, "QAB12CD34E")
+  mistake = pay(town.admin, njeri, 10_000, "QAB12CD34E")
   expect mistake.status() == 201 and balance(town, njeri).owed == -1000
-  expect pay(town.staff, otieno, 1000, "qab12cd34e").text_at("error") == "duplicate_reference"
-  expect void_payment(town.staff, njeri, mistake.text_at("id")).status() == 200
+  expect pay(town.admin, otieno, 1000, "qab12cd34e").text_at("error") == "duplicate_reference"
+  expect void_payment(town.admin, njeri, mistake.text_at("id")).status() == 200
   expect njeri.client.get("/shops/{njeri.id}/payments").json_at("payments.0.voided") == "true"
-  expect pay(town.staff, otieno, 1000, "qab12cd34e").status() == 201
-  expect void_payment(town.staff, njeri, mistake.text_at("id")).status() == 200
+  expect pay(town.admin, otieno, 1000, "qab12cd34e").status() == 201
+  expect void_payment(town.admin, njeri, mistake.text_at("id")).status() == 200
 
   for restarts in [false, true] {
     if restarts {
@@ -75,8 +75,8 @@ fn move_a_receipt(town: Town, njeri: Account, otieno: Account) {
       start([])
     }
 
-    expect pay(town.staff, otieno, 1000, "qab12cd34e").text_at("error") == "duplicate_reference"
-    listed = json.decode<BalancePage>(town.staff.get("/balances").body).balances
+    expect pay(town.admin, otieno, 1000, "qab12cd34e").text_at("error") == "duplicate_reference"
+    listed = json.decode<BalancePage>(town.admin.get("/balances").body).balances
     expect listed.map(item => (copy item.shop, item.balance.value.owed))
       == [(town.ann.id, 0), (town.bo.id, 0), (njeri.id, 9000), (otieno.id, 2600)]
   }
@@ -90,23 +90,23 @@ fn price_late(town: Town, njeri: Account) {
   expect balance(town, njeri) is Balance { unpriced_sales: 2, unbilled: 0, .. }
   expect_nothing_to_bill(town, njeri)
 
-  expect price_sheet(town.staff, sheet, 5000, 500).status() == 200
+  expect price_sheet(town.admin, sheet, 5000, 500).status() == 200
   expect balance(town, njeri) is Balance { unpriced_sales: 0, unbilled: 9000, .. }
   expect statuses(town, sheet) == "sold sold canceled canceled canceled"
-  expect price_sheet(town.staff, sheet, 5000, 500).text_at("error") == "priced"
-  third = bill(town.staff, njeri)
+  expect price_sheet(town.admin, sheet, 5000, 500).text_at("error") == "priced"
+  third = bill(town.admin, njeri)
   expect third.int_at("number") == 3 and totals_in(third) == (2, 10_000, 1000, 9000)
 
   expect sell(njeri, priced_sheet(town, njeri, 0, 0), 1).status() == 200
-  fourth = bill(town.staff, njeri)
+  fourth = bill(town.admin, njeri)
   expect fourth.int_at("number") == 4 and totals_in(fourth) == (1, 0, 0, 0)
 }
 
 test "two shops settle up over a shared sheet, a theft, a mistaken payment and a late price" {
   with_server(() => {
     town = set_up()
-    otieno = add_account(town.staff, "otieno", "shop")
-    njeri = add_account(town.staff, "njeri", "shop")
+    otieno = add_account(town.admin, "otieno", "shop")
+    njeri = add_account(town.admin, "njeri", "shop")
     sheet = share_a_sheet(town, njeri, otieno)
     bill_around_a_theft(town, njeri, otieno, sheet)
     move_a_receipt(town, njeri, otieno)
@@ -117,11 +117,11 @@ test "two shops settle up over a shared sheet, a theft, a mistaken payment and a
 test "a shop reads only its own balance, and only staff list them all" {
   with_server(() => {
     town = set_up()
-    readers = [town.staff, town.ann.client, town.bo.client, town.technician.client]
+    readers = [town.admin, town.ann.client, town.bo.client, town.technician.client]
     expect readers.map(reader => reader.get("/shops/{town.ann.id}/balance").status())
       == [200, 200, 404, 403]
     expect readers.map(reader => reader.get("/balances").status()) == [200, 403, 403, 403]
-    expect town.staff.get("/shops/{town.technician.id}/balance").status() == 404
+    expect town.admin.get("/shops/{town.technician.id}/balance").status() == 404
   })
 }
 
@@ -129,20 +129,20 @@ test "balances come in pages by name, even if a shop joins in between" {
   with_server(() => {
     town = set_up()
     for name in ["Zawadi", "Mama & Sons", "cy", "Amani"] {
-      _ = scenes.ask_for_account(town.staff, name, "shop")
+      _ = scenes.ask_for_account(town.admin, name, "shop")
     }
 
     limit = each(1, 2, 4, 6, 7)
     var names = List<Text>(), cursor: Text? = ""
     while copy cursor is some(from) {
-      page = json.decode<BalancePage>(town.staff.get("/balances?limit={limit}&from={from}").body)
+      page = json.decode<BalancePage>(town.admin.get("/balances?limit={limit}&from={from}").body)
       expect page.balances.size == min(limit, 6 - names.size) and names.size < 6
       names += page.balances.map(item => item.name)
       cursor = page.next
-      _ = add_account(town.staff, "aa{names.size}", "shop")
+      _ = add_account(town.admin, "aa{names.size}", "shop")
     }
 
     expect names == ["Amani", "ann", "bo", "cy", "Mama & Sons", "Zawadi"]
-    expect town.staff.get("/balances?from=nonsense").body == town.staff.get("/balances").body
+    expect town.admin.get("/balances?from=nonsense").body == town.admin.get("/balances").body
   })
 }

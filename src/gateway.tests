@@ -9,7 +9,7 @@ with scenarios
 test "a voucher lets on its latest device, at its latest mast, until it ends" {
   with_server(() => {
     town = set_up()
-    gateway = add_account(town.staff, "gate", "gateway").client
+    gateway = add_account(town.admin, "gate", "gateway").client
     code = new_code(town)
     expect not is_online(gateway)
     expect enter(code).status() == 200
@@ -34,7 +34,7 @@ test "a device with two passes stays on until the later one ends" {
       wait(40m)
     }
 
-    expect 1195 <= town.staff.get("/masts/kibera/devices/phone").int_at("seconds_left") <= 1200
+    expect 1195 <= town.admin.get("/masts/kibera/devices/phone").int_at("seconds_left") <= 1200
   })
 }
 
@@ -44,7 +44,7 @@ test "of three devices that enter one code at once, only one is let on" {
     code = new_code(town)
     replies = simulate(only: [], () => tasks.map_index(3, at => enter(code, "phone-{at}")))
     expect replies.all(reply => reply.status() == 200)
-    expect [0, 1, 2].count(at => is_online(town.staff, "phone-{at}")) == 1
+    expect [0, 1, 2].count(at => is_online(town.admin, "phone-{at}")) == 1
   })
 }
 
@@ -55,7 +55,7 @@ test "a shop or a technician can't look up a device" {
       expect asker.client.get("/masts/kibera/devices/phone").status() == 403
     }
 
-    expect town.staff.get("/masts/kisumu/devices/phone").status() == 404
+    expect town.admin.get("/masts/kisumu/devices/phone").status() == 404
   })
 }
 
@@ -63,7 +63,7 @@ const question = "/masts/kibera/devices/phone"
 
 test "a gateway that asks every day has to log in again after 30 days" {
   with_server(() => {
-    gateway = add_account(set_up().staff, "gate", "gateway").client
+    gateway = add_account(set_up().admin, "gate", "gateway").client
     for _ in 1..=29 {
       wait(day)
       expect gateway.get(question).status() == 200
@@ -80,7 +80,7 @@ test "a gateway that asks every day has to log in again after 30 days" {
 
 test "a 21st login ends the one that has gone unused longest" {
   with_server(() => {
-    expect ask_for_account(set_up().staff, "gate", "gateway").status() == 201
+    expect ask_for_account(set_up().admin, "gate", "gateway").status() == 201
     var logins = List<scenarios.TestClient>()
     for _ in 0..20 {
       logins.push(signed_in("gate"))

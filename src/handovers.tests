@@ -14,7 +14,7 @@ test "a sheet that's passed on leaves one shop for the other, and has a trail" {
     expect pass_on(town.ann.client, id, town.ann).status() == 404
     expect town.ann.client.get("/sheets/{id}/handovers").status() == 404
 
-    expect pass_on(town.staff, id, town.ann).status() == 201
+    expect pass_on(town.admin, id, town.ann).status() == 201
     trail = town.ann.client.get("/sheets/{id}/handovers")
     expect trail.int_at("handovers.size") == 2
     expect trail.text_at("handovers.0.recorded_by") == town.ann.id
@@ -26,7 +26,7 @@ test "a sheet can only be passed to another open shop" {
   with_server(() => {
     town = set_up()
     id = new_sheet(town, town.ann)
-    expect town.staff.post("/accounts/{town.bo.id}/disable", "").status() == 204
+    expect town.admin.post("/accounts/{town.bo.id}/disable", "").status() == 204
     expect pass_on(town.ann.client, id, town.ann).text_at("error") == "same_shop"
     expect pass_on(town.ann.client, id, town.bo).text_at("error") == "unknown_shop"
     expect pass_on(town.ann.client, id, town.technician).text_at("error") == "unknown_shop"
@@ -36,7 +36,7 @@ test "a sheet can only be passed to another open shop" {
 test "a sheet that's passed to two shops at once goes to one" {
   with_server(() => {
     town = set_up()
-    shops = [town.bo, add_account(town.staff, "cy", "shop")]
+    shops = [town.bo, add_account(town.admin, "cy", "shop")]
     id = new_sheet(town, town.ann)
     statuses = simulate(only: [], () => {
       tasks.map_index(2, at => pass_on(town.ann.client, id, shops[at]).status())
@@ -44,7 +44,7 @@ test "a sheet that's passed to two shops at once goes to one" {
 
     expect statuses.sorted() == [201, 404]
     winner = if statuses[0] == 201 { shops[0].id } else { shops[1].id }
-    expect town.staff.get("/sheets/{id}").text_at("shop") == winner
+    expect town.admin.get("/sheets/{id}").text_at("shop") == winner
   })
 }
 
@@ -55,11 +55,11 @@ test "a shop can pass on 5,000 sheets in a day, and staff any number" {
     id = new_sheet(town, town.ann)
     for _ in 0..5_000 {
       expect pass_on(town.ann.client, id, town.bo).status() == 201
-      expect pass_on(town.staff, id, town.ann).status() == 201
+      expect pass_on(town.admin, id, town.ann).status() == 201
     }
 
     expect pass_on(town.ann.client, id, town.bo).text_at("error") == "daily_limit"
-    expect pass_on(town.staff, id, town.bo).status() == 201
+    expect pass_on(town.admin, id, town.bo).status() == 201
     expect pass_on(town.bo.client, id, town.ann).status() == 201
     wait(day)
     expect pass_on(town.ann.client, id, town.bo).status() == 201

@@ -35,12 +35,12 @@ fn Write.send(self, client: TestClient, query: Str, body: Str, kind: BodyType = 
   client.call(method, parts.join("/") + query, body, kind).status()
 }
 
-// Staff can make these one after another.
+// The admin can make these one after another.
 fn every_write(town: Town) -> List<Write> {
   (ann, bo) = (town.ann.id, town.bo.id)
   sheet = new_sheet(town, town.ann)
-  payment = pay(town.staff, town.ann, 1, "A").text_at("id")
-  outage = report_ongoing(town.staff, Clock.now()).text_at("id")
+  payment = pay(town.admin, town.ann, 1, "A").text_at("id")
+  outage = report_ongoing(town.admin, Clock.now()).text_at("id")
   [
     Write { route: "POST /masts", body: `{"id":"kisumu","place":"Roof"}` },
     Write { route: "POST /sheets", body: `{"minutes":1,"size":1,"shop":"` + ann + `"}` },
@@ -85,22 +85,22 @@ test "every signed-in write refuses a query, and a body that it doesn't take, an
     }
 
     for write in writes {
-      staff = scenes.signed_in("owner")
+      admin = scenes.signed_in("owner")
       before = stored_rows()
       for query in ["?dry_run=true", "?x", "?="] {
-        expect write.send(staff, query, write.body) == 400
+        expect write.send(admin, query, write.body) == 400
       }
 
       if write.body.is_empty() {
         for body in [`{"sold":false}`, `[]`, `null`, `{`, `{}{}`, " ", "a=b"] {
           for kind in [BodyType.json, :form, :text, :bytes] {
-            expect write.send(staff, "", body, kind) == 400
+            expect write.send(admin, "", body, kind) == 400
           }
         }
       }
 
       expect stored_rows() == before
-      expect write.send(staff, "", if write.body.is_empty() { `{}` } else { write.body }) < 300
+      expect write.send(admin, "", if write.body.is_empty() { `{}` } else { write.body }) < 300
       expect stored_rows() != before
     }
   })

@@ -14,16 +14,16 @@ with scenarios
 
 // The customer that's kept apart here is a pair of shops. Their history passes through every route.
 fn set_up_shop(name: Str) -> Customer {
-  staff = signed_in("owner")
+  admin = signed_in("owner")
   mast = "mast-{name}"
-  add_mast(staff, mast)
-  other = add_account(staff, "{name}_2", "shop")
-  var shop = add_account(staff, name, "shop")
+  add_mast(admin, mast)
+  other = add_account(admin, "{name}_2", "shop")
+  var shop = add_account(admin, name, "shop")
   change = json.object().put("old_password", "{name} password").put("password", "{name} password")
   shop.client = shop.client.with_login(shop.client.put("/me/password", change.finish()))
-  technician = add_account(staff, "{name}_technician", "technician")
-  gateway = add_account(staff, "{name}_gateway", "gateway").client
-  town = scenes.Town { staff, ann: shop, bo: other, technician }
+  technician = add_account(admin, "{name}_technician", "technician")
+  gateway = add_account(admin, "{name}_gateway", "gateway").client
+  town = scenes.Town { admin, ann: shop, bo: other, technician }
 
   _ = priced_sheet(town, shop, 1000, 100, size: 1)
   _ = report_theft(shop.client, shop)
@@ -42,13 +42,13 @@ fn set_up_shop(name: Str) -> Customer {
   _ = report_outage(technician.client, began, began + 1s, mast)
   _ = technician.client.post("/masts/{mast}/outages", json.object().put("from", "{began}").finish())
 
-  _ = price_sheet(staff, sheet, 2000, 200)
-  _ = bill(staff, shop)
-  _ = pay(staff, shop, 1000, "{name}1")
+  _ = price_sheet(admin, sheet, 2000, 200)
+  _ = bill(admin, shop)
+  _ = pay(admin, shop, 1000, "{name}1")
   _ = sell(shop, sheet, 3)  // This one can still be undone.
   Customer {
     people: [shop.client, other.client],
-    staff: [staff, technician.client, gateway],
+    staff: [admin, technician.client, gateway],
     staff_only: [
       "/accounts/*",
       "POST /masts",
@@ -122,20 +122,20 @@ test "whatever fails, a retried statement bills each sale once, and a retried pa
     }
 
     (statement, payment) =
-      simulate(() => (bill(town.staff, town.ann), pay(town.staff, town.ann, 500, "QAB")))
+      simulate(() => (bill(town.admin, town.ann), pay(town.admin, town.ann, 500, "QAB")))
     power_loss()
     start([])
 
     retries = [
-      (statement, bill(town.staff, town.ann)),
-      (payment, pay(town.staff, town.ann, 500, "QAB")),
+      (statement, bill(town.admin, town.ann)),
+      (payment, pay(town.admin, town.ann, 500, "QAB")),
     ]
     for (first, retry) in retries {
       if first.end is :status(201) { expect retry.status() == 409 }
     }
 
-    expect town.staff.get("/shops/{town.ann.id}/statements/1/lines").int_at("lines.size") == 2
-    balance = town.staff.get("/shops/{town.ann.id}/balance")
+    expect town.admin.get("/shops/{town.ann.id}/statements/1/lines").int_at("lines.size") == 2
+    balance = town.admin.get("/shops/{town.ann.id}/balance")
     expect ["billed", "paid", "unbilled"].map(field => balance.int_at(field)) == [2100, 500, 0]
   })
 }

@@ -183,7 +183,7 @@ data Ongoing { id: Text, mast: Int, from: Int }
 
 data World {
   town: Town,
-  staff_id: Text,
+  admin_id: Text,
   now: Int,
   sheets: List<ModelSheet>,
   ongoing: List<Ongoing> = [],
@@ -201,13 +201,13 @@ fn World.new() -> World {
     sheets.push(ModelSheet { id, holder, vouchers })
   }
 
-  staff_id = anonymous().post("/login", "name=owner&password=owner+password", :form).text_at("id")
-  World { town, staff_id, now: Clock.now().seconds(), sheets }
+  admin_id = anonymous().post("/login", "name=owner&password=owner+password", :form).text_at("id")
+  World { town, admin_id, now: Clock.now().seconds(), sheets }
 }
 
 fn World.account(self, shop: Int?) -> Account {
   match shop {
-    none => Account { id: @staff_id, client: @town.staff }
+    none => Account { id: @admin_id, client: @town.admin }
     some(0) => @town.ann
     some(_) => @town.bo
   }
@@ -323,7 +323,7 @@ fn World.expect_repaid(edit self, reply: Reply, mast: Int, from: Int, until: Int
 }
 
 fn World.reporter(self, is_staff: Bool) -> TestClient {
-  if is_staff { @town.staff } else { @town.technician.client }
+  if is_staff { @town.admin } else { @town.technician.client }
 }
 
 // Returns whether the period is accepted.
@@ -401,7 +401,7 @@ fn World.act(edit self, action: Action) {
 }
 
 fn World.price(edit self, at: Int, price: ModelPrice) {
-  reply = price_sheet(@town.staff, @sheets[at].id, price.commission + price.due, price.commission)
+  reply = price_sheet(@town.admin, @sheets[at].id, price.commission + price.due, price.commission)
   if @sheets[at].price is none {
     expect reply.status() == 200
     @sheets[at].price = price
@@ -412,7 +412,7 @@ fn World.price(edit self, at: Int, price: ModelPrice) {
 
 // This marks each voucher as it bills it, where the register only keeps counts.
 fn World.bill(edit self, shop: Int) {
-  reply = bill(@town.staff, @account(shop))
+  reply = bill(@town.admin, @account(shop))
   var billed = List<(Text, ModelPrice)>()
   for edit sheet in @sheets {
     price = sheet.price else continue
@@ -430,7 +430,7 @@ fn World.bill(edit self, shop: Int) {
 
   @statements_made[shop] += 1
   expect reply.int_at("number") == @statements_made[shop] and totals_in(reply) == totals_of(billed)
-  lines = @town.staff.get("/shops/{@account(shop).id}/statements/{@statements_made[shop]}/lines")
+  lines = @town.admin.get("/shops/{@account(shop).id}/statements/{@statements_made[shop]}/lines")
   ids = Set.of(billed.map(sale => sale.0)).keys().sorted()
   expect lines.int_at("lines.size") == ids.size
   for at, id in ids {
@@ -446,7 +446,7 @@ fn totals_of(sales: [(Text, ModelPrice)]) -> (Int, Int, Int, Int) {
 
 fn World.pay(edit self, shop: Int, amount: Int, receipt: Int, is_upper_case: Bool) {
   reference = if is_upper_case { "QAB{receipt}" } else { "qab{receipt}" }
-  reply = pay(@town.staff, @account(shop), amount, reference)
+  reply = pay(@town.admin, @account(shop), amount, reference)
   if amount == 0 {
     expect reply.status() == 400
   } else if @payments.any(payment => payment.receipt == receipt and not payment.is_voided) {
@@ -457,7 +457,7 @@ fn World.pay(edit self, shop: Int, amount: Int, receipt: Int, is_upper_case: Boo
 }
 
 fn World.void(edit self, shop: Int, at: Int) {
-  reply = void_payment(@town.staff, @account(shop), @payments[at].id)
+  reply = void_payment(@town.admin, @account(shop), @payments[at].id)
   if @payments[at].shop == shop {
     expect reply.status() == 200
     @payments[at].is_voided = true
@@ -519,7 +519,7 @@ fn World.expect_same_admissions(self) {
         .filter(pass => pass.device_and_mast == (device, mast))
         .map(pass => pass.left)
         .max()
-      admission = @town.staff.get("/masts/{masts[mast]}/devices/phone-{device}")
+      admission = @town.admin.get("/masts/{masts[mast]}/devices/phone-{device}")
       expect admission.json_at("is_allowed") == "{longest is not none}"
       expect admission.int_at("seconds_left") == (longest else 0)
     }

@@ -23,9 +23,9 @@ test "overlapping outages extend a running pass by the time that it lost" {
     expect pass.text_at("ends_at") == "{began + 90m}" and pass.int_at("seconds_repaid") == 1800
     expect tom.get("/masts/kibera/outages").json_at("outages.2") == first.body
     wait(39m)
-    expect is_online(town.staff)
+    expect is_online(town.admin)
     wait(1m)
-    expect not is_online(town.staff)
+    expect not is_online(town.admin)
   })
 }
 
@@ -39,9 +39,9 @@ test "a pass that has expired gets its time back when its customer returns" {
     wait(10 * day)
     expect inquire(code).body
       == `{"status":"paused","minutes":60,"seconds_left":900,"seconds_repaid":900}`
-    expect not is_online(town.staff)
+    expect not is_online(town.admin)
     expect enter(code, mast: "mathare").int_at("seconds_left") == 900
-    expect is_online(town.staff, mast: "mathare")
+    expect is_online(town.admin, mast: "mathare")
     wait(15m)
     expect enter(code).text_at("error") == "expired"
   })
@@ -59,7 +59,7 @@ test "technicians who report one outage at once repay it once" {
 
     expect replies[0].int_at("seconds_repaid") + replies[1].int_at("seconds_repaid") == 3
     expect inquire(code).text_at("ends_at") == "{began + 1h + 3s}"
-    expect is_online(town.staff, "laptop", "mathare")
+    expect is_online(town.admin, "laptop", "mathare")
   })
 }
 
@@ -159,9 +159,9 @@ test "a report that starts a month early repays nothing, unless staff send it" {
     town = set_up()
     tom = town.technician.client
     staff = if each(true, false) {
-      add_account(town.staff, "sam", "staff").client
+      add_account(town.admin, "sam", "staff").client
     } else {
-      town.staff
+      town.admin
     }
 
     (code, _) = start_pass(town, minutes: 1440)
@@ -223,7 +223,7 @@ test "a forgotten outage stays open until it's given its real end, or staff end 
 
     again = report_ongoing(tom, began)
     expect again.status() == 201
-    expect repayment(town.staff.post("/masts/kibera/outages/{again.text_at("id")}/end", `{}`))
+    expect repayment(town.admin.post("/masts/kibera/outages/{again.text_at("id")}/end", `{}`))
       == (200, 1, 3600)
   })
 }

@@ -59,7 +59,7 @@ test "a code that's entered during a theft report is either sold or refused" wit
       tasks.map_index(2, at => if at == 0 {
         enter(code)
       } else {
-        report_theft(town.staff, town.ann)
+        report_theft(town.admin, town.ann)
       })
     })
 
@@ -183,7 +183,7 @@ test "a code is refused after 5,000 entries wherever they were, until it's pause
       for (code, device) in customers {
         for mast in ["kibera", "mathare"] { expect is_out_of_moves(enter(code, device, mast)) }
 
-        expect is_online(town.staff, device, "kibera")
+        expect is_online(town.admin, device, "kibera")
       }
     }
 
@@ -216,7 +216,7 @@ test "outages don't use up a pass's moves" with scenarios {
     wait(3h)
     for number in 0..5_000 {
       from = began + 1s + 2s * number
-      expect report_outage(town.staff, from, from + 1s).status() == 201
+      expect report_outage(town.admin, from, from + 1s).status() == 201
     }
 
     expect inquire(code).int_at("seconds_repaid") == 5_000
@@ -241,7 +241,7 @@ test "a full disk gives one answer to every guess at the mast and the device" wi
     town = set_up()
     code = new_code(town)
     (longest_device, longest_mast) = ("d".repeat(64), "m".repeat(40))
-    add_mast(town.staff, longest_mast)
+    add_mast(town.admin, longest_mast)
     expect enter(code, each("phone", longest_device), each("kibera", longest_mast)).status() == 200
     wait(each(0s, 59m))
 
@@ -265,7 +265,7 @@ test "a customer's idempotency key is ignored, and isn't saved" with scenarios {
     for (key, mast) in [("a", "mathare"), ("a", "kibera"), ("b", "kibera"), ("a", "mathare")] {
       body = json.object().put("code", code).put("device", "phone").put("mast", mast).finish()
       expect client.with_header("idempotency-key", key).post("/pass/connect", body).status() == 200
-      expect is_online(town.staff, "phone", mast)
+      expect is_online(town.admin, "phone", mast)
     }
 
     expect stored_rows().size == rows

@@ -29,7 +29,7 @@ fn hide_pass(
   sheet = new_sheet(town, town.ann)
   code = code_on(town, sheet, 1)
   _ = worlds.secretly_either(
-    owner: town.staff,
+    owner: town.admin,
     outsiders: outsiders,
     () => enter(code, "phone", "kibera"),
     () => enter(code, device, mast),
@@ -73,17 +73,17 @@ test "only an outage's counts tell a technician anything of a pass's mast" {
 fn issue_with(town: Town, first_digit: Int) -> Reply {
   Random.below.answer_next(first_digit)
   body = json.object().put("shop", town.ann.id).put("minutes", 60).put("size", 2).finish()
-  town.staff.post("/sheets", body)
+  town.admin.post("/sheets", body)
 }
 
 test "nobody but staff can tell a code" {
   set_time_limit(5m)
   two_worlds.run(with_server, worlds => {
     town = set_up()
-    gateway = add_account(town.staff, "gate", "gateway").client
+    gateway = add_account(town.admin, "gate", "gateway").client
     outsiders = [town.ann.client, town.technician.client, gateway, anonymous()]
     issued = worlds.secretly_either(
-      owner: town.staff,
+      owner: town.admin,
       outsiders: outsiders,
       () => issue_with(town, first_digit: 0),
       () => issue_with(town, first_digit: 1),
@@ -104,7 +104,7 @@ test "a shop can't follow a sheet that it has passed on" {
   set_time_limit(5m)
   two_worlds.run(with_server, worlds => {
     town = set_up()
-    cy = add_account(town.staff, "cy", "shop")
+    cy = add_account(town.admin, "cy", "shop")
     sheet = new_sheet(town, town.ann)
     expect pass_on(town.ann.client, sheet, town.bo).status() == 201
     _ = worlds.secretly(
@@ -130,11 +130,11 @@ test "a shop can't tell what another is billed or pays, even for a sheet that th
     expect pass_on(town.ann.client, sheet, town.bo).status() == 201
     outsiders = [town.ann.client, town.technician.client]
     _ = worlds.secretly(owner: town.bo.client, outsiders: outsiders, () => {
-      expect sell(town.bo, sheet, 2).status() == 200 and bill(town.staff, town.bo).status() == 201
-      pay(town.staff, town.bo, 1000, "QAB")
+      expect sell(town.bo, sheet, 2).status() == 200 and bill(town.admin, town.bo).status() == 201
+      pay(town.admin, town.bo, 1000, "QAB")
     })
 
-    expect bill(town.staff, town.ann).status() == 201
+    expect bill(town.admin, town.ann).status() == 201
     for outsider in outsiders {
       _ = pass_on(outsider, sheet, town.bo)
       _ = undo_sale(outsider, sheet, 2)

@@ -29,28 +29,29 @@ pub fn add_account(staff: TestClient, name: Str, role: Str) -> Account {
   Account { id, client: signed_in(name) }
 }
 
-// Two shops, a technician, and the masts "kibera" and "mathare".
-pub data Town { staff: TestClient, ann: Account, bo: Account, technician: Account }
+// The admin, two shops, a technician, and the masts "kibera" and "mathare". The admin may do all
+// that staff may, and more, so a test of what just staff can do has to add an account.
+pub data Town { admin: TestClient, ann: Account, bo: Account, technician: Account }
 
 pub fn set_up() -> Town {
-  staff = signed_in("owner")
-  for id in ["kibera", "mathare"] { add_mast(staff, id) }
+  admin = signed_in("owner")
+  for id in ["kibera", "mathare"] { add_mast(admin, id) }
 
-  ann = add_account(staff, "ann", "shop")
-  bo = add_account(staff, "bo", "shop")
-  technician = add_account(staff, "tom", "technician")
-  Town { staff, ann, bo, technician }
+  ann = add_account(admin, "ann", "shop")
+  bo = add_account(admin, "bo", "shop")
+  technician = add_account(admin, "tom", "technician")
+  Town { admin, ann, bo, technician }
 }
 
 // Returns the sheet's id.
 pub fn new_sheet(town: Town, shop: Account, minutes: Int = 60, size: Int = 3) -> Text {
   body = json.object().put("shop", shop.id).put("minutes", minutes).put("size", size).finish()
-  town.staff.post("/sheets", body).text_at("id")
+  town.admin.post("/sheets", body).text_at("id")
 }
 
 pub fn priced_sheet(town: Town, shop: Account, price: Int, commission: Int, size: Int = 3) -> Text {
   body = json.object().put("shop", shop.id).put("minutes", 60).put("size", size)
-  town.staff.post("/sheets", body.put("price", price).put("commission", commission).finish())
+  town.admin.post("/sheets", body.put("price", price).put("commission", commission).finish())
     .text_at("id")
 }
 
@@ -60,7 +61,7 @@ pub fn price_sheet(client: TestClient, sheet: Str, price: Int, commission: Int) 
 }
 
 pub fn code_on(town: Town, sheet: Str, number: Int) -> Text {
-  town.staff.get("/sheets/{sheet}/codes").text_at("vouchers.{number - 1}.code")
+  town.admin.get("/sheets/{sheet}/codes").text_at("vouchers.{number - 1}.code")
 }
 
 pub fn pass_on(client: TestClient, sheet: Str, to: Account) -> Reply {
@@ -77,7 +78,7 @@ pub fn undo_sale(client: TestClient, sheet: Str, number: Int) -> Reply {
 
 // Returns the status of each voucher on the sheet, as in "sold unsold unsold".
 pub fn statuses(town: Town, sheet: Str) -> Text {
-  reply = town.staff.get("/sheets/{sheet}/vouchers")
+  reply = town.admin.get("/sheets/{sheet}/vouchers")
   size = reply.int_at("vouchers.size")
   List.filled_by(size, at => reply.text_at("vouchers.{at}.status")).join(" ")
 }

@@ -34,7 +34,7 @@ test "only its shop sees a sheet, and only staff see its codes" {
 test "a sheet needs a size, a value and an open shop" {
   with_server(() => {
     town = set_up()
-    expect town.staff.post("/accounts/{town.bo.id}/disable", "").status() == 204
+    expect town.admin.post("/accounts/{town.bo.id}/disable", "").status() == 204
     for (shop, minutes, size) in [
       (town.ann.id, 0, 1),
       (town.ann.id, 1, 0),
@@ -43,7 +43,7 @@ test "a sheet needs a size, a value and an open shop" {
       (town.technician.id, 1, 1),
     ] {
       body = json.object().put("shop", shop).put("minutes", minutes).put("size", size).finish()
-      expect town.staff.post("/sheets", body).status() == 400
+      expect town.admin.post("/sheets", body).status() == 400
     }
   })
 }
@@ -67,13 +67,13 @@ test "a sheet shows its price and commission, and its printout only the price" {
     sheet = town.ann.client.get("/sheets/{id}")
     expect sheet.int_at("price") == 2000 and sheet.int_at("commission") == 200
     expect town.ann.client.get("/shops/{town.ann.id}/sheets").json_at("sheets.0") == sheet.body
-    printout = town.staff.get("/sheets/{id}/codes")
+    printout = town.admin.get("/sheets/{id}/codes")
     expect printout.int_at("price") == 2000 and not printout.contains("commission")
-    expect price_sheet(town.staff, id, 2000, 200).text_at("error") == "priced"
+    expect price_sheet(town.admin, id, 2000, 200).text_at("error") == "priced"
 
     unpriced = new_sheet(town, town.ann)
     for path in ["/sheets/{unpriced}", "/sheets/{unpriced}/codes"] {
-      expect ["price", "commission"].all(field => not town.staff.get(path).contains(field))
+      expect ["price", "commission"].all(field => not town.admin.get(path).contains(field))
     }
   })
 }
@@ -90,13 +90,13 @@ test "only staff price a sheet, and only once, even after a sale, a handover and
     }
 
     price = each(0, 5000)
-    priced = price_sheet(town.staff, id, price, price / 10)
+    priced = price_sheet(town.admin, id, price, price / 10)
     expect priced.status() == 200 and priced.int_at("price") == price
-    again = price_sheet(town.staff, id, 100, 0)
+    again = price_sheet(town.admin, id, 100, 0)
     expect again.status() == 409 and again.text_at("error") == "priced"
     expect town.bo.client.get("/sheets/{id}").body == priced.body
     expect statuses(town, id) == "sold canceled canceled"
-    expect price_sheet(town.staff, "missing", 100, 0).status() == 404
+    expect price_sheet(town.admin, "missing", 100, 0).status() == 404
   })
 }
 
@@ -119,8 +119,8 @@ test "a price is in range, and a commission is part of it" {
     terms = `"minutes":1,"size":1,"shop":` + json.quote(town.ann.id)
     for (fields, expected) in cases {
       for reply in [
-        town.staff.post("/sheets", "\{{terms},{fields}}"),
-        town.staff.put("/sheets/{new_sheet(town, town.ann)}/price", "\{{fields}}"),
+        town.admin.post("/sheets", "\{{terms},{fields}}"),
+        town.admin.put("/sheets/{new_sheet(town, town.ann)}/price", "\{{fields}}"),
       ] {
         if expected is none {
           expect reply.status() == 400

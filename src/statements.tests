@@ -13,7 +13,7 @@ test "a statement bills a shop's own sales once, each at its sheet's price" {
     (ann, bo) = (town.ann, town.bo)
     (sent, stolen) = (priced_sheet(town, ann, 2000, 200), priced_sheet(town, ann, 50, 7))
     unpriced = new_sheet(town, ann)
-    expect bill(town.staff, ann).text_at("error") == "nothing_to_bill"
+    expect bill(town.admin, ann).text_at("error") == "nothing_to_bill"
 
     for sheet in [unpriced, stolen, sent] { expect sell(ann, sheet, 1).status() == 200 }
 
@@ -21,20 +21,20 @@ test "a statement bills a shop's own sales once, each at its sheet's price" {
     expect pass_on(ann.client, sent, bo).status() == 201 and sell(bo, sent, 3).status() == 200
     expect report_theft(ann.client, ann).int_at("canceled") == 4
 
-    first = bill(town.staff, ann)
+    first = bill(town.admin, ann)
     expect first.status() == 201 and first.int_at("number") == 1 and first.is_time_near("at", 0s)
-    expect first.text_at("made_by") == town.staff.get("/accounts").text_at("accounts.0.id")
+    expect first.text_at("made_by") == town.admin.get("/accounts").text_at("accounts.0.id")
     expect totals_in(first) == (3, 4050, 407, 3643)
     lines = ann.client.get("/shops/{ann.id}/statements/1/lines")
     expect lines.int_at("lines.size") == 2
     expect lines.text_at("lines.0.sheet") == sent and lines.text_at("lines.1.sheet") == stolen
     expect totals_in(lines, "lines.0.") == (2, 4000, 400, 3600)
     expect totals_in(lines, "lines.1.") == (1, 50, 7, 43)
-    expect bill(town.staff, ann).status() == 409
+    expect bill(town.admin, ann).status() == 409
 
-    expect price_sheet(town.staff, unpriced, 10, 10).status() == 200
-    expect totals_in(bill(town.staff, ann)) == (1, 10, 10, 0)
-    expect totals_in(bill(town.staff, bo)) == (1, 2000, 200, 1800)
+    expect price_sheet(town.admin, unpriced, 10, 10).status() == 200
+    expect totals_in(bill(town.admin, ann)) == (1, 10, 10, 0)
+    expect totals_in(bill(town.admin, bo)) == (1, 2000, 200, 1800)
   })
 }
 
@@ -46,7 +46,7 @@ test "statements and their lines come in pages" {
     for number in 1..=11 {
       for sheet in reverse sheets { expect sell(town.ann, sheet, number).status() == 200 }
 
-      expect bill(town.staff, town.ann).body == ann.get(path).json_at("statements.{number - 1}")
+      expect bill(town.admin, town.ann).body == ann.get(path).json_at("statements.{number - 1}")
     }
 
     rest = ann.get("{path}?from={ann.get("{path}?limit=10").text_at("next")}")
@@ -68,10 +68,10 @@ test "only staff make a statement, only for a shop, and no other shop reads it" 
       expect bill(other.client, town.ann).status() == 403
     }
 
-    expect bill(town.staff, town.technician).status() == 404
-    expect town.staff.get("/shops/{town.technician.id}/statements").status() == 404
-    expect bill(town.staff, town.ann).status() == 201
-    readers = [town.staff, town.ann.client, town.bo.client, town.technician.client]
+    expect bill(town.admin, town.technician).status() == 404
+    expect town.admin.get("/shops/{town.technician.id}/statements").status() == 404
+    expect bill(town.admin, town.ann).status() == 201
+    readers = [town.admin, town.ann.client, town.bo.client, town.technician.client]
     for path in ["statements", "statements/1/lines"] {
       expect readers.map(reader => reader.get("/shops/{town.ann.id}/{path}").status())
         == [200, 200, 404, 403]
@@ -89,11 +89,11 @@ test "statements that race each other, sales and a price bill each sale once" {
     var replies = simulate(only: [], () => tasks.map_index(5, at => match at {
       0 => sell(town.ann, priced, 2)
       1 => enter(code)
-      2 => price_sheet(town.staff, unpriced, 5000, 0)
-      else => bill(town.staff, town.ann)
+      2 => price_sheet(town.admin, unpriced, 5000, 0)
+      else => bill(town.admin, town.ann)
     }))
 
-    replies.push(bill(town.staff, town.ann))
+    replies.push(bill(town.admin, town.ann))
     made = replies.filter(reply => reply.status() == 201)
     expect made.sum(reply => reply.int_at("due")) == 5180
     expect made.map(reply => reply.int_at("number")).sorted()
@@ -111,12 +111,12 @@ test "statements that come two at a time add up and leave no gap, though the clo
       for number in 1..=10 {
         if (turn, number) == (3, 5) { move_clock(-1h) }
         _ = tasks.map_index(3, at => {
-          if at == number % 3 { sell(town.ann, sheet, number) } else { bill(town.staff, town.ann) }
+          if at == number % 3 { sell(town.ann, sheet, number) } else { bill(town.admin, town.ann) }
         })
       }
     }
 
-    _ = bill(town.staff, town.ann)
+    _ = bill(town.admin, town.ann)
     listed = town.ann.client.get("/shops/{town.ann.id}/statements?limit=200")
     made = List.filled_by(listed.int_at("statements.size"), at => "statements.{at}")
     for at, statement in made { expect listed.int_at("{statement}.number") == at + 1 }

@@ -43,11 +43,11 @@ test "staff can report for a shop that they've shut out, and nobody else can" {
   with_server(() => {
     town = set_up()
     _ = new_sheet(town, town.ann)
-    expect town.staff.post("/accounts/{town.ann.id}/disable", "").status() == 204
+    expect town.admin.post("/accounts/{town.ann.id}/disable", "").status() == 204
     expect report_theft(town.bo.client, town.ann).status() == 404
     expect report_theft(town.technician.client, town.ann).status() == 403
-    expect report_theft(town.staff, town.technician).status() == 404
-    expect report_theft(town.staff, town.ann).int_at("canceled") == 3
+    expect report_theft(town.admin, town.technician).status() == 404
+    expect report_theft(town.admin, town.ann).int_at("canceled") == 3
   })
 }
 
@@ -56,7 +56,7 @@ test "a sale or a handover that races a theft report either stands or is refused
     town = set_up()
     (kept, sent) = (new_sheet(town, town.ann, size: 1), new_sheet(town, town.ann, size: 1))
     replies = simulate(only: [], () => tasks.map_index(3, at => match at {
-      0 => report_theft(town.staff, town.ann)
+      0 => report_theft(town.admin, town.ann)
       1 => sell(town.ann, kept, 1)
       else => pass_on(town.ann.client, sent, town.bo)
     }))
@@ -88,7 +88,7 @@ test "a report that names a sheet, or says anything else, is refused and cancels
     (ann, path) = (town.ann.client, "/shops/{town.ann.id}/thefts")
     held = List.filled_by(2, _ => new_sheet(town, town.ann, size: 20))
     named = json.encode(held[..1])
-    for client in [ann, town.staff] {
+    for client in [ann, town.admin] {
       for body in ["\{\"sheets\":{named}}", `{"note":"x"}`, named, `{`] {
         expect client.post(path, body).status() == 400
       }
@@ -147,7 +147,7 @@ test "the stock is canceled exactly when a report could mean nothing less" (
         some((name, some(value))) => "?{name.percent_encode()}={value.percent_encode()}"
       }
 
-      client = sim.one_of([town.ann.client, town.staff])
+      client = sim.one_of([town.ann.client, town.admin])
       body_type = sim.one_of([BodyType.json, :form, :text])
       reply = client.post("/shops/{town.ann.id}/thefts{query}", sent.written(), body_type)
       if says_nothing(sent.written()) and query is "" | "?" {

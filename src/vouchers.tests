@@ -36,7 +36,7 @@ test "a shop can't sell a voucher that it doesn't hold" {
 }
 
 fn figure(town: Town, shop: Account, field: Str) -> Int {
-  town.staff.get("/shops/{shop.id}/balance").int_at(field)
+  town.admin.get("/shops/{shop.id}/balance").int_at(field)
 }
 
 fn stock_and_unbilled(town: Town, shop: Account) -> (Int, Int) {
@@ -44,7 +44,7 @@ fn stock_and_unbilled(town: Town, shop: Account) -> (Int, Int) {
 }
 
 fn listed(town: Town, sheet: Str, number: Int) -> VoucherView {
-  json.decode_strict<Vouchers>(town.staff.get("/sheets/{sheet}/vouchers").body).vouchers[number - 1]
+  json.decode_strict<Vouchers>(town.admin.get("/sheets/{sheet}/vouchers").body).vouchers[number - 1]
 }
 
 // Expects an undo to get 200, with the voucher as its sheet's list shows it.
@@ -85,7 +85,7 @@ fn undo_a_slip(town: Town, njeri: Account, sheet: Str) {
     expect listed(town, sheet, number) is VoucherView { status: :sold, undone_by: none, .. }
   }
 
-  expect undone(town, town.staff, sheet, 7) == seven
+  expect undone(town, town.admin, sheet, 7) == seven
   expect undone(town, njeri.client, sheet, 9)
     is VoucherView { undone_by: none, undone_at: none, .. }
   expect stock_and_unbilled(town, njeri) == (8, 3600)
@@ -95,9 +95,9 @@ fn activate_two(town: Town, njeri: Account, sheet: Str, printed_seven: Str) {
   code = code_on(town, sheet, 2)
   expect enter(code).status() == 200
   expect refusal(njeri.client, sheet, 2) == "activated"
-  expect scenes.undo_sale(town.staff, sheet, 2).body
+  expect scenes.undo_sale(town.admin, sheet, 2).body
     == scenes.undo_sale(njeri.client, sheet, 2).body
-  expect inquire(code).text_at("status") == "running" and is_online(town.staff)
+  expect inquire(code).text_at("status") == "running" and is_online(town.admin)
 
   before = listed(town, sheet, 7)
   expect enter(printed_seven).int_at("seconds_left") == 3600
@@ -109,7 +109,7 @@ fn activate_two(town: Town, njeri: Account, sheet: Str, printed_seven: Str) {
 
 fn share_the_sheet(town: Town, njeri: Account, sheet: Str) {
   (sam, otieno) =
-    (add_account(town.staff, "sam", "staff"), add_account(town.staff, "otieno", "shop"))
+    (add_account(town.admin, "sam", "staff"), add_account(town.admin, "otieno", "shop"))
   expect scenes.sell(njeri, sheet, 3).status() == 200
   expect undone(town, sam.client, sheet, 3).undone_by == sam.id
 
@@ -138,14 +138,14 @@ fn ask_wrongly(town: Town, njeri: Account, sheet: Str) {
     expect scenes.undo_sale(njeri.client, sheet, number).status() == 404
   }
 
-  expect scenes.undo_sale(town.staff, "missing", 4).status() == 404
+  expect scenes.undo_sale(town.admin, "missing", 4).status() == 404
   expect stored_rows() == before and listed(town, sheet, 4).status is :sold
 }
 
 test "a shop undoes its own mistaken sales, and none that a customer or another shop has" {
   with_server(() => {
     town = set_up()
-    njeri = add_account(town.staff, "njeri", "shop")
+    njeri = add_account(town.admin, "njeri", "shop")
     sheet = priced_sheet(town, njeri, 2000, 200, size: 10)
     printed_seven = code_on(town, sheet, 7)
     undo_a_slip(town, njeri, sheet)
@@ -167,7 +167,7 @@ test "an old sale can be undone unless it was activated, and only the latest und
     move_clock(29 * day)
     expect inquire(code).text_at("status") == "expired"
     expect refusal(town.ann.client, sheet, 2) == "activated"
-    latest = undone(town, town.staff, sheet, 1)
+    latest = undone(town, town.admin, sheet, 1)
     expect latest.undone_by != first.undone_by and latest.undone_at != first.undone_at
   })
 }
@@ -176,14 +176,14 @@ test "a sale that's on a statement can't be undone, and a later one can, whateve
   with_server(() => {
     town = set_up()
     (ann, sheet) = (town.ann, priced_sheet(town, town.ann, 2000, 200))
-    expect scenes.sell(ann, sheet, 2).status() == 200 and bill(town.staff, ann).status() == 201
+    expect scenes.sell(ann, sheet, 2).status() == 200 and bill(town.admin, ann).status() == 201
     move_clock(each(-1h, 1h))
     for number in [1, 3] { expect scenes.sell(ann, sheet, number).status() == 200 }
 
-    for client in [ann.client, town.staff] { expect refusal(client, sheet, 2) == "billed" }
+    for client in [ann.client, town.admin] { expect refusal(client, sheet, 2) == "billed" }
 
     _ = undone(town, ann.client, sheet, 1)
-    expect totals_in(bill(town.staff, ann)) == (1, 2000, 200, 1800)
+    expect totals_in(bill(town.admin, ann)) == (1, 2000, 200, 1800)
     expect refusal(ann.client, sheet, 3) == "billed"
 
     // The other shop isn't told what's on this one's statements.
@@ -200,10 +200,10 @@ test "a sale that a statement left out for want of a price can be undone" {
       expect scenes.sell(ann, sheet, 1).status() == 200
     }
 
-    expect bill(town.staff, ann).status() == 201
-    expect price_sheet(town.staff, unpriced, 500, 0).status() == 200
+    expect bill(town.admin, ann).status() == 201
+    expect price_sheet(town.admin, unpriced, 500, 0).status() == 200
     _ = undone(town, ann.client, unpriced, 1)
-    expect bill(town.staff, ann).text_at("error") == "nothing_to_bill"
+    expect bill(town.admin, ann).text_at("error") == "nothing_to_bill"
   })
 }
 
@@ -215,7 +215,7 @@ test "a theft report cancels a voucher that was undone before it, and none is un
 
     _ = undone(town, ann, sheet, 1)
     expect report_theft(ann, town.ann).int_at("canceled") == 2
-    for client in [ann, town.staff] { expect refusal(client, sheet, 2) == "stolen" }
+    for client in [ann, town.admin] { expect refusal(client, sheet, 2) == "stolen" }
 
     canceled = scenes.undo_sale(ann, sheet, 3)
     expect canceled.status() == 200 and canceled.body == `{"number":3,"status":"canceled"}`
@@ -243,7 +243,7 @@ test "an undo that races its customer's first entry leaves the voucher sold and 
       replies[0].text_at("error") == "activated"
     }
 
-    expect replies[1].int_at("seconds_left") == 3600 and is_online(town.staff)
+    expect replies[1].int_at("seconds_left") == 3600 and is_online(town.admin)
     expect inquire(code).text_at("ends_at") == replies[1].text_at("ends_at")
     expect statuses(town, sheet) == "sold" and figure(town, town.ann, "unpriced_sales") == 1
   })
@@ -256,8 +256,8 @@ test "an undo that races a statement or a theft report either comes first or is 
     expect scenes.sell(town.ann, sheet, 1).status() == 200
     replies = simulate(only: [], () => tasks.map_index(3, at => match at {
       0 => scenes.undo_sale(town.ann.client, sheet, 1)
-      1 => bill(town.staff, town.ann)
-      else => report_theft(town.staff, town.ann)
+      1 => bill(town.admin, town.ann)
+      else => report_theft(town.admin, town.ann)
     }))
 
     outcome =
