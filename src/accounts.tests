@@ -1,5 +1,5 @@
 import server/scenarios { anonymous }
-import ./scenes { add_account, ask_for_account, signed_in, with_server }
+import ./scenes { add_account, ask_for_account, is_refused, signed_in, with_server }
 
 with scenarios
 
@@ -55,8 +55,7 @@ test "staff can't take over or disable the admin's account" {
 test "the admin can't create an admin, but creates staff and disables them" {
   with_server(() => {
     owner = signed_in("owner")
-    refusal = ask_for_account(owner, "second", "admin")
-    expect refusal.status() == 403 and refusal.text_at("error") == "outranked"
+    expect is_refused(ask_for_account(owner, "second", "admin"), 403, "outranked")
     expect not owner.get("/accounts").contains("second")
     login = `{"name":"second","password":"second password"}`
     expect anonymous().post("/login", login).status() == 401
@@ -70,8 +69,7 @@ test "the admin can't create an admin, but creates staff and disables them" {
 test "staff can't create staff, but create the lower roles and disable them" {
   with_server(() => {
     sam = add_account(signed_in("owner"), "sam", "staff").client
-    refusal = ask_for_account(sam, "second", "staff")
-    expect refusal.status() == 403 and refusal.text_at("error") == "outranked"
+    expect is_refused(ask_for_account(sam, "second", "staff"), 403, "outranked")
 
     for role in ["shop", "technician", "gateway"] {
       created = ask_for_account(sam, "a_{role}", role)

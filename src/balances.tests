@@ -1,19 +1,16 @@
 import json
 import server/scenarios { kill, start }
 import ./scenes {
-  Account, Town, add_account, bill, code_on, enter, new_sheet, pass_on, pay, price_sheet,
-  priced_sheet, report_theft, sell, set_up, statuses, totals_in, void_payment, with_server,
+  Account, Figures, Town, add_account, balance, bill, code_on, enter, is_refused, new_sheet,
+  pass_on, pay, price_sheet, report_theft, sell, set_up, statuses, totals_in, void_payment,
+  with_server,
 }
 
 with scenarios
 
-fn balance(town: Town, shop: Account) -> Balance {
-  json.decode_strict<Balance>(town.admin.get("/shops/{shop.id}/balance").body)
-}
-
 // The functions from here to the next test go on from each other.
 fn share_a_sheet(town: Town, njeri: Account, otieno: Account) -> Text {
-  sheet = priced_sheet(town, njeri, 2000, 200, size: 20)
+  sheet = new_sheet(town, njeri, size: 20, price: 2000, commission: 200)
   for number in 1..=3 { expect sell(njeri, sheet, number).status() == 200 }
 
   for number in [3, 4] { expect enter(code_on(town, sheet, number)).status() == 200 }
@@ -24,14 +21,9 @@ fn share_a_sheet(town: Town, njeri: Account, otieno: Account) -> Text {
   expect pass_on(njeri.client, sheet, otieno).status() == 201
   for number in 4..=6 { expect sell(otieno, sheet, number).status() == 200 }
 
-  expect balance(town, njeri) is Balance { unbilled: 7200, stock: 0, .. }
-  expect balance(town, otieno) is Balance { unbilled: 3600, stock: 14, .. }
+  expect balance(town.admin, njeri) is Figures { unbilled: 7200, stock: 0, .. }
+  expect balance(town.admin, otieno) is Figures { unbilled: 3600, stock: 14, .. }
   sheet
-}
-
-fn expect_nothing_to_bill(town: Town, shop: Account) {
-  refusal = bill(town.admin, shop)
-  expect refusal.status() == 409 and refusal.text_at("error") == "nothing_to_bill"
 }
 
 fn bill_around_a_theft(town: Town, njeri: Account, otieno: Account, sheet: Str) {
@@ -43,13 +35,13 @@ fn bill_around_a_theft(town: Town, njeri: Account, otieno: Account, sheet: Str) 
   expect lines.int_at("lines.size") == 1 and lines.text_at("lines.0.sheet") == sheet
   expect totals_in(lines, "lines.0.") == totals_in(first)
   expect njeri.client.get("/sheets/{sheet}").status() == 404
-  expect_nothing_to_bill(town, njeri)
-  expect balance(town, njeri) is Balance { billed: 7200, owed: 7200, unbilled: 0, .. }
+  expect is_refused(bill(town.admin, njeri), 409, "nothing_to_bill")
+  expect balance(town.admin, njeri) is Figures { billed: 7200, owed: 7200, unbilled: 0, .. }
 
   expect pass_on(otieno.client, sheet, njeri).status() == 201
   expect sell(njeri, sheet, 7).status() == 200
   expect report_theft(njeri.client, njeri).int_at("canceled") == 13
-  expect balance(town, njeri).stock == 0
+  expect balance(town.admin, njeri).stock == 0
   second = bill(town.admin, njeri)
   expect second.int_at("number") == 2 and totals_in(second) == (1, 2000, 200, 1800)
   expect njeri.client.get(path).json_at("statements.0") == first.body
@@ -62,7 +54,7 @@ fn bill_around_a_theft(town: Town, njeri: Account, otieno: Account, sheet: Str) 
 
 fn move_a_receipt(town: Town, njeri: Account, otieno: Account) {
   mistake = pay(town.admin, njeri, 10_000, "QAB12CD34E")
-  expect mistake.status() == 201 and balance(town, njeri).owed == -1000
+  expect mistake.status() == 201 and balance(town.admin, njeri).owed == -1000
   expect pay(town.admin, otieno, 1000, "qab12cd34e").text_at("error") == "duplicate_reference"
   expect void_payment(town.admin, njeri, mistake.text_at("id")).status() == 200
   expect njeri.client.get("/shops/{njeri.id}/payments").json_at("payments.0.voided") == "true"
@@ -87,17 +79,17 @@ fn price_late(town: Town, njeri: Account) {
   for number in [1, 2] { expect sell(njeri, sheet, number).status() == 200 }
 
   expect report_theft(njeri.client, njeri).int_at("canceled") == 3
-  expect balance(town, njeri) is Balance { unpriced_sales: 2, unbilled: 0, .. }
-  expect_nothing_to_bill(town, njeri)
+  expect balance(town.admin, njeri) is Figures { unpriced_sales: 2, unbilled: 0, .. }
+  expect is_refused(bill(town.admin, njeri), 409, "nothing_to_bill")
 
   expect price_sheet(town.admin, sheet, 5000, 500).status() == 200
-  expect balance(town, njeri) is Balance { unpriced_sales: 0, unbilled: 9000, .. }
+  expect balance(town.admin, njeri) is Figures { unpriced_sales: 0, unbilled: 9000, .. }
   expect statuses(town, sheet) == "sold sold canceled canceled canceled"
   expect price_sheet(town.admin, sheet, 5000, 500).text_at("error") == "priced"
   third = bill(town.admin, njeri)
   expect third.int_at("number") == 3 and totals_in(third) == (2, 10_000, 1000, 9000)
 
-  expect sell(njeri, priced_sheet(town, njeri, 0, 0), 1).status() == 200
+  expect sell(njeri, new_sheet(town, njeri, price: 0, commission: 0), 1).status() == 200
   fourth = bill(town.admin, njeri)
   expect fourth.int_at("number") == 4 and totals_in(fourth) == (1, 0, 0, 0)
 }

@@ -5,9 +5,9 @@ import server/access_test { Customer }
 import server/request_search
 import server/scenarios { Reply, TestClient, power_loss, start, wait }
 import ./scenes {
-  add_account, add_mast, bill, code_on, enter, inquire, is_online, new_sheet, pass_on, pay,
-  price_sheet, priced_sheet, report_outage, report_theft, sell, set_up, signed_in, start_pass,
-  statuses, undo_sale, with_server,
+  Figures, add_account, add_mast, balance, bill, code_on, enter, inquire, is_online, new_sheet,
+  pass_on, pay, price_sheet, report_ongoing, report_outage, report_theft, sell, set_up, signed_in,
+  start_pass, statuses, undo_sale, with_server,
 }
 
 with scenarios
@@ -25,7 +25,7 @@ fn set_up_shop(name: Str) -> Customer {
   gateway = add_account(admin, "{name}_gateway", "gateway").client
   town = scenes.Town { admin, ann: shop, bo: other, technician }
 
-  _ = priced_sheet(town, shop, 1000, 100, size: 1)
+  _ = new_sheet(town, shop, size: 1, price: 1000, commission: 100)
   _ = report_theft(shop.client, shop)
   sheet = new_sheet(town, other)
   _ = pass_on(other.client, sheet, shop)
@@ -40,7 +40,7 @@ fn set_up_shop(name: Str) -> Customer {
   began = Clock.now()
   wait(2s)
   _ = report_outage(technician.client, began, began + 1s, mast)
-  _ = technician.client.post("/masts/{mast}/outages", json.object().put("from", "{began}").finish())
+  _ = report_ongoing(technician.client, began, mast)
 
   _ = price_sheet(admin, sheet, 2000, 200)
   _ = bill(admin, shop)
@@ -118,7 +118,7 @@ test "whatever fails, a retried statement bills each sale once, and a retried pa
   with_server(() => {
     town = set_up()
     for price in [100, 2000] {
-      _ = sell(town.ann, priced_sheet(town, town.ann, price, 0), 1)
+      _ = sell(town.ann, new_sheet(town, town.ann, price: price, commission: 0), 1)
     }
 
     (statement, payment) =
@@ -135,8 +135,7 @@ test "whatever fails, a retried statement bills each sale once, and a retried pa
     }
 
     expect town.admin.get("/shops/{town.ann.id}/statements/1/lines").int_at("lines.size") == 2
-    balance = town.admin.get("/shops/{town.ann.id}/balance")
-    expect ["billed", "paid", "unbilled"].map(field => balance.int_at(field)) == [2100, 500, 0]
+    expect balance(town.admin, town.ann) is Figures { billed: 2100, paid: 500, unbilled: 0, .. }
   })
 }
 

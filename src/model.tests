@@ -7,9 +7,9 @@ import ./meter { Period }
 import ./outages
 import ./passes
 import ./scenes {
-  Account, Town, bill, code_on, enter, inquire, new_sheet, pass_on, pay, price_sheet,
-  report_ongoing, report_outage, report_theft, sell, set_up, totals_in, undo_sale, void_payment,
-  with_server,
+  Account, Figures, Town, balance, bill, code_on, end_outage, enter, inquire, is_refused, new_sheet,
+  pass_on, pay, price_sheet, report_ongoing, report_outage, report_theft, sell, set_up, totals_in,
+  undo_sale, void_payment, with_server,
 }
 import ./state { Mast, Sheet, State }
 
@@ -342,7 +342,7 @@ fn World.expect_settled(
   }
 
   if length > 72h and not is_staff {
-    expect reply.status() == 403 and reply.text_at("error") == "needs_staff"
+    expect is_refused(reply, 403, "needs_staff")
     return false
   }
 
@@ -366,13 +366,8 @@ fn World.begin_outage(edit self, is_staff: Bool, mast: Int, began_ago: Int) {
 fn World.end_outage(edit self, is_staff: Bool, at: Int, ended_ago: Int?) {
   Ongoing { id, mast, from } = copy @ongoing[at]
   until = @now - (ended_ago else 0)
-  body: Text = if ended_ago is none {
-    `{}`
-  } else {
-    json.object().put("until", "{Moment.from_seconds(until)}").finish()
-  }
-
-  reply = @reporter(is_staff).post("/masts/{masts[mast]}/outages/{id}/end", body)
+  sent_end = ended_ago.map(_ => Moment.from_seconds(until))
+  reply = end_outage(@reporter(is_staff), id, sent_end, masts[mast])
   if @expect_settled(reply, is_staff, mast, from, until) { @ongoing.remove(at) }
 }
 
@@ -542,10 +537,8 @@ fn World.expect_same_balance(self, shop: Int) {
 
   counted = @payments.filter(payment => payment.shop == shop and not payment.is_voided)
   paid = counted.sum(payment => payment.amount)
-  shown = @account(shop).client.get("/shops/{@account(shop).id}/balance")
-  fields = ["billed", "paid", "owed", "unbilled", "unpriced_sales", "stock"]
-  expect fields.map(field => shown.int_at(field))
-    == [billed, paid, billed - paid, unbilled, unpriced_sales, stock]
+  expect balance(@account(shop).client, @account(shop))
+    == (Figures { billed, paid, owed: billed - paid, unbilled, unpriced_sales, stock })
 }
 
 test "the server's routes match the model" (actions: [Action; 24], settlings: [Settling; 26])

@@ -1,8 +1,8 @@
 import tasks
 import server/scenarios { day, kill, start, wait }
 import ./scenes {
-  add_account, enter, inquire, is_online, report_ongoing, report_outage, set_up, start_pass,
-  with_server,
+  add_account, end_outage, enter, inquire, is_online, is_refused, report_ongoing, report_outage,
+  set_up, start_pass, with_server,
 }
 
 with scenarios
@@ -97,14 +97,13 @@ test "an outage that's still going on is repaid once, when its end is reported" 
     (code, began) = start_pass(town)
     wait(15m)
     expect report_ongoing(tom, began + 16m).text_at("error") == "bad_period"
-    path = "/masts/kibera/outages/{report_ongoing(tom, began + 10m).text_at("id")}/end"
+    id = report_ongoing(tom, began + 10m).text_at("id")
     wait(15m)
     expect inquire(code).int_at("seconds_repaid") == 0
-    expect town.ann.client.post(path, `{}`).status() == 403
+    expect end_outage(town.ann.client, id).status() == 403
 
-    body = json.object().put("until", "{began + 25m}").finish()
-    expect tom.post(path, body).int_at("seconds_repaid") == 900
-    expect tom.post(path, `{}`).text_at("error") == "ended"
+    expect end_outage(tom, id, began + 25m).int_at("seconds_repaid") == 900
+    expect end_outage(tom, id).text_at("error") == "ended"
     expect inquire(code).text_at("ends_at") == "{began + 75m}"
   })
 }
@@ -116,7 +115,7 @@ test "a pass that expires during an outage gets back what it had left when that 
     wait(45m)
     id = report_ongoing(town.technician.client, began + 40m).text_at("id")
     wait(5h)
-    expect town.technician.client.post("/masts/kibera/outages/{id}/end", `{}`).status() == 200
+    expect end_outage(town.technician.client, id).status() == 200
     expect enter(code).int_at("seconds_left") == 1200
   })
 }
@@ -133,15 +132,10 @@ test "a technician can report 5,000 outages in a day, and can always end one" {
 
     expect report_outage(tom, began, began + 1m).text_at("error") == "daily_limit"
     expect inquire(code).int_at("seconds_repaid") == 0
-    body = json.object().put("until", "{began + 5m}").finish()
-    expect tom.post("/masts/kibera/outages/{id}/end", body).int_at("seconds_repaid") == 300
+    expect end_outage(tom, id, began + 5m).int_at("seconds_repaid") == 300
     wait(day)
     expect report_outage(tom, began, began + 6m).int_at("seconds_repaid") == 60
   })
-}
-
-fn needs_staff(reply: scenarios.Reply) -> Bool {
-  reply.status() == 403 and reply.text_at("error") == "needs_staff"
 }
 
 // Returns the status, `passes_extended` and `seconds_repaid`.
@@ -168,7 +162,7 @@ test "a report that starts a month early repays nothing, unless staff send it" {
     wait(10 * day)
     now = Clock.now()
     refusal = report_outage(tom, now - 31 * day, now)
-    expect needs_staff(refusal)
+    expect is_refused(refusal, 403, "needs_staff")
     expect refusal.text_at("message")
       == "this is over 72 hours, so check the dates, and then ask staff or report it in parts"
     expect is_expired_unrepaid(code)
@@ -184,13 +178,13 @@ test "a technician reports a long outage in parts of at most 72 hours" {
     tom = town.technician.client
     (code, began) = start_pass(town, minutes: 30 * 1440, mast: "mathare")
     wait(10 * day)
-    expect needs_staff(report_outage(tom, began, began + 72h + 1s, "mathare"))
+    expect is_refused(report_outage(tom, began, began + 72h + 1s, "mathare"), 403, "needs_staff")
     expect repayment(report_outage(tom, began, began + 72h, "mathare")) == (201, 1, 259_200)
     expect repayment(report_outage(tom, began + 72h, began + 96h, "mathare")) == (201, 1, 86_400)
     expect inquire(code).int_at("seconds_repaid") == 345_600
 
     too_long = report_outage(tom, Clock.now() - 91 * day, Clock.now(), "mathare")
-    expect too_long.status() == 400 and too_long.text_at("error") == "bad_period"
+    expect is_refused(too_long, 400, "bad_period")
   })
 }
 
@@ -200,11 +194,11 @@ test "a forgotten outage stays open until it's given its real end, or staff end 
     tom = town.technician.client
     began = Moment.from_seconds(Clock.now().seconds())
     forgotten = report_ongoing(tom, began)
-    path = "/masts/kibera/outages/{forgotten.text_at("id")}/end"
+    id = forgotten.text_at("id")
     wait(2 * day)
     (code, _) = start_pass(town)
     wait(5 * day)
-    expect needs_staff(tom.post(path, `{}`))
+    expect is_refused(end_outage(tom, id), 403, "needs_staff")
     for restarts in [false, true] {
       if restarts {
         kill()
@@ -216,15 +210,12 @@ test "a forgotten outage stays open until it's given its real end, or staff end 
       expect is_expired_unrepaid(code)
     }
 
-    real_end = json.object().put("until", "{began + 1h}").finish()
-    expect repayment(tom.post(path, real_end)) == (200, 0, 0)
-    repeat = tom.post(path, `{}`)
-    expect repeat.status() == 409 and repeat.text_at("error") == "ended"
+    expect repayment(end_outage(tom, id, began + 1h)) == (200, 0, 0)
+    expect is_refused(end_outage(tom, id), 409, "ended")
 
     again = report_ongoing(tom, began)
     expect again.status() == 201
-    expect repayment(town.admin.post("/masts/kibera/outages/{again.text_at("id")}/end", `{}`))
-      == (200, 1, 3600)
+    expect repayment(end_outage(town.admin, again.text_at("id"))) == (200, 1, 3600)
   })
 }
 
@@ -239,10 +230,10 @@ test "a long outage is refused for any other fault before it's sent to staff" {
     expect tom.post("/masts/kibera/outages?sure=1", period).text_at("error") == "bad_request"
     expect report_outage(tom, now - 5 * day, now + 1h).text_at("error") == "bad_period"
 
-    path = "/masts/kibera/outages/{report_ongoing(tom, now - 89 * day).text_at("id")}/end"
-    expect tom.post("{path}?sure=1", `{}`).text_at("error") == "bad_request"
-    expect needs_staff(tom.post(path, json.object().put("until", "{now}").finish()))
+    id = report_ongoing(tom, now - 89 * day).text_at("id")
+    expect tom.post("/masts/kibera/outages/{id}/end?sure=1", `{}`).text_at("error") == "bad_request"
+    expect is_refused(end_outage(tom, id, now), 403, "needs_staff")
     wait(2 * day)
-    expect tom.post(path, `{}`).text_at("error") == "bad_period"
+    expect end_outage(tom, id).text_at("error") == "bad_period"
   })
 }

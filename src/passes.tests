@@ -1,11 +1,13 @@
 import json
 import tasks
-import server/scenarios { Reply, day, kill, move_clock, set_disk_fault, start, stored_rows, wait }
+import server/scenarios { day, kill, move_clock, set_disk_fault, start, stored_rows, wait }
 import ./state { Mast, Sheet }
 import ./scenes {
-  Town, add_mast, code_on, enter, inquire, is_online, new_code, new_sheet, report_outage,
+  add_mast, code_on, enter, inquire, is_online, is_refused, new_code, new_sheet, report_outage,
   report_theft, sell, set_up, signed_in, statuses, with_server,
 }
+
+const minutes_in_year = 366 * 24 * 60
 
 test "a pass runs from when its code is first entered, and then expires" with scenarios {
   with_server(() => {
@@ -78,23 +80,22 @@ test "one customer's flood doesn't shut out another at the same address" with sc
   })
 }
 
-fn is_unknown_mast(reply: Reply) -> Bool {
-  reply.status() == 400 and reply.text_at("error") == "unknown_mast"
-}
-
 test "entries at a mast that doesn't exist don't lock a code" with scenarios {
   with_server(() => {
     code = new_code(set_up())
     expect enter("32222-22222-222FK", mast: "nowhere").text_at("error") == "mistyped"
     expect enter("32222-22222-222KF", mast: "nowhere").text_at("error") == "unknown_code"
-    for _ in 0..200 { expect is_unknown_mast(enter(code, mast: "nowhere")) }
+    for _ in 0..200 {
+      expect is_refused(enter(code, mast: "nowhere"), 400, "unknown_mast")
+    }
 
     expect inquire(code).text_at("status") == "unused"
     first = enter(code)
     expect first.status() == 200 and first.int_at("seconds_left") == 3600
     for _ in 1..120 { expect enter(code).status() == 200 }
 
-    expect enter(code).status() == 429 and is_unknown_mast(enter(code, mast: "nowhere"))
+    expect enter(code).status() == 429
+      and is_refused(enter(code, mast: "nowhere"), 400, "unknown_mast")
   })
 }
 
@@ -109,7 +110,7 @@ test "a code's hourly limit counts just its entries at real masts" (runs: [Entri
     with scenarios {
   set_time_limit(5m)
   with_server(() => {
-    code = year_code(set_up())
+    code = new_code(set_up(), minutes_in_year)
     var counted = 0
     for run in runs[..] + [Entries.at_known_mast(true, 1)] {
       match run {
@@ -121,7 +122,7 @@ test "a code's hourly limit counts just its entries at real masts" (runs: [Entri
         // Few drawn names could be a mast's id, so each is also tried in a form that could.
         :at_other_mast(name, times) => for _ in 0..times {
           expect enter(code, mast: "x{name}").status() == 400
-          expect is_unknown_mast(enter(code, mast: "kibera-{name.size}"))
+          expect is_refused(enter(code, mast: "kibera-{name.size}"), 400, "unknown_mast")
         }
         :none_for_an_hour => {
           wait(1h + 1s)
@@ -154,15 +155,11 @@ test "a pass that has moved too often goes on working, and doesn't say where" {
   expect state.passes.get(("s", 1)) is some(pass) and pass.admits("phone", "a", 5001)
 }
 
-fn year_code(town: Town) -> Text {
-  code_on(town, new_sheet(town, town.ann, minutes: 366 * 24 * 60, size: 1), 1)
-}
-
 test "a code is refused after 5,000 entries wherever they were, until it's paused" with scenarios {
   set_time_limit(10m)
   with_server(() => {
     town = set_up()
-    (settled, roaming) = (year_code(town), year_code(town))
+    (settled, roaming) = (new_code(town, minutes_in_year), new_code(town, minutes_in_year))
     for turn in 0..4_999 {
       expect enter(settled, "phone", "kibera").status() == 200
       expect enter(roaming, "laptop", if turn % 2 == 0 { "mathare" } else { "kibera" }).status()
@@ -181,7 +178,9 @@ test "a code is refused after 5,000 entries wherever they were, until it's pause
       }
 
       for (code, device) in customers {
-        for mast in ["kibera", "mathare"] { expect is_out_of_moves(enter(code, device, mast)) }
+        for mast in ["kibera", "mathare"] {
+          expect is_refused(enter(code, device, mast), 409, "too_many_moves")
+        }
 
         expect is_online(town.admin, device, "kibera")
       }
@@ -197,20 +196,16 @@ test "a code is refused after 5,000 entries wherever they were, until it's pause
       resumed = enter(code, device, "mathare")
       expect resumed.status() == 200 and resumed.text_at("status") == "running"
       expect resumed.int_at("seconds_left") == 60
-      expect is_out_of_moves(enter(code, device, "mathare"))
+      expect is_refused(enter(code, device, "mathare"), 409, "too_many_moves")
     }
   })
-}
-
-fn is_out_of_moves(reply: Reply) -> Bool {
-  reply.status() == 409 and reply.text_at("error") == "too_many_moves"
 }
 
 test "outages don't use up a pass's moves" with scenarios {
   set_time_limit(10m)
   with_server(() => {
     town = set_up()
-    code = year_code(town)
+    code = new_code(town, minutes_in_year)
     expect enter(code).status() == 200
     began = Clock.now()
     wait(3h)

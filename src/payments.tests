@@ -1,6 +1,6 @@
 import tasks
 import server/scenarios { move_clock }
-import ./scenes { add_account, pay, set_up, void_payment, with_server }
+import ./scenes { add_account, is_refused, pay, set_up, void_payment, with_server }
 
 with scenarios
 
@@ -13,8 +13,7 @@ test "a payment is voided once, stays listed, and frees its reference" {
     expect paid.int_at("amount") == 10_000 and paid.text_at("reference") == "Qab12"
     expect paid.text_at("recorded_by") == sam.id and paid.json_at("voided") == "false"
     for shop in [town.ann, town.bo] {
-      refusal = pay(town.admin, shop, 1, "qAB12")
-      expect refusal.status() == 409 and refusal.text_at("error") == "duplicate_reference"
+      expect is_refused(pay(town.admin, shop, 1, "qAB12"), 409, "duplicate_reference")
     }
 
     for other in ["Qab1", "Qab123"] { expect pay(town.admin, town.bo, 1, other).status() == 201 }

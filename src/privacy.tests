@@ -4,8 +4,8 @@ import json
 import server/scenarios { Reply, TestClient, anonymous, wait }
 import server/two_worlds
 import ./scenes {
-  Town, add_account, bill, code_on, enter, inquire, new_code, new_sheet, pass_on, pay, priced_sheet,
-  report_theft, sell, set_up, undo_sale, with_server,
+  Town, add_account, bill, code_on, enter, inquire, new_code, new_sheet, pass_on, pay, report_theft,
+  sell, set_up, undo_sale, with_server,
 }
 
 with scenarios
@@ -124,7 +124,7 @@ test "a shop can't tell what another is billed or pays, even for a sheet that th
   set_time_limit(5m)
   two_worlds.run(with_server, worlds => {
     town = set_up()
-    sheet = priced_sheet(town, town.ann, 2000, 200)
+    sheet = new_sheet(town, town.ann, price: 2000, commission: 200)
     code = code_on(town, sheet, 1)
     expect enter(code).status() == 200 and inquire(code).status() == 200
     expect pass_on(town.ann.client, sheet, town.bo).status() == 201

@@ -1,10 +1,14 @@
 // Steps that the scenes share. A scene runs the real server on a simulated network, disk and clock.
-import json
+import json { Json }
 import server/scenarios { Reply, TestClient, anonymous, as_user }
 import ./main
 
 pub fn with_server(scene: fn()) {
   scenarios.run(main.main, settings: ["ADMIN_NAME=owner", "ADMIN_PASSWORD=owner password"], scene)
+}
+
+pub fn is_refused(reply: Reply, status: Int, error: Str) -> Bool {
+  reply.status() == status and reply.text_at("error") == error
 }
 
 pub fn signed_in(name: Str) -> TestClient {
@@ -43,16 +47,19 @@ pub fn set_up() -> Town {
   Town { admin, ann, bo, technician }
 }
 
-// Returns the sheet's id.
-pub fn new_sheet(town: Town, shop: Account, minutes: Int = 60, size: Int = 3) -> Text {
-  body = json.object().put("shop", shop.id).put("minutes", minutes).put("size", size).finish()
-  town.admin.post("/sheets", body).text_at("id")
-}
+data SheetOrder is Json { shop: Text, minutes: Int, size: Int, price: Int?, commission: Int? }
 
-pub fn priced_sheet(town: Town, shop: Account, price: Int, commission: Int, size: Int = 3) -> Text {
-  body = json.object().put("shop", shop.id).put("minutes", 60).put("size", size)
-  town.admin.post("/sheets", body.put("price", price).put("commission", commission).finish())
-    .text_at("id")
+// Returns the sheet's id.
+pub fn new_sheet(
+  town: Town,
+  shop: Account,
+  minutes: Int = 60,
+  size: Int = 3,
+  price: Int? = none,
+  commission: Int? = none,
+) -> Text {
+  order = SheetOrder { shop: shop.id, minutes, size, price, commission }
+  town.admin.post("/sheets", json.encode(order)).text_at("id")
 }
 
 pub fn price_sheet(client: TestClient, sheet: Str, price: Int, commission: Int) -> Reply {
@@ -96,8 +103,10 @@ pub fn inquire(code: Str) -> Reply {
   anonymous().post("/pass/status", json.object().put("code", code).finish())
 }
 
-// Returns the code of a new voucher for an hour.
-pub fn new_code(town: Town) -> Text { code_on(town, new_sheet(town, town.ann, size: 1), 1) }
+// Returns the code of a new voucher that Ann holds.
+pub fn new_code(town: Town, minutes: Int = 60) -> Text {
+  code_on(town, new_sheet(town, town.ann, minutes, size: 1), 1)
+}
 
 pub fn is_online(gateway: TestClient, device: Str = "phone", mast: Str = "kibera") -> Bool {
   gateway.get("/masts/{mast}/devices/{device}").json_at("is_allowed") == "true"
@@ -117,9 +126,20 @@ pub fn report_ongoing(client: TestClient, from: Moment, mast: Str = "kibera") ->
   client.post("/masts/{mast}/outages", json.object().put("from", "{from}").finish())
 }
 
+// With no `until`, the outage ends now.
+pub fn end_outage(
+  client: TestClient,
+  id: Str,
+  until: Moment? = none,
+  mast: Str = "kibera",
+) -> Reply {
+  body: Text = if until is some(end) { json.object().put("until", "{end}").finish() } else { `{}` }
+  client.post("/masts/{mast}/outages/{id}/end", body)
+}
+
 // Activates a new voucher, and returns its code and when its pass began.
 pub fn start_pass(town: Town, minutes: Int = 60, mast: Str = "kibera") -> (Text, Moment) {
-  code = code_on(town, new_sheet(town, town.ann, minutes, size: 1), 1)
+  code = new_code(town, minutes)
   ends_at = json.decode<Moment>(enter(code, mast: mast).json_at("ends_at"))
   (code, ends_at - minutes * 1m)
 }
@@ -141,4 +161,19 @@ pub fn pay(client: TestClient, shop: Account, amount: Int, reference: Str) -> Re
 
 pub fn void_payment(client: TestClient, shop: Account, id: Str) -> Reply {
   client.post("/shops/{shop.id}/payments/{id}/void", "")
+}
+
+pub data Figures {
+  billed: Int,
+  paid: Int,
+  owed: Int,
+  unbilled: Int,
+  unpriced_sales: Int,
+  stock: Int,
+}
+
+pub Figures is Json
+
+pub fn balance(client: TestClient, shop: Account) -> Figures {
+  json.decode_strict<Figures>(client.get("/shops/{shop.id}/balance").body)
 }

@@ -1,7 +1,7 @@
 import server/scenarios
 import ./codes
 import ./scenes {
-  code_on, new_sheet, pass_on, price_sheet, priced_sheet, report_theft, sell, set_up, statuses,
+  code_on, is_refused, new_sheet, pass_on, price_sheet, report_theft, sell, set_up, statuses,
   with_server,
 }
 
@@ -63,7 +63,7 @@ test "a shop's sheets come in pages" {
 test "a sheet shows its price and commission, and its printout only the price" {
   with_server(() => {
     town = set_up()
-    id = priced_sheet(town, town.ann, 2000, 200)
+    id = new_sheet(town, town.ann, price: 2000, commission: 200)
     sheet = town.ann.client.get("/sheets/{id}")
     expect sheet.int_at("price") == 2000 and sheet.int_at("commission") == 200
     expect town.ann.client.get("/shops/{town.ann.id}/sheets").json_at("sheets.0") == sheet.body
@@ -92,8 +92,7 @@ test "only staff price a sheet, and only once, even after a sale, a handover and
     price = each(0, 5000)
     priced = price_sheet(town.admin, id, price, price / 10)
     expect priced.status() == 200 and priced.int_at("price") == price
-    again = price_sheet(town.admin, id, 100, 0)
-    expect again.status() == 409 and again.text_at("error") == "priced"
+    expect is_refused(price_sheet(town.admin, id, 100, 0), 409, "priced")
     expect town.bo.client.get("/sheets/{id}").body == priced.body
     expect statuses(town, id) == "sold canceled canceled"
     expect price_sheet(town.admin, "missing", 100, 0).status() == 404

@@ -1,8 +1,8 @@
 import tasks
 import server/scenarios { Reply, move_clock }
 import ./scenes {
-  bill, code_on, enter, new_sheet, pass_on, price_sheet, priced_sheet, report_theft, sell, set_up,
-  totals_in, with_server,
+  bill, code_on, enter, new_sheet, pass_on, price_sheet, report_theft, sell, set_up, totals_in,
+  with_server,
 }
 
 with scenarios
@@ -11,7 +11,8 @@ test "a statement bills a shop's own sales once, each at its sheet's price" {
   with_server(() => {
     town = set_up()
     (ann, bo) = (town.ann, town.bo)
-    (sent, stolen) = (priced_sheet(town, ann, 2000, 200), priced_sheet(town, ann, 50, 7))
+    sent = new_sheet(town, ann, price: 2000, commission: 200)
+    stolen = new_sheet(town, ann, price: 50, commission: 7)
     unpriced = new_sheet(town, ann)
     expect bill(town.admin, ann).text_at("error") == "nothing_to_bill"
 
@@ -42,7 +43,7 @@ test "statements and their lines come in pages" {
   with_server(() => {
     town = set_up()
     (ann, path) = (town.ann.client, "/shops/{town.ann.id}/statements")
-    sheets = List.filled_by(2, _ => priced_sheet(town, town.ann, 100, 0, size: 11))
+    sheets = List.filled_by(2, _ => new_sheet(town, town.ann, size: 11, price: 100, commission: 0))
     for number in 1..=11 {
       for sheet in reverse sheets { expect sell(town.ann, sheet, number).status() == 200 }
 
@@ -63,7 +64,7 @@ test "statements and their lines come in pages" {
 test "only staff make a statement, only for a shop, and no other shop reads it" {
   with_server(() => {
     town = set_up()
-    expect sell(town.ann, priced_sheet(town, town.ann, 100, 0), 1).status() == 200
+    expect sell(town.ann, new_sheet(town, town.ann, price: 100, commission: 0), 1).status() == 200
     for other in [town.ann, town.bo, town.technician] {
       expect bill(other.client, town.ann).status() == 403
     }
@@ -82,7 +83,8 @@ test "only staff make a statement, only for a shop, and no other shop reads it" 
 test "statements that race each other, sales and a price bill each sale once" {
   with_server(() => {
     town = set_up()
-    (priced, unpriced) = (priced_sheet(town, town.ann, 100, 10), new_sheet(town, town.ann))
+    priced = new_sheet(town, town.ann, price: 100, commission: 10)
+    unpriced = new_sheet(town, town.ann)
     for sheet in [priced, unpriced] { expect sell(town.ann, sheet, 1).status() == 200 }
 
     code = code_on(town, priced, 2)
@@ -107,7 +109,7 @@ test "statements that come two at a time add up and leave no gap, though the clo
   with_server(() => {
     town = set_up()
     for turn in 0..6 {
-      sheet = priced_sheet(town, town.ann, 1000, 100, size: 10)
+      sheet = new_sheet(town, town.ann, size: 10, price: 1000, commission: 100)
       for number in 1..=10 {
         if (turn, number) == (3, 5) { move_clock(-1h) }
         _ = tasks.map_index(3, at => {

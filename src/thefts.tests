@@ -2,7 +2,9 @@ import json
 import sim
 import tasks
 import server/scenarios { BodyType, stored_rows }
-import ./scenes { new_sheet, pass_on, report_theft, sell, set_up, statuses, with_server }
+import ./scenes {
+  is_refused, new_sheet, pass_on, report_theft, sell, set_up, statuses, with_server,
+}
 
 with scenarios
 
@@ -153,7 +155,7 @@ test "the stock is canceled exactly when a report could mean nothing less" (
       if says_nothing(sent.written()) and query is "" | "?" {
         expect reply.status() == 201 and statuses(town, sheet) == "canceled"
       } else {
-        expect reply.status() == 400 and reply.text_at("error") == "bad_request"
+        expect is_refused(reply, 400, "bad_request")
         expect (stored_rows("sheets"), stored_rows("thefts")) == before
       }
     }

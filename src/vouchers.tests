@@ -3,8 +3,8 @@ import server/scenarios {
   TestClient, anonymous, day, kill, move_clock, power_loss, start, stored_rows, wait,
 }
 import ./scenes {
-  Account, Town, add_account, bill, code_on, enter, inquire, is_online, new_sheet, pass_on,
-  price_sheet, priced_sheet, report_theft, set_up, statuses, totals_in, with_server,
+  Account, Town, add_account, balance, bill, code_on, enter, inquire, is_online, new_sheet, pass_on,
+  price_sheet, report_theft, set_up, statuses, totals_in, with_server,
 }
 
 with scenarios
@@ -35,12 +35,9 @@ test "a shop can't sell a voucher that it doesn't hold" {
   })
 }
 
-fn figure(town: Town, shop: Account, field: Str) -> Int {
-  town.admin.get("/shops/{shop.id}/balance").int_at(field)
-}
-
 fn stock_and_unbilled(town: Town, shop: Account) -> (Int, Int) {
-  (figure(town, shop, "stock"), figure(town, shop, "unbilled"))
+  shown = balance(town.admin, shop)
+  (shown.stock, shown.unbilled)
 }
 
 fn listed(town: Town, sheet: Str, number: Int) -> VoucherView {
@@ -120,7 +117,8 @@ fn share_the_sheet(town: Town, njeri: Account, sheet: Str) {
   expect refusal(otieno.client, sheet, 2) == "activated"
   resold = scenes.sell(otieno, sheet, 3)
   expect resold.text_at("sold_by") == otieno.id and resold.text_at("undone_by") == sam.id
-  expect figure(town, njeri, "unbilled") == 5400 and stock_and_unbilled(town, otieno) == (6, 1800)
+  expect balance(town.admin, njeri).unbilled == 5400
+    and stock_and_unbilled(town, otieno) == (6, 1800)
 
   expect pass_on(otieno.client, sheet, njeri).status() == 201
   _ = undone(town, njeri.client, sheet, 1)
@@ -146,7 +144,7 @@ test "a shop undoes its own mistaken sales, and none that a customer or another 
   with_server(() => {
     town = set_up()
     njeri = add_account(town.admin, "njeri", "shop")
-    sheet = priced_sheet(town, njeri, 2000, 200, size: 10)
+    sheet = new_sheet(town, njeri, size: 10, price: 2000, commission: 200)
     printed_seven = code_on(town, sheet, 7)
     undo_a_slip(town, njeri, sheet)
     activate_two(town, njeri, sheet, printed_seven)
@@ -175,7 +173,7 @@ test "an old sale can be undone unless it was activated, and only the latest und
 test "a sale that's on a statement can't be undone, and a later one can, whatever the clock does" {
   with_server(() => {
     town = set_up()
-    (ann, sheet) = (town.ann, priced_sheet(town, town.ann, 2000, 200))
+    (ann, sheet) = (town.ann, new_sheet(town, town.ann, price: 2000, commission: 200))
     expect scenes.sell(ann, sheet, 2).status() == 200 and bill(town.admin, ann).status() == 201
     move_clock(each(-1h, 1h))
     for number in [1, 3] { expect scenes.sell(ann, sheet, number).status() == 200 }
@@ -196,7 +194,7 @@ test "a sale that a statement left out for want of a price can be undone" {
   with_server(() => {
     town = set_up()
     (ann, unpriced) = (town.ann, new_sheet(town, town.ann))
-    for sheet in [unpriced, priced_sheet(town, ann, 2000, 200)] {
+    for sheet in [unpriced, new_sheet(town, ann, price: 2000, commission: 200)] {
       expect scenes.sell(ann, sheet, 1).status() == 200
     }
 
@@ -245,14 +243,14 @@ test "an undo that races its customer's first entry leaves the voucher sold and 
 
     expect replies[1].int_at("seconds_left") == 3600 and is_online(town.admin)
     expect inquire(code).text_at("ends_at") == replies[1].text_at("ends_at")
-    expect statuses(town, sheet) == "sold" and figure(town, town.ann, "unpriced_sales") == 1
+    expect statuses(town, sheet) == "sold" and balance(town.admin, town.ann).unpriced_sales == 1
   })
 }
 
 test "an undo that races a statement or a theft report either comes first or is refused" {
   with_server(() => {
     town = set_up()
-    sheet = priced_sheet(town, town.ann, 2000, 200, size: 1)
+    sheet = new_sheet(town, town.ann, size: 1, price: 2000, commission: 200)
     expect scenes.sell(town.ann, sheet, 1).status() == 200
     replies = simulate(only: [], () => tasks.map_index(3, at => match at {
       0 => scenes.undo_sale(town.ann.client, sheet, 1)
@@ -261,7 +259,7 @@ test "an undo that races a statement or a theft report either comes first or is 
     }))
 
     outcome =
-      (statuses(town, sheet), figure(town, town.ann, "billed"), replies[2].int_at("canceled"))
+      (statuses(town, sheet), balance(town.admin, town.ann).billed, replies[2].int_at("canceled"))
     if replies[0].status() == 200 {
       expect outcome == ("canceled", 0, 1)
     } else {
