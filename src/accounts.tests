@@ -1,5 +1,7 @@
 import server/scenarios { anonymous }
-import ./scenes { add_account, ask_for_account, is_refused, signed_in, with_server }
+import ./scenes {
+  add_account, ask_for_account, bill, is_refused, new_sheet, sell, set_up, signed_in, with_server,
+}
 
 with scenarios
 
@@ -100,6 +102,40 @@ test "whoever can create an account can shut it out" {
         created = signed_in(name)
         expect creator.post("/accounts/{reply.text_at("id")}/disable", "").status() == 204
         expect created.get("/masts").status() == 401
+      }
+    }
+  })
+}
+
+test "only the admin manages staff, and an account outlasts its creator" {
+  with_server(() => {
+    owner = signed_in("owner")
+    (sam, sue) = (add_account(owner, "sam", "staff"), add_account(owner, "sue", "staff"))
+    shop = add_account(sue.client, "ann", "shop")
+    (path, reset) = ("/accounts/{sue.id}", `{"password":"a new password"}`)
+    expect sam.client.post("{path}/disable", "").status() == 403
+    expect sam.client.put("{path}/password", reset).status() == 403
+
+    expect owner.put("{path}/password", reset).status() == 204
+    expect owner.post("{path}/disable", "").status() == 204
+    expect shop.client.get("/shops/{shop.id}/balance").status() == 200
+  })
+}
+
+test "staff read a disabled shop's records, another account has none, and a gateway reads none" {
+  with_server(() => {
+    town = set_up()
+    (ann, sam) = (town.ann, add_account(town.admin, "sam", "staff").client)
+    gateway = add_account(sam, "gate", "gateway")
+    expect sell(ann, new_sheet(town, ann, price: 100), 1).status() == 200
+    expect bill(sam, ann).status() == 201
+    expect sam.post("/accounts/{ann.id}/disable", "").status() == 204
+
+    for records in ["sheets", "thefts", "statements", "statements/1/lines", "payments", "balance"] {
+      paths = [ann.id, gateway.id].map(id => "/shops/{id}/{records}")
+      expect paths.map(path => sam.get(path).status()) == [200, 404]
+      for path in paths {
+        expect is_refused(gateway.client.get(path), 403, "not_allowed")
       }
     }
   })

@@ -25,6 +25,17 @@ test "a voucher lets on its latest device, at its latest mast, until it ends" {
   })
 }
 
+test "a device's id ignores case, but not its separators" {
+  with_server(() => {
+    town = set_up()
+    gateway = add_account(town.admin, "gate", "gateway").client
+    expect enter(new_code(town), "AA:BB").status() == 200
+    expect is_online(gateway, "aa:bb")
+    expect gateway.get("/masts/kibera/devices/aa-bb").body
+      == `{"is_allowed":false,"seconds_left":0}`
+  })
+}
+
 test "a device with two passes stays on until the later one ends" {
   with_server(() => {
     town = set_up()

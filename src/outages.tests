@@ -237,3 +237,51 @@ test "a long outage is refused for any other fault before it's sent to staff" {
     expect end_outage(tom, id).text_at("error") == "bad_period"
   })
 }
+
+test "the 72 hours are counted after each time's fraction of a second is dropped" {
+  with_server(() => {
+    (tom, path) = (set_up().technician.client, "/masts/kibera/outages")
+    within =
+      tom.post(path, `{"from":"2026-12-01T09:00:00.100+03:00","until":"2026-12-04T06:00:00.900Z"}`)
+    expect within.status() == 201 and within.text_at("from") == "2026-12-01T06:00:00.000Z"
+    expect within.text_at("until") == "2026-12-04T06:00:00.000Z"
+
+    over = tom.post(path, `{"from":"2026-12-01T09:00:00.900+03:00","until":"2026-12-04T06:00:01Z"}`)
+    expect is_refused(over, 403, "needs_staff")
+  })
+}
+
+test "an outage that's been open too long for anyone to end it now can be withdrawn" {
+  with_server(() => {
+    town = set_up()
+    (sam, tom) = (add_account(town.admin, "sam", "staff"), town.technician)
+    began = Clock.now() - 89 * day
+    report = report_ongoing(sam.client, began)
+    expect report.status() == 201
+    id = report.text_at("id")
+    expect is_refused(end_outage(tom.client, id), 403, "needs_staff")
+    wait(2 * day)
+    expect is_refused(end_outage(sam.client, id), 400, "bad_period")
+
+    withdrawn = end_outage(tom.client, id, began)
+    expect repayment(withdrawn) == (200, 0, 0)
+    expect withdrawn.text_at("reported_by") == sam.id and withdrawn.text_at("ended_by") == tom.id
+    expect is_refused(report_ongoing(sam.client, began), 400, "bad_period")
+  })
+}
+
+test "a technician's daily limit is his own, and comes after the refusals for a period" {
+  set_time_limit(5m)
+  with_server(() => {
+    town = set_up()
+    tom = town.technician.client
+    now = Clock.now()
+    for _ in 0..5_000 { expect report_outage(tom, now - 1m, now).status() == 201 }
+
+    expect is_refused(report_outage(tom, now - 73h, now), 403, "needs_staff")
+    expect is_refused(report_outage(tom, now - 91 * day, now), 400, "bad_period")
+    expect is_refused(report_outage(tom, now - 1h, now), 429, "daily_limit")
+    tess = add_account(town.admin, "tess", "technician").client
+    expect report_outage(tess, now - 1h, now).status() == 201
+  })
+}

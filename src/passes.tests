@@ -99,6 +99,19 @@ test "entries at a mast that doesn't exist don't lock a code" with scenarios {
   })
 }
 
+test "a canceled code's refused entries count toward its hourly limit" with scenarios {
+  with_server(() => {
+    town = set_up()
+    code = new_code(town)
+    expect report_theft(town.ann.client, town.ann).int_at("canceled") == 1
+    for _ in 0..120 { expect is_refused(enter(code), 409, "canceled") }
+
+    expect enter(code).status() == 429
+    expect is_refused(enter(code, mast: "nowhere"), 400, "unknown_mast")
+    expect inquire(code).text_at("status") == "canceled"
+  })
+}
+
 type Repeats = Int where it is 1 | 60 | 120
 
 type Entries =

@@ -3,8 +3,8 @@ import server/scenarios {
   TestClient, anonymous, day, kill, move_clock, power_loss, start, stored_rows, wait,
 }
 import ./scenes {
-  Account, Town, add_account, balance, bill, code_on, enter, inquire, is_online, new_sheet, pass_on,
-  price_sheet, report_theft, set_up, statuses, totals_in, with_server,
+  Account, Town, add_account, balance, bill, code_on, enter, inquire, is_online, is_refused,
+  new_sheet, pass_on, price_sheet, report_theft, set_up, statuses, totals_in, with_server,
 }
 
 with scenarios
@@ -32,6 +32,23 @@ test "a shop can't sell a voucher that it doesn't hold" {
     for number in [-1, 0, 4] { expect scenes.sell(town.ann, id, number).status() == 404 }
 
     expect statuses(town, id) == "unsold unsold unsold"
+  })
+}
+
+test "a sale or an undo is refused for its caller and its voucher before its query" {
+  with_server(() => {
+    town = set_up()
+    (ann, path) = (town.ann.client, "/sheets/{new_sheet(town, town.ann, size: 3)}/vouchers")
+    for (method, status) in [("PUT", "sold"), ("DELETE", "unsold")] {
+      with_query = "{path}/1/sale?x=1"
+      expect is_refused(town.technician.client.call(method, with_query, ""), 403, "not_allowed")
+      expect town.bo.client.call(method, with_query, "").status() == 404
+      expect ann.call(method, with_query, "").status() == 400
+      expect ann.call(method, "{path}/4/sale?x=1", "").status() == 404
+
+      bare = ann.call(method, "{path}/1/sale?", "")
+      expect bare.status() == 200 and bare.text_at("status") == status
+    }
   })
 }
 
