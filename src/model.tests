@@ -1,7 +1,7 @@
 // Compares the register with a plain model, which is written from SPEC.md's words and lives through
 // each second in turn.
 import json
-import server/scenarios { Reply, TestClient, anonymous, day, power_loss, start, wait }
+import server/scenarios { Reply, anonymous, day, power_loss, start, wait }
 import ./gateway
 import ./meter { Period }
 import ./outages
@@ -138,13 +138,19 @@ test "passes, outages and gateways match a second-by-second model" (steps: List<
 // The rest of this file puts the whole server beside the model, and reaches it only by its routes.
 const masts: [Str; 2] = ["kibera", "mathare"]
 
-// A shop acts as `by`, or else staff do.
+// Who sends a request. The admin stands for staff.
+type Actor = admin | technician | shop(Choice)
+
+// Those whose role lets them act on a sheet, and on an outage.
+type Seller = Actor where it is not :technician
+type Reporter = Actor where it is not :shop(_)
+
 type Action =
   | wait(Pause)
-  | sell(by: Choice?, sheet: Choice, voucher: Choice)
-  | undo(by: Choice?, sheet: Choice, voucher: Choice)
-  | pass_on(by: Choice?, sheet: Choice, to: Choice)
-  | theft(by: Choice?, shop: Choice)
+  | sell(by: Seller, sheet: Choice, voucher: Choice)
+  | undo(by: Seller, sheet: Choice, voucher: Choice)
+  | pass_on(by: Seller, sheet: Choice, to: Choice)
+  | theft(by: Seller, shop: Choice)
   | enter(sheet: Choice, voucher: Choice, device: Choice, mast: Choice)
   | outage(mast: Choice, ended_ago: Pause, length: Age)
   | begin_outage(mast: Choice, began_ago: Age)
@@ -154,7 +160,7 @@ type Action =
 type Cents = Int where 0 <= it <= 500
 
 // What staff do about money. A price is the commission plus what's due.
-type Settling =
+type MoneyAction =
   | price(sheet: Choice, commission: Cents, due: Cents)
   | bill(shop: Choice)
   | pay(shop: Choice, amount: Cents, receipt: Choice, is_upper_case: Bool)
@@ -205,11 +211,15 @@ fn World.new() -> World {
   World { town, admin_id, now: Clock.now().seconds(), sheets }
 }
 
-fn World.account(self, shop: Int?) -> Account {
-  match shop {
-    none => Account { id: @admin_id, client: @town.admin }
-    some(0) => @town.ann
-    some(_) => @town.bo
+fn World.shop(self, shop: Int) -> Account {
+  if shop == 0 { @town.ann } else { @town.bo }
+}
+
+fn World.account(self, actor: Actor) -> Account {
+  match actor {
+    :admin => Account { id: @admin_id, client: @town.admin }
+    :technician => @town.technician
+    :shop(shop) => @shop(shop)
   }
 }
 
@@ -229,10 +239,10 @@ fn World.next_second(edit self) {
   @now = next
 }
 
-fn World.sell(edit self, by: Int?, at: Int, number: Int) {
+fn World.sell(edit self, by: Seller, at: Int, number: Int) {
   reply = sell(@account(by), @sheets[at].id, number + 1)
   edit sheet = @sheets[at]
-  if by is some(shop) and shop != sheet.holder {
+  if by is :shop(shop) and shop != sheet.holder {
     expect reply.status() == 404
   } else if sheet.is_stolen and sheet.vouchers[number].sold_by is none {
     expect reply.text_at("error") == "canceled"
@@ -242,12 +252,12 @@ fn World.sell(edit self, by: Int?, at: Int, number: Int) {
   }
 }
 
-fn World.undo(edit self, by: Int?, at: Int, number: Int) {
+fn World.undo(edit self, by: Seller, at: Int, number: Int) {
   caller = @account(by)
   reply = undo_sale(caller.client, @sheets[at].id, number + 1)
   edit sheet = @sheets[at]
   edit voucher = sheet.vouchers[number]
-  if by is some(shop) and shop != sheet.holder {
+  if by is :shop(shop) and shop != sheet.holder {
     expect reply.status() == 404
   } else if voucher.sold_by is none {
     expect reply.status() == 200
@@ -264,10 +274,10 @@ fn World.undo(edit self, by: Int?, at: Int, number: Int) {
   }
 }
 
-fn World.pass_on(edit self, by: Int?, at: Int, to: Int) {
-  reply = pass_on(@account(by).client, @sheets[at].id, @account(to))
+fn World.pass_on(edit self, by: Seller, at: Int, to: Int) {
+  reply = pass_on(@account(by).client, @sheets[at].id, @shop(to))
   edit sheet = @sheets[at]
-  if by is some(shop) and shop != sheet.holder {
+  if by is :shop(shop) and shop != sheet.holder {
     expect reply.status() == 404
   } else if sheet.is_stolen or to == sheet.holder {
     expect reply.text_at("error") == if sheet.is_stolen { "stolen" } else { "same_shop" }
@@ -277,9 +287,9 @@ fn World.pass_on(edit self, by: Int?, at: Int, to: Int) {
   }
 }
 
-fn World.report_theft(edit self, by: Int?, shop: Int) {
-  reply = report_theft(@account(by).client, @account(shop))
-  if by is some(other) and other != shop {
+fn World.report_theft(edit self, by: Seller, shop: Int) {
+  reply = report_theft(@account(by).client, @shop(shop))
+  if by is :shop(other) and other != shop {
     expect reply.status() == 404
     return
   }
@@ -322,15 +332,11 @@ fn World.expect_repaid(edit self, reply: Reply, mast: Int, from: Int, until: Int
   expect reply.int_at("seconds_repaid") == repaid.sum()
 }
 
-fn World.reporter(self, is_staff: Bool) -> TestClient {
-  if is_staff { @town.admin } else { @town.technician.client }
-}
-
-// Returns whether the period is accepted.
-fn World.expect_settled(
+// Checks the reply to a report that gives an outage its end. Returns whether it was accepted.
+fn World.expect_repaid_or_refused(
   edit self,
   reply: Reply,
-  is_staff: Bool,
+  by: Reporter,
   mast: Int,
   from: Int,
   until: Int,
@@ -341,7 +347,7 @@ fn World.expect_settled(
     return false
   }
 
-  if length > 72h and not is_staff {
+  if length > 72h and by is :technician {
     expect is_refused(reply, 403, "needs_staff")
     return false
   }
@@ -350,25 +356,25 @@ fn World.expect_settled(
   true
 }
 
-fn World.report_outage(edit self, is_staff: Bool, mast: Int, ended_ago: Int, length: Int) {
+fn World.report_outage(edit self, by: Reporter, mast: Int, ended_ago: Int, length: Int) {
   (from, until) = (@now - ended_ago - length, @now - ended_ago)
-  client = @reporter(is_staff)
+  client = @account(by).client
   reply = report_outage(client, Moment.from_seconds(from), Moment.from_seconds(until), masts[mast])
-  _ = @expect_settled(reply, is_staff, mast, from, until)
+  _ = @expect_repaid_or_refused(reply, by, mast, from, until)
 }
 
-fn World.begin_outage(edit self, is_staff: Bool, mast: Int, began_ago: Int) {
+fn World.begin_outage(edit self, by: Reporter, mast: Int, began_ago: Int) {
   from = @now - began_ago
-  id = report_ongoing(@reporter(is_staff), Moment.from_seconds(from), masts[mast]).text_at("id")
+  id = report_ongoing(@account(by).client, Moment.from_seconds(from), masts[mast]).text_at("id")
   @ongoing.push(Ongoing { id, mast, from })
 }
 
-fn World.end_outage(edit self, is_staff: Bool, at: Int, ended_ago: Int?) {
+fn World.end_outage(edit self, by: Reporter, at: Int, ended_ago: Int?) {
   Ongoing { id, mast, from } = copy @ongoing[at]
   until = @now - (ended_ago else 0)
   sent_end = ended_ago.map(_ => Moment.from_seconds(until))
-  reply = end_outage(@reporter(is_staff), id, sent_end, masts[mast])
-  if @expect_settled(reply, is_staff, mast, from, until) { @ongoing.remove(at) }
+  reply = end_outage(@account(by).client, id, sent_end, masts[mast])
+  if @expect_repaid_or_refused(reply, by, mast, from, until) { @ongoing.remove(at) }
 }
 
 fn World.act(edit self, action: Action) {
@@ -382,10 +388,10 @@ fn World.act(edit self, action: Action) {
     :pass_on(by, sheet, to) => @pass_on(by, sheet, to)
     :theft(by, shop) => @report_theft(by, shop)
     :enter(sheet, voucher, device, mast) => @sheets[sheet].enter(voucher, device, mast)
-    :outage(mast, ended_ago, length) => @report_outage(is_staff: false, mast, ended_ago, length)
-    :begin_outage(mast, began_ago) => @begin_outage(is_staff: false, mast, began_ago)
+    :outage(mast, ended_ago, length) => @report_outage(:technician, mast, ended_ago, length)
+    :begin_outage(mast, began_ago) => @begin_outage(:technician, mast, began_ago)
     :end_outage(is_oldest, ended_ago) => if not @ongoing.is_empty() {
-      @end_outage(is_staff: false, if is_oldest { 0 } else { @ongoing.size - 1 }, ended_ago)
+      @end_outage(:technician, if is_oldest { 0 } else { @ongoing.size - 1 }, ended_ago)
     }
     :power_loss => {
       power_loss()
@@ -407,7 +413,7 @@ fn World.price(edit self, at: Int, price: ModelPrice) {
 
 // This marks each voucher as it bills it, where the register only keeps counts.
 fn World.bill(edit self, shop: Int) {
-  reply = bill(@town.admin, @account(shop))
+  reply = bill(@town.admin, @shop(shop))
   var billed = List<(Text, ModelPrice)>()
   for edit sheet in @sheets {
     price = sheet.price else continue
@@ -425,7 +431,7 @@ fn World.bill(edit self, shop: Int) {
 
   @statements_made[shop] += 1
   expect reply.int_at("number") == @statements_made[shop] and totals_in(reply) == totals_of(billed)
-  lines = @town.admin.get("/shops/{@account(shop).id}/statements/{@statements_made[shop]}/lines")
+  lines = @town.admin.get("/shops/{@shop(shop).id}/statements/{@statements_made[shop]}/lines")
   ids = Set.of(billed.map(sale => sale.0)).keys().sorted()
   expect lines.int_at("lines.size") == ids.size
   for at, id in ids {
@@ -441,7 +447,7 @@ fn totals_of(sales: [(Text, ModelPrice)]) -> (Int, Int, Int, Int) {
 
 fn World.pay(edit self, shop: Int, amount: Int, receipt: Int, is_upper_case: Bool) {
   reference = if is_upper_case { "QAB{receipt}" } else { "qab{receipt}" }
-  reply = pay(@town.admin, @account(shop), amount, reference)
+  reply = pay(@town.admin, @shop(shop), amount, reference)
   if amount == 0 {
     expect reply.status() == 400
   } else if @payments.any(payment => payment.receipt == receipt and not payment.is_voided) {
@@ -452,7 +458,7 @@ fn World.pay(edit self, shop: Int, amount: Int, receipt: Int, is_upper_case: Boo
 }
 
 fn World.void(edit self, shop: Int, at: Int) {
-  reply = void_payment(@town.admin, @account(shop), @payments[at].id)
+  reply = void_payment(@town.admin, @shop(shop), @payments[at].id)
   if @payments[at].shop == shop {
     expect reply.status() == 200
     @payments[at].is_voided = true
@@ -461,8 +467,8 @@ fn World.void(edit self, shop: Int, at: Int) {
   }
 }
 
-fn World.settle(edit self, settling: Settling) {
-  match settling {
+fn World.handle_money(edit self, action: MoneyAction) {
+  match action {
     :price(sheet, commission, due) => @price(sheet, ModelPrice { commission, due })
     :bill(shop) => @bill(shop)
     :pay(shop, amount, receipt, is_upper_case) => @pay(shop, amount, receipt, is_upper_case)
@@ -487,13 +493,13 @@ data Names is json.Json { sold_by: Text?, undone_by: Text? }
 
 fn World.expect_same_vouchers(self, sheet: ModelSheet) {
   path = "/sheets/{sheet.id}/vouchers"
-  expect @account(1 - sheet.holder).client.get(path).status() == 404
-  listed = @account(sheet.holder).client.get(path)
+  expect @shop(1 - sheet.holder).client.get(path).status() == 404
+  listed = @shop(sheet.holder).client.get(path)
   for at, voucher in sheet.vouchers {
     (for_shop, for_customer) = voucher.statuses(sheet.is_stolen)
     expect listed.text_at("vouchers.{at}.status") == for_shop
     expect json.decode<Names>(listed.json_at("vouchers.{at}")) == (Names {
-      sold_by: voucher.sold_by.map(shop => @account(shop).id),
+      sold_by: voucher.sold_by.map(shop => @shop(shop).id),
       undone_by: voucher.undone_by,
     })
 
@@ -537,11 +543,11 @@ fn World.expect_same_balance(self, shop: Int) {
 
   counted = @payments.filter(payment => payment.shop == shop and not payment.is_voided)
   paid = counted.sum(payment => payment.amount)
-  expect balance(@account(shop).client, @account(shop))
+  expect balance(@shop(shop).client, @shop(shop))
     == (Figures { billed, paid, owed: billed - paid, unbilled, unpriced_sales, stock })
 }
 
-test "the server's routes match the model" (actions: [Action; 24], settlings: [Settling; 26])
+test "the server's routes match the model" (actions: [Action; 24], money: [MoneyAction; 26])
     with scenarios {
   set_time_limit(5m)
   with_server(() => {
@@ -552,7 +558,7 @@ test "the server's routes match the model" (actions: [Action; 24], settlings: [S
     for at, action in opening + actions {
       world.next_second()
       world.act(action)
-      world.settle(settlings[at])
+      world.handle_money(money[at])
       for shop in 0..2 { world.expect_same_balance(shop) }
 
       for sheet in world.sheets { world.expect_same_vouchers(sheet) }
@@ -566,7 +572,7 @@ test "the server's routes match the model" (actions: [Action; 24], settlings: [S
 // Above, a theft or an activation soon puts most sales past undoing. Here only a statement does.
 type Trade =
   | sell(voucher: Choice)
-  | undo(by: Choice?, voucher: Choice)
+  | undo(by: Seller, voucher: Choice)
   | pass_on(to: Choice)
   | bill(shop: Choice)
 
@@ -578,9 +584,9 @@ test "undos between statements match the model" (trades: [Trade; 16], priced_at:
     for at, trade in trades {
       if at == priced_at * 8 { world.price(0, ModelPrice { commission: 200, due: 1800 }) }
       match trade {
-        :sell(voucher) => world.sell(none, 0, voucher)
+        :sell(voucher) => world.sell(:admin, 0, voucher)
         :undo(by, voucher) => world.undo(by, 0, voucher)
-        :pass_on(to) => world.pass_on(none, 0, to)
+        :pass_on(to) => world.pass_on(:admin, 0, to)
         :bill(shop) => world.bill(shop)
       }
 
@@ -606,19 +612,19 @@ type Reporting =
   | begin(began_ago: Length)
   | end(ended_ago: Choice?)
 
-test "long outages match the model" (reports: [(Bool, Reporting); 12]) with scenarios {
+test "long outages match the model" (reports: [(Reporter, Reporting); 12]) with scenarios {
   set_time_limit(5m)
   with_server(() => {
     var world = World()
     world.next_second()
     world.act(:enter(0, 0, 0, 0))
-    for (is_staff, report) in reports {
+    for (by, report) in reports {
       world.next_second()
       match report {
-        :whole(ended_ago, length) => world.report_outage(is_staff, 0, ended_ago, length.seconds)
-        :begin(began_ago) => world.begin_outage(is_staff, 0, began_ago.seconds)
+        :whole(ended_ago, length) => world.report_outage(by, 0, ended_ago, length.seconds)
+        :begin(began_ago) => world.begin_outage(by, 0, began_ago.seconds)
         :end(ended_ago) => if not world.ongoing.is_empty() {
-          world.end_outage(is_staff, world.ongoing.size - 1, ended_ago)
+          world.end_outage(by, world.ongoing.size - 1, ended_ago)
         }
       }
 
