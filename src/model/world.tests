@@ -1,172 +1,24 @@
-// Compares the register with a plain model, which is written from SPEC.md's words and lives through
-// each second in turn.
+// A plain model of the whole register, beside a server that it reaches only by its routes. Each
+// action sends a request, checks the reply against the model, and then updates the model.
 import json
-import server/scenarios { Reply, anonymous, day, power_loss, start, wait }
-import ./gateway
-import ./meter { Period }
-import ./outages
-import ./passes
-import ./scenes {
+import server/scenarios { Reply, anonymous, day, wait }
+import /src/scenes {
   Account, Figures, Town, balance, bill, code_on, end_outage, enter, inquire, is_refused, new_sheet,
   pass_on, pay, price_sheet, report_ongoing, report_outage, report_theft, sell, set_up, totals_in,
-  undo_sale, void_payment, with_server,
+  undo_sale, void_payment,
 }
-import ./state { Mast, Sheet, State }
+import ./pass { Choice, ModelPass }
 
-// Everything comes in twos, so that steps often meet.
-type Choice = Int where 0 <= it <= 1
-type Pause = Int where 0 <= it <= 70
-type Age = Int where 0 <= it <= 150
-
-type Step =
-  | wait(Pause)
-  | enter(voucher: Choice, device: Choice, mast: Choice)
-  | outage(mast: Choice, ended_ago: Pause, length: Age)
-  | leave_one_move(voucher: Choice)
-
-data Tick { time: Int, mast: Int, is_repaid: Bool = false }
-
-data ModelPass {
-  left: Int = 60,
-  device_and_mast: (Int, Int)? = none,
-  ticks: List<Tick> = [],
-  entries: Int = 0,
-}
-
-// Returns whether the entry is accepted.
-fn ModelPass.enter(edit self, device: Int, mast: Int) -> Bool {
-  is_running = @device_and_mast is not none
-  if @left == 0 or (is_running and @entries >= 5_000) { return false }
-  @device_and_mast = (device, mast)
-  @entries += 1
-  true
-}
-
-fn ModelPass.tick(edit self, time: Int) {
-  (_, mast) = @device_and_mast else return
-  @ticks.push(Tick { time, mast })
-  @left -= 1
-  if @left == 0 { @device_and_mast = none }
-}
-
-fn ModelPass.repay(edit self, mast: Int, from: Int, until: Int) -> Int {
-  var repaid = 0
-  for edit tick in @ticks {
-    if tick.mast == mast and from <= tick.time < until and not tick.is_repaid {
-      tick.is_repaid = true
-      repaid += 1
-    }
-  }
-
-  @left += repaid
-  repaid
-}
-
-fn new_register() -> State {
-  var register = State()
-  for mast in ["0", "1"] { register.masts.insert(mast, Mast { place: "Roof" }) }
-
-  register.sheets.insert("s", Sheet {
-    minutes: 1,
-    size: 2,
-    issued_at: Moment.epoch(),
-    holder: "ann",
-  })
-
-  register
-}
-
-fn expect_same(register: State, model: [ModelPass], now: Int) {
-  for at, pass in model {
-    expect (register.passes.get(("s", at + 1))?.meter.seconds_left(now) else 60) == pass.left
-    expect (register.passes.get(("s", at + 1))?.moves else 0) == pass.entries
-  }
-
-  for device in 0..2 {
-    for mast in 0..2 {
-      longest =
-        model.filter(pass => pass.device_and_mast == (device, mast)).map(pass => pass.left).max()
-      admitting = gateway.admitting_pass(register, "{mast}", "{device}", now)
-      expect admitting.map(id => model[id.1 - 1].left) == longest
-    }
-  }
-}
-
-test "passes, outages and gateways match a second-by-second model" (steps: List<Step>) {
-  // It begins just before midnight, since passes are indexed by day.
-  var register = new_register(), model = List.filled(2, ModelPass {}), now = 86_400 - 40
-  for step in steps {
-    match step {
-      :wait(seconds) => for _ in 0..seconds {
-        for edit pass in model { pass.tick(now) }
-
-        now += 1
-      }
-      :enter(voucher, device, mast) => {
-        was_accepted = {
-          passes.connect(
-            edit register,
-            ("s", voucher + 1),
-            "{device}",
-            "{mast}",
-            Moment.from_seconds(now),
-          )
-          true
-        } catch _ {
-          false
-        }
-
-        expect was_accepted == model[voucher].enter(device, mast)
-      }
-      :leave_one_move(voucher) => if register.passes.update(("s", voucher + 1), pass => {
-        pass.moves = 4_999
-      }) {
-        model[voucher].entries = 4_999
-      }
-      :outage(mast, ended_ago, length) => {
-        (from, until) = (now - ended_ago - length, now - ended_ago)
-        repaid = [model[0].repay(mast, from, until), model[1].repay(mast, from, until)]
-        expect outages.repay_passes(edit register, "{mast}", Period { from, until }, now)
-          == (repaid.count(seconds => seconds > 0), repaid.sum())
-      }
-    }
-
-    expect_same(register, model, now)
-  }
-}
-
-// The rest of this file puts the whole server beside the model, and reaches it only by its routes.
 const masts: [Str; 2] = ["kibera", "mathare"]
 
 // Who sends a request. The admin stands for staff.
-type Actor = admin | technician | shop(Choice)
+pub type Actor = admin | technician | shop(Choice)
 
 // Those whose role lets them act on a sheet, and on an outage.
-type Seller = Actor where it is not :technician
-type Reporter = Actor where it is not :shop(_)
+pub type Seller = Actor where it is not :technician
+pub type Reporter = Actor where it is not :shop(_)
 
-type Action =
-  | wait(Pause)
-  | sell(by: Seller, sheet: Choice, voucher: Choice)
-  | undo(by: Seller, sheet: Choice, voucher: Choice)
-  | pass_on(by: Seller, sheet: Choice, to: Choice)
-  | theft(by: Seller, shop: Choice)
-  | enter(sheet: Choice, voucher: Choice, device: Choice, mast: Choice)
-  | outage(mast: Choice, ended_ago: Pause, length: Age)
-  | begin_outage(mast: Choice, began_ago: Age)
-  | end_outage(is_oldest: Bool, ended_ago: Pause?)
-  | power_loss
-
-type Cents = Int where 0 <= it <= 500
-
-// What staff do about money. A price is the commission plus what's due.
-type MoneyAction =
-  | price(sheet: Choice, commission: Cents, due: Cents)
-  | bill(shop: Choice)
-  | pay(shop: Choice, amount: Cents, receipt: Choice, is_upper_case: Bool)
-  | void(shop: Choice, is_oldest: Bool)
-
-data ModelVoucher {
+pub data ModelVoucher {
   code: Text,
   sold_by: Int? = none,
   pass: ModelPass? = none,
@@ -174,9 +26,9 @@ data ModelVoucher {
   undone_by: Text? = none,
 }
 
-data ModelPrice { commission: Int, due: Int }
+pub data ModelPrice { commission: Int, due: Int }
 
-data ModelSheet {
+pub data ModelSheet {
   id: Text,
   holder: Int,
   is_stolen: Bool = false,
@@ -184,10 +36,10 @@ data ModelSheet {
   price: ModelPrice? = none,
 }
 
-data ModelPayment { id: Text, shop: Int, amount: Int, receipt: Int, is_voided: Bool = false }
-data Ongoing { id: Text, mast: Int, from: Int }
+pub data ModelPayment { id: Text, shop: Int, amount: Int, receipt: Int, is_voided: Bool = false }
+pub data Ongoing { id: Text, mast: Int, from: Int }
 
-data World {
+pub data World {
   town: Town,
   admin_id: Text,
   now: Int,
@@ -198,7 +50,7 @@ data World {
 }
 
 // Each shop starts with a sheet of two vouchers for a minute.
-fn World.new() -> World {
+pub fn World.new() -> World {
   town = set_up()
   var sheets = List<ModelSheet>()
   for holder, shop in [town.ann, town.bo] {
@@ -224,7 +76,7 @@ fn World.account(self, actor: Actor) -> Account {
 }
 
 // Waits for a new second to begin, so that an action and the checks after it all fall within one.
-fn World.next_second(edit self) {
+pub fn World.next_second(edit self) {
   next = Clock.now().seconds() + 1
   wait(Moment.from_seconds(next) + 10ms - Clock.now())
   expect Clock.now().seconds() == next
@@ -239,7 +91,7 @@ fn World.next_second(edit self) {
   @now = next
 }
 
-fn World.sell(edit self, by: Seller, at: Int, number: Int) {
+pub fn World.sell(edit self, by: Seller, at: Int, number: Int) {
   reply = sell(@account(by), @sheets[at].id, number + 1)
   edit sheet = @sheets[at]
   if by is :shop(shop) and shop != sheet.holder {
@@ -252,7 +104,7 @@ fn World.sell(edit self, by: Seller, at: Int, number: Int) {
   }
 }
 
-fn World.undo(edit self, by: Seller, at: Int, number: Int) {
+pub fn World.undo(edit self, by: Seller, at: Int, number: Int) {
   caller = @account(by)
   reply = undo_sale(caller.client, @sheets[at].id, number + 1)
   edit sheet = @sheets[at]
@@ -274,7 +126,7 @@ fn World.undo(edit self, by: Seller, at: Int, number: Int) {
   }
 }
 
-fn World.pass_on(edit self, by: Seller, at: Int, to: Int) {
+pub fn World.pass_on(edit self, by: Seller, at: Int, to: Int) {
   reply = pass_on(@account(by).client, @sheets[at].id, @shop(to))
   edit sheet = @sheets[at]
   if by is :shop(shop) and shop != sheet.holder {
@@ -287,7 +139,7 @@ fn World.pass_on(edit self, by: Seller, at: Int, to: Int) {
   }
 }
 
-fn World.report_theft(edit self, by: Seller, shop: Int) {
+pub fn World.report_theft(edit self, by: Seller, shop: Int) {
   reply = report_theft(@account(by).client, @shop(shop))
   if by is :shop(other) and other != shop {
     expect reply.status() == 404
@@ -304,11 +156,12 @@ fn World.report_theft(edit self, by: Seller, shop: Int) {
   expect reply.int_at("canceled") == canceled
 }
 
-fn ModelSheet.enter(edit self, number: Int, device: Int, mast: Int) {
-  edit voucher = @vouchers[number]
+pub fn World.enter(edit self, at: Int, number: Int, device: Int, mast: Int) {
+  edit sheet = @sheets[at]
+  edit voucher = sheet.vouchers[number]
   reply = enter(voucher.code, "phone-{device}", masts[mast])
   var pass = voucher.pass else ModelPass {}
-  if @is_stolen and voucher.sold_by is none {
+  if sheet.is_stolen and voucher.sold_by is none {
     expect reply.text_at("error") == "canceled"
   } else if pass.left == 0 {
     expect reply.text_at("error") == "expired"
@@ -316,7 +169,7 @@ fn ModelSheet.enter(edit self, number: Int, device: Int, mast: Int) {
     expect reply.int_at("seconds_left") == pass.left
     expect pass.enter(device, mast)
     voucher.pass = pass
-    voucher.sold_by = voucher.sold_by else @holder
+    voucher.sold_by = voucher.sold_by else sheet.holder
   }
 }
 
@@ -356,20 +209,20 @@ fn World.expect_repaid_or_refused(
   true
 }
 
-fn World.report_outage(edit self, by: Reporter, mast: Int, ended_ago: Int, length: Int) {
+pub fn World.report_outage(edit self, by: Reporter, mast: Int, ended_ago: Int, length: Int) {
   (from, until) = (@now - ended_ago - length, @now - ended_ago)
   client = @account(by).client
   reply = report_outage(client, Moment.from_seconds(from), Moment.from_seconds(until), masts[mast])
   _ = @expect_repaid_or_refused(reply, by, mast, from, until)
 }
 
-fn World.begin_outage(edit self, by: Reporter, mast: Int, began_ago: Int) {
+pub fn World.begin_outage(edit self, by: Reporter, mast: Int, began_ago: Int) {
   from = @now - began_ago
   id = report_ongoing(@account(by).client, Moment.from_seconds(from), masts[mast]).text_at("id")
   @ongoing.push(Ongoing { id, mast, from })
 }
 
-fn World.end_outage(edit self, by: Reporter, at: Int, ended_ago: Int?) {
+pub fn World.end_outage(edit self, by: Reporter, at: Int, ended_ago: Int?) {
   Ongoing { id, mast, from } = copy @ongoing[at]
   until = @now - (ended_ago else 0)
   sent_end = ended_ago.map(_ => Moment.from_seconds(until))
@@ -377,31 +230,7 @@ fn World.end_outage(edit self, by: Reporter, at: Int, ended_ago: Int?) {
   if @expect_repaid_or_refused(reply, by, mast, from, until) { @ongoing.remove(at) }
 }
 
-fn World.act(edit self, action: Action) {
-  match action {
-    :wait(seconds) => {
-      wait(seconds * 1s)
-      @next_second()
-    }
-    :sell(by, sheet, voucher) => @sell(by, sheet, voucher)
-    :undo(by, sheet, voucher) => @undo(by, sheet, voucher)
-    :pass_on(by, sheet, to) => @pass_on(by, sheet, to)
-    :theft(by, shop) => @report_theft(by, shop)
-    :enter(sheet, voucher, device, mast) => @sheets[sheet].enter(voucher, device, mast)
-    :outage(mast, ended_ago, length) => @report_outage(:technician, mast, ended_ago, length)
-    :begin_outage(mast, began_ago) => @begin_outage(:technician, mast, began_ago)
-    :end_outage(is_oldest, ended_ago) => if not @ongoing.is_empty() {
-      @end_outage(:technician, if is_oldest { 0 } else { @ongoing.size - 1 }, ended_ago)
-    }
-    :power_loss => {
-      power_loss()
-      start([])
-      @next_second()
-    }
-  }
-}
-
-fn World.price(edit self, at: Int, price: ModelPrice) {
+pub fn World.price(edit self, at: Int, price: ModelPrice) {
   reply = price_sheet(@town.admin, @sheets[at].id, price.commission + price.due, price.commission)
   if @sheets[at].price is none {
     expect reply.status() == 200
@@ -412,7 +241,7 @@ fn World.price(edit self, at: Int, price: ModelPrice) {
 }
 
 // This marks each voucher as it bills it, where the register only keeps counts.
-fn World.bill(edit self, shop: Int) {
+pub fn World.bill(edit self, shop: Int) {
   reply = bill(@town.admin, @shop(shop))
   var billed = List<(Text, ModelPrice)>()
   for edit sheet in @sheets {
@@ -445,7 +274,7 @@ fn totals_of(sales: [(Text, ModelPrice)]) -> (Int, Int, Int, Int) {
   (sales.size, commission + due, commission, due)
 }
 
-fn World.pay(edit self, shop: Int, amount: Int, receipt: Int, is_upper_case: Bool) {
+pub fn World.pay(edit self, shop: Int, amount: Int, receipt: Int, is_upper_case: Bool) {
   reference = if is_upper_case { "QAB{receipt}" } else { "qab{receipt}" }
   reply = pay(@town.admin, @shop(shop), amount, reference)
   if amount == 0 {
@@ -457,24 +286,13 @@ fn World.pay(edit self, shop: Int, amount: Int, receipt: Int, is_upper_case: Boo
   }
 }
 
-fn World.void(edit self, shop: Int, at: Int) {
+pub fn World.void(edit self, shop: Int, at: Int) {
   reply = void_payment(@town.admin, @shop(shop), @payments[at].id)
   if @payments[at].shop == shop {
     expect reply.status() == 200
     @payments[at].is_voided = true
   } else {
     expect reply.status() == 404
-  }
-}
-
-fn World.handle_money(edit self, action: MoneyAction) {
-  match action {
-    :price(sheet, commission, due) => @price(sheet, ModelPrice { commission, due })
-    :bill(shop) => @bill(shop)
-    :pay(shop, amount, receipt, is_upper_case) => @pay(shop, amount, receipt, is_upper_case)
-    :void(shop, is_oldest) => if not @payments.is_empty() {
-      @void(shop, if is_oldest { 0 } else { @payments.size - 1 })
-    }
   }
 }
 
@@ -491,7 +309,7 @@ fn ModelVoucher.statuses(self, is_stolen: Bool) -> (Text, Text) {
 
 data Names is json.Json { sold_by: Text?, undone_by: Text? }
 
-fn World.expect_same_vouchers(self, sheet: ModelSheet) {
+pub fn World.expect_same_vouchers(self, sheet: ModelSheet) {
   path = "/sheets/{sheet.id}/vouchers"
   expect @shop(1 - sheet.holder).client.get(path).status() == 404
   listed = @shop(sheet.holder).client.get(path)
@@ -512,7 +330,7 @@ fn World.expect_same_vouchers(self, sheet: ModelSheet) {
   }
 }
 
-fn World.expect_same_admissions(self) {
+pub fn World.expect_same_admissions(self) {
   activated = @sheets.flat_map(sheet => sheet.vouchers.filter_map(voucher => voucher.pass))
   for device in 0..2 {
     for mast in 0..2 {
@@ -527,7 +345,7 @@ fn World.expect_same_admissions(self) {
   }
 }
 
-fn World.expect_same_balance(self, shop: Int) {
+pub fn World.expect_same_balance(self, shop: Int) {
   var billed = 0, unbilled = 0, unpriced_sales = 0, stock = 0
   for sheet in @sheets {
     for voucher in sheet.vouchers {
@@ -545,90 +363,4 @@ fn World.expect_same_balance(self, shop: Int) {
   paid = counted.sum(payment => payment.amount)
   expect balance(@shop(shop).client, @shop(shop))
     == (Figures { billed, paid, owed: billed - paid, unbilled, unpriced_sales, stock })
-}
-
-test "the server's routes match the model" (actions: [Action; 24], money: [MoneyAction; 26])
-    with scenarios {
-  set_time_limit(5m)
-  with_server(() => {
-    var world = World()
-
-    // With a pass and an outage under way, an early theft still leaves something to repay.
-    opening: List<Action> = [:enter(0, 0, 0, 0), :begin_outage(0, 0)]
-    for at, action in opening + actions {
-      world.next_second()
-      world.act(action)
-      world.handle_money(money[at])
-      for shop in 0..2 { world.expect_same_balance(shop) }
-
-      for sheet in world.sheets { world.expect_same_vouchers(sheet) }
-
-      world.expect_same_admissions()
-      expect Clock.now().seconds() == world.now
-    }
-  })
-}
-
-// Above, a theft or an activation soon puts most sales past undoing. Here only a statement does.
-type Trade =
-  | sell(voucher: Choice)
-  | undo(by: Seller, voucher: Choice)
-  | pass_on(to: Choice)
-  | bill(shop: Choice)
-
-test "undos between statements match the model" (trades: [Trade; 16], priced_at: Choice)
-    with scenarios {
-  set_time_limit(5m)
-  with_server(() => {
-    var world = World()
-    for at, trade in trades {
-      if at == priced_at * 8 { world.price(0, ModelPrice { commission: 200, due: 1800 }) }
-      match trade {
-        :sell(voucher) => world.sell(:admin, 0, voucher)
-        :undo(by, voucher) => world.undo(by, 0, voucher)
-        :pass_on(to) => world.pass_on(:admin, 0, to)
-        :bill(shop) => world.bill(shop)
-      }
-
-      for shop in 0..2 { world.expect_same_balance(shop) }
-
-      world.expect_same_vouchers(world.sheets[0])
-    }
-  })
-}
-
-// Above, outages last minutes. Here they're around the lengths at which a report is refused.
-table Length  | seconds: Int {
-  minute      | 60
-  nearly_72h  | 259_198
-  exactly_72h | 259_200
-  over_72h    | 259_201
-  month       | 31 * 86_400
-  ninety_days | 90 * 86_400
-}
-
-type Reporting =
-  | whole(ended_ago: Choice, length: Length)
-  | begin(began_ago: Length)
-  | end(ended_ago: Choice?)
-
-test "long outages match the model" (reports: [(Reporter, Reporting); 12]) with scenarios {
-  set_time_limit(5m)
-  with_server(() => {
-    var world = World()
-    world.next_second()
-    world.act(:enter(0, 0, 0, 0))
-    for (by, report) in reports {
-      world.next_second()
-      match report {
-        :whole(ended_ago, length) => world.report_outage(by, 0, ended_ago, length.seconds)
-        :begin(began_ago) => world.begin_outage(by, 0, began_ago.seconds)
-        :end(ended_ago) => if not world.ongoing.is_empty() {
-          world.end_outage(by, world.ongoing.size - 1, ended_ago)
-        }
-      }
-
-      world.expect_same_vouchers(world.sheets[0])
-    }
-  })
 }
