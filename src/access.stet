@@ -27,6 +27,10 @@ pub fn require_shop_or_staff(rank: Int) { require_role(rank, :shop) }
 pub fn require_technician_or_staff(rank: Int) { require_role(rank, :technician) }
 pub fn require_gateway_or_staff(rank: Int) { require_role(rank, :gateway) }
 
+// A handler that takes `Staff` has already refused everyone else, but the proofs of `State.rules`
+// don't see that. So it calls this in any change that a rule allows only to staff.
+pub fn restate_staff(rank: Int) { require_staff(rank) }
+
 // A shop acts for itself. Staff act for any shop, as they must when its phone was stolen too.
 pub fn require_acts_for(shop: Str, user_id: Str, rank: Int) {
   require_shop_or_staff(rank)

@@ -116,6 +116,12 @@ pub fn require_shop(everyone: members.Members, id: Str) {
   if everyone.get(id)?.role != Role.shop.rank { fail error.not_found() }
 }
 
+// For a route under /shops/:shop that the shop itself may call, as well as staff.
+pub fn require_shop_access(everyone: members.Members, shop: Str, user_id: Str, rank: Int) {
+  access.require_acts_for(shop, user_id, rank)
+  require_shop(everyone, shop)
+}
+
 // For a shop that's to be given a sheet.
 pub fn require_open_shop(everyone: members.Members, id: Str) {
   is_open = everyone.get(id) is some(member) and is_open_shop(member)

@@ -4,7 +4,6 @@ import json { Json }
 import unicode
 import server/http { Request, SignedIn, Staff }
 import server/verbs { Verbs }
-import ./access
 import ./accounts
 import ./paging { Wanted }
 import ./state { database, State }
@@ -52,8 +51,7 @@ fn balance_of(state: State, shop: Str) -> Balance {
 }
 
 fn show(caller: SignedIn<Text>, request: Request, shop: Str) -> Balance {
-  access.require_acts_for(shop, caller.id, caller.role)
-  accounts.require_shop(database.members(), shop)
+  accounts.require_shop_access(database.members(), shop, caller.id, caller.role)
   database.read(request, state => balance_of(state, shop))
 }
 

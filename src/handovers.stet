@@ -3,12 +3,12 @@ import error
 import json { Json }
 import server/http { Created, Reply, Request, Response, SignedIn }
 import server/verbs { Verbs }
-import ./access
 import ./accounts
+import ./allowance
 import ./inputs
 import ./paging { Wanted }
 import ./sheets
-import ./state { authorship, database, Handover }
+import ./state { database, Handover }
 
 pub fn add_routes(edit router: http.Router<Text>) {
   router.write("POST /sheets/:id/handovers", hand_over)
@@ -39,8 +39,7 @@ fn hand_over(caller: SignedIn<Text>, request: Request, id: Str, new: NewHandover
 
     handover = Handover { from: sheet.holder, to: new.to, recorded_by: tx.user_id, at: tx.now }
     state.handovers.insert((id, state.handovers.count_under(id)), handover)
-    made_today = state.handovers.count_by(it => it.author, authorship(tx.user_id, tx.now))
-    access.require_within_allowance(made_today, tx.role)
+    allowance.require_within(state, tx, :handovers)
 
     sheet.holder = new.to
     state.sheets.put(id, sheet)

@@ -5,11 +5,12 @@ import server/http { Created, Reply, Request, Response, SignedIn }
 import server/saved_state { Tx }
 import server/verbs { Verbs }
 import ./access
+import ./allowance
 import ./bulk
 import ./inputs
 import ./meter { Period, Time }
 import ./paging { Wanted }
-import ./state { authorship, database, day_of, is_made_good, Outage, OutageEnd, State, VoucherId }
+import ./state { database, day_of, is_made_good, Outage, OutageEnd, State, VoucherId }
 
 pub fn add_routes(edit router: http.Router<Text>) {
   router.with(bulk.limits, group => {
@@ -160,8 +161,7 @@ fn report(caller: SignedIn<Text>, request: Request, mast: Str, new: NewOutage) -
       _ = checked_period(outage.from, tx.now.seconds(), tx.now.seconds())
     }
 
-    made_today = state.outages.count_by(it => it.author, authorship(tx.user_id, tx.now))
-    access.require_within_allowance(made_today, tx.role)
+    allowance.require_within(state, tx, :outages)
     Created(view(id, outage)).respond()
   })
 }

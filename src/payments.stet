@@ -38,7 +38,7 @@ data NewPayment is Json { amount: Amount, reference: Reference }
 
 fn record(staff: Staff<Text>, request: Request, shop: Str, new: NewPayment) -> Response {
   database.write(request, staff, (state, tx) => {
-    access.require_staff(tx.role)
+    access.restate_staff(tx.role)
     accounts.require_shop(tx.members, shop)
     inputs.require_no_query(request)
     if is_in_use(state, new.reference) {
@@ -60,7 +60,7 @@ fn record(staff: Staff<Text>, request: Request, shop: Str, new: NewPayment) -> R
 
 fn void(staff: Staff<Text>, request: Request, shop: Str, id: Str) -> Response {
   database.write(request, staff, (state, tx) => {
-    access.require_staff(tx.role)
+    access.restate_staff(tx.role)
     var payment = error.found(state.payments.get((shop, id)))
     inputs.require_no_query_or_body(request)
     if payment.voided_by is none {
@@ -75,8 +75,7 @@ fn void(staff: Staff<Text>, request: Request, shop: Str, id: Str) -> Response {
 data PaymentPage is Json { payments: List<PaymentView>, next: Text? }
 
 fn list(caller: SignedIn<Text>, request: Request, shop: Str, wanted: Wanted) -> PaymentPage {
-  access.require_acts_for(shop, caller.id, caller.role)
-  accounts.require_shop(database.members(), shop)
+  accounts.require_shop_access(database.members(), shop, caller.id, caller.role)
   database.read(request, state => {
     recorded = state.payments.all().under(shop)
     page = recorded.page(wanted.from, wanted.limit, ((_, id), payment) => view(id, payment))

@@ -68,7 +68,7 @@ fn NewSheet.pricing(self) -> Pricing? {
 // The reply has no codes, since replies are stored in case a request is repeated.
 fn issue(staff: Staff<Text>, request: Request, new: NewSheet) -> Response {
   database.write(request, staff, (state, tx) => {
-    access.require_staff(tx.role)  // A proof of the rules doesn't see the handler's `Staff`.
+    access.restate_staff(tx.role)
     inputs.require_no_query(request)
     accounts.require_open_shop(tx.members, new.shop)
     id = tx.new_id()
@@ -92,7 +92,7 @@ data NewPrice is Json { price: Price, commission: Price? }
 fn set_price(staff: Staff<Text>, request: Request, id: Str, new: NewPrice) -> Response {
   pricing = checked_pricing(new.price, new.commission)
   database.write(request, staff, (state, tx) => {
-    access.require_staff(tx.role)
+    access.restate_staff(tx.role)
     var sheet = find(state, id, tx.user_id, tx.role)
     inputs.require_no_query(request)
     if sheet.pricing is not none {
@@ -126,8 +126,7 @@ fn print(staff: Staff<Text>, request: Request, id: Str) -> Printout {
 data SheetPage is Json { sheets: List<SheetView>, next: Text? }
 
 fn list(caller: SignedIn<Text>, request: Request, shop: Str, wanted: Wanted) -> SheetPage {
-  access.require_acts_for(shop, caller.id, caller.role)
-  accounts.require_shop(database.members(), shop)
+  accounts.require_shop_access(database.members(), shop, caller.id, caller.role)
   database.read(request, state => {
     held = state.sheets.all_with_key(it => it.holder, shop)
     page = held.page(wanted.from, wanted.limit, (id, sheet) => view(id, sheet))

@@ -139,7 +139,7 @@ fn view(number: Int, statement: Statement) -> StatementView {
 
 fn make(staff: Staff<Text>, request: Request, shop: Str) -> Response {
   database.write(request, staff, (state, tx) => {
-    access.require_staff(tx.role)
+    access.restate_staff(tx.role)
     accounts.require_shop(tx.members, shop)
     inputs.require_no_query_or_body(request)
 
@@ -158,8 +158,7 @@ fn make(staff: Staff<Text>, request: Request, shop: Str) -> Response {
 data StatementPage is Json { statements: List<StatementView>, next: Text? }
 
 fn list(caller: SignedIn<Text>, request: Request, shop: Str, wanted: Wanted) -> StatementPage {
-  access.require_acts_for(shop, caller.id, caller.role)
-  accounts.require_shop(database.members(), shop)
+  accounts.require_shop_access(database.members(), shop, caller.id, caller.role)
   database.read(request, state => {
     made = state.statements.all().under(shop)
     page = made.page(wanted.from, wanted.limit, ((_, number), statement) => view(number, statement))
@@ -177,8 +176,7 @@ fn list_lines(
   number: Int,
   wanted: Wanted,
 ) -> LinePage {
-  access.require_acts_for(shop, caller.id, caller.role)
-  accounts.require_shop(database.members(), shop)
+  accounts.require_shop_access(database.members(), shop, caller.id, caller.role)
   database.read(request, state => {
     if not state.statements.has((shop, number)) { fail error.not_found() }
     lines = state.lines.all().under((shop, number))

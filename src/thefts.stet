@@ -2,12 +2,12 @@
 import json { Json }
 import server/http { Created, Reply, Request, Response, SignedIn }
 import server/verbs { Verbs }
-import ./access
 import ./accounts
+import ./allowance
 import ./bulk
 import ./inputs
 import ./paging { Wanted }
-import ./state { authorship, database, State, Theft }
+import ./state { database, State, Theft }
 
 pub fn add_routes(edit router: http.Router<Text>) {
   router.with(bulk.limits, group => group.write("POST /shops/:shop/thefts", report))
@@ -66,8 +66,7 @@ fn view(id: Str, theft: Theft) -> TheftView {
 
 fn report(caller: SignedIn<Text>, request: Request, shop: Str) -> Response {
   database.write(request, caller, (state, tx) => {
-    access.require_acts_for(shop, tx.user_id, tx.role)
-    accounts.require_shop(tx.members, shop)
+    accounts.require_shop_access(tx.members, shop, tx.user_id, tx.role)
     inputs.require_no_query_or_body(request)  // Either may be meant to name some sheets.
     tx.allow_when_full()
 
@@ -77,10 +76,7 @@ fn report(caller: SignedIn<Text>, request: Request, shop: Str) -> Response {
     state.thefts.insert((shop, id), theft)
 
     // A report that cancels something is never refused.
-    if canceled <= 0 {
-      made_today = state.thefts.count_by(it => it.author, authorship(tx.user_id, tx.now))
-      access.require_within_allowance(made_today, tx.role)
-    }
+    if canceled <= 0 { allowance.require_within(state, tx, :thefts) }
 
     Created(view(id, theft)).respond()
   })
@@ -89,8 +85,7 @@ fn report(caller: SignedIn<Text>, request: Request, shop: Str) -> Response {
 data TheftPage is Json { thefts: List<TheftView>, next: Text? }
 
 fn list(caller: SignedIn<Text>, request: Request, shop: Str, wanted: Wanted) -> TheftPage {
-  access.require_acts_for(shop, caller.id, caller.role)
-  accounts.require_shop(database.members(), shop)
+  accounts.require_shop_access(database.members(), shop, caller.id, caller.role)
   database.read(request, state => {
     reports = state.thefts.all().under(shop)
     page = reports.page(wanted.from, wanted.limit, ((_, id), theft) => view(id, theft))

@@ -2,6 +2,7 @@
 import error
 import json { Json }
 import server/http { Request, Response, SignedIn }
+import server/saved_state { Tx }
 import server/verbs { Verbs }
 import ./inputs
 import ./sheets
@@ -98,11 +99,17 @@ fn list(caller: SignedIn<Text>, request: Request, id: Str) -> Vouchers {
   })
 }
 
+// Makes the checks that recording a sale and undoing one share, and returns the voucher's sheet.
+fn check_sale_request(state: State, tx: Tx, request: Request, id: VoucherId) -> Sheet {
+  sheet = sheets.find(state, id.0, tx.user_id, tx.role)
+  if not (1 <= id.1 <= sheet.size) { fail error.not_found() }
+  inputs.require_no_query_or_body(request)
+  sheet
+}
+
 fn sell(caller: SignedIn<Text>, request: Request, id: Str, number: Int) -> Response {
   database.write(request, caller, (state, tx) => {
-    sheet = sheets.find(state, id, tx.user_id, tx.role)
-    if not (1 <= number <= sheet.size) { fail error.not_found() }
-    inputs.require_no_query_or_body(request)
+    sheet = check_sale_request(state, tx, request, (id, number))
     record_sale(edit state, (id, number), sheet, tx.now)
     http.json_of(200, view(state, (id, number)))
   })
@@ -110,9 +117,7 @@ fn sell(caller: SignedIn<Text>, request: Request, id: Str, number: Int) -> Respo
 
 fn undo(caller: SignedIn<Text>, request: Request, id: Str, number: Int) -> Response {
   database.write(request, caller, (state, tx) => {
-    sheet = sheets.find(state, id, tx.user_id, tx.role)
-    if not (1 <= number <= sheet.size) { fail error.not_found() }
-    inputs.require_no_query_or_body(request)
+    sheet = check_sale_request(state, tx, request, (id, number))
     undo_sale(edit state, (id, number), sheet, Undo { by: tx.user_id, at: tx.now })
     http.json_of(200, view(state, (id, number)))
   })
