@@ -58,7 +58,8 @@ pub fn main() {
   port = settings.port("PORT") else 8080
   http_config = http.Config { max_body: 65_536, staff_role: Role.staff.rank }
 
-  // An outage's repayment is one change, however many passes it reaches.
+  // A theft report, a statement and an outage's repayment are each one change, however many sheets
+  // or passes they reach. bulk.stet raises their other limits.
   store_options = saved_state.Options { max_change_bytes: system.no_limit }
 
   // Check the settings first, since opening the data may upgrade it, and that can't be undone.

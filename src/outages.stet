@@ -24,7 +24,7 @@ pub fn add_routes(edit router: http.Router<Text>) {
 // Repaid time is never taken back, so this also catches a start whose year is mistyped.
 const longest_outage = 90 * 24 * 60 * 60
 
-fn checked_period(from: Time, until: Time, now: Time) -> Period {
+fn require_valid_period(from: Time, until: Time, now: Time) {
   // However late it's reported, a past outage of up to 90 days is accepted.
   claim succeeds == (from <= until <= now and until - from <= 90 * 86_400)
 
@@ -35,7 +35,6 @@ fn checked_period(from: Time, until: Time, now: Time) -> Period {
     "report an outage of over 90 days in parts",
     code: "bad_period",
   )
-  Period { from, until }
 }
 
 // Returns every pass that was running at the mast during the period, among others from those days.
@@ -109,11 +108,11 @@ pub fn repay_passes(edit state: State, mast: Str, period: Period, now: Time) -> 
 }
 
 // Nothing is repaid until an outage ends, since its end may be reported after the fact too.
-fn settle(edit state: State, tx: Tx, mast: Str, from: Time, until: Time) -> OutageEnd {
+fn repay_outage(edit state: State, tx: Tx, mast: Str, from: Time, until: Time) -> OutageEnd {
   now = tx.now.seconds()
-  period = checked_period(from, until, now)
+  require_valid_period(from, until, now)
   access.require_may_repay(until - from, tx.role)
-  (passes_extended, seconds_repaid) = repay_passes(edit state, mast, period, now)
+  (passes_extended, seconds_repaid) = repay_passes(edit state, mast, Period { from, until }, now)
   OutageEnd { until, reported_by: tx.user_id, passes_extended, seconds_repaid }
 }
 
@@ -153,12 +152,16 @@ fn report(caller: SignedIn<Text>, request: Request, mast: Str, new: NewOutage) -
 
     id = tx.new_id()
     var outage = Outage { from: new.from.seconds(), reported_by: tx.user_id, reported_at: tx.now }
+
+    // The row is saved open and then ended, as `report_end` would. With a single save after the
+    // repayment, `stet prove` finds no proof of the rule "repaid time is an outage's".
     state.outages.insert((mast, id), outage)
     if new.until is some(until) {
-      outage.end = settle(edit state, tx, mast, outage.from, until.seconds())
+      outage.end = repay_outage(edit state, tx, mast, outage.from, until.seconds())
       state.outages.put((mast, id), outage)
     } else {
-      _ = checked_period(outage.from, tx.now.seconds(), tx.now.seconds())
+      // It's judged as if it ended now, which refuses a start that's in the future or too long ago.
+      require_valid_period(outage.from, tx.now.seconds(), tx.now.seconds())
     }
 
     allowance.require_within(state, tx, :outages)
@@ -183,7 +186,7 @@ fn report_end(
       fail error.conflict("this outage has already ended", code: "ended")
     }
 
-    outage.end = settle(edit state, tx, mast, outage.from, (new.until else tx.now).seconds())
+    outage.end = repay_outage(edit state, tx, mast, outage.from, (new.until else tx.now).seconds())
     state.outages.put((mast, id), outage)
     http.json_of(200, view(id, outage))
   })

@@ -424,7 +424,7 @@ spec fn ended_outages_are_repaid(before: State, after: State, now: Time) -> Bool
         and after.outages.row((mast, id)) is some(outage)
         and outage.end is some(end) {
       outage.from <= end.until
-        and is_settled(
+        and is_repaid_in_full(
           before,
           after,
           mast,
@@ -436,7 +436,7 @@ spec fn ended_outages_are_repaid(before: State, after: State, now: Time) -> Bool
   }
 }
 
-spec fn is_settled(
+spec fn is_repaid_in_full(
   before: State,
   after: State,
   mast: Str,

@@ -14,8 +14,8 @@ pub fn add_routes(edit router: http.Router<Text>) {
   router.read("GET /shops/:shop/thefts", list)
 }
 
-// Returns how many vouchers were canceled. It only marks the sheets, so that a large stock doesn't
-// make a large change (see `State.status`).
+// Returns how many vouchers were canceled. It marks each sheet, and not each voucher (see
+// `State.status`). The change still grows with the stock, so the route has `bulk.limits`.
 fn cancel_stock(edit state: State, shop: Str, theft_id: Str) -> Int {
   // Nobody loses a voucher that's recorded as sold.
   claim every id: Text, number: Int {
@@ -75,7 +75,8 @@ fn report(caller: SignedIn<Text>, request: Request, shop: Str) -> Response {
     theft = Theft { canceled, reported_by: tx.user_id, at: tx.now }
     state.thefts.insert((shop, id), theft)
 
-    // A report that cancels something is never refused.
+    // The daily allowance never stops a report that cancels something, since each of those uses up
+    // a sheet that staff issued.
     if canceled <= 0 { allowance.require_within(state, tx, :thefts) }
 
     Created(view(id, theft)).respond()
