@@ -2,6 +2,12 @@
 // main.stet say which routes may use them.
 part of state
 
+pub data CodeIndexes { code: store.Index<Text> }
+
+pub CodeIndexes is store.Indexes<VoucherId, Text> {
+  fn add_keys(edit self, _id: VoucherId, code: Text) { @code.add_unique(code) }
+}
+
 pub spec fn State.code_of(self, id: VoucherId) -> Text? { @codes.row(id) }
 
 // Gives a voucher a code that no other has. The caller doesn't learn it.
