@@ -1,5 +1,14 @@
-// The rules that every change follows. All but the `guard_rule` are proved of every route,
-// including any that's added later, and all but the last four are checked at each change.
+// The rules that every change follows, whichever route makes it, including any that's added later.
+// A rule is enforced in one of three ways:
+//
+// - Most are checked at each change by `keeps_rule`, and proved by the `proved require kept` after
+//   it. Without that line, a rule would only be checked. Each has its own, so that a proof that
+//   fails points at its rule.
+// - A `guard_rule` is checked at each change, and isn't proved.
+// - Those under `if not tx.skips_proof` are proved, and never run.
+//
+// The rules do their own counting, and repeat the 72 hours, so that a slip in a handler can't
+// change them too.
 part of state
 
 pub State is saved_state.Stored {
@@ -23,9 +32,11 @@ pub State is saved_state.Stored {
       payments: _,
     } = after
 
+    // Records of every kind
     var kept = tx.keeps_rule("records are final", records_are_final(before, after))
     proved require kept
 
+    // Sheets and handovers
     kept = tx.keeps_rule("only staff issue a sheet", staff_issue(before, after, tx))
     proved require kept
     kept = tx.keeps_rule("only staff price a sheet", staff_price(before, after, tx))
@@ -38,9 +49,10 @@ pub State is saved_state.Stored {
     proved require kept
     kept = tx.keeps_rule("a sheet moves by a handover", trails_match(before, after, tx))
     proved require kept
+
+    // Sales and undos
     kept = tx.keeps_rule("a sale is its holder's", holder_sells(before, after, tx))
     proved require kept
-
     kept = tx.keeps_rule("an activated sale stands", activated_sales_stand(before, after))
     proved require kept
     kept = tx.keeps_rule("a billed sale stands", billed_sales_stand(before, after))
@@ -51,6 +63,7 @@ pub State is saved_state.Stored {
     proved require kept
     tx.guard_rule("no more is billed than is sold", bills_are_covered(before, after))
 
+    // Thefts
     kept = tx.keeps_rule("a theft is final", thefts_are_final(before, after))
     proved require kept
     kept = tx.keeps_rule("a stolen sheet has a report", marks_are_reported(before, after))
@@ -60,6 +73,7 @@ pub State is saved_state.Stored {
     kept = tx.keeps_rule("a theft report covers the whole stock", stock_is_covered(before, after))
     proved require kept
 
+    // Outages
     kept = tx.keeps_rule("an outage keeps its start", starts_are_fixed(before, after))
     proved require kept
     kept =
@@ -68,6 +82,7 @@ pub State is saved_state.Stored {
     kept = tx.keeps_rule("only staff end a long outage", staff_end_long_outages(before, after, tx))
     proved require kept
 
+    // Passes
     kept = tx.keeps_rule("a pass is paid for", passes_are_paid_for(before, after))
     proved require kept
     kept = tx.keeps_rule(
@@ -78,9 +93,11 @@ pub State is saved_state.Stored {
     kept = tx.keeps_rule("repaid time is an outage's", repayments_add_up(before, after))
     proved require kept
 
+    // The daily allowance
     kept = tx.keeps_rule("an account keeps to its allowance", allowances_hold(before, after, tx))
     proved require kept
 
+    // Statements and payments
     kept = tx.keeps_rule("staff make statements in turn", staff_bill(before, after, tx))
     proved require kept
     kept = tx.keeps_rule("a line is its sheet's unbilled sales", lines_are_true(before, after))
@@ -89,11 +106,10 @@ pub State is saved_state.Stored {
     proved require kept
     kept = tx.keeps_rule("a statement adds up its lines", statements_add_up(before, after))
     proved require kept
-
     kept = tx.keeps_rule("staff record and void payments", staff_take_payments(before, after, tx))
     proved require kept
 
-    // These speak of every pass, second or payment, so they're proved and never run.
+    // These speak of every pass, second or payment, so they'd be too slow to run.
     if not tx.skips_proof {
       proved require ended_outages_are_repaid(before, after, tx.now.seconds())
       proved require charges_stand(before, after, tx.now.seconds())
@@ -103,19 +119,27 @@ pub State is saved_state.Stored {
   }
 }
 
+// ## Records of every kind
+
 fn records_are_final(before: State, after: State) -> Bool {
-  after.masts.all_old_rows(before.masts, _ => false)
+  // A sale is never edited, but an undo removes one. The rules on undos say when it may.
+  no_sale_is_edited =
+    after.sales.all_changes(before.sales, (_, old_sale, sale) => old_sale is none or sale is none)
+
+  // An outage is final once it has ended. Until then, `starts_are_fixed` covers it.
+  ended_outages_stay = after.outages.all_old_rows(before.outages, outage => outage.end is none)
+
+  no_sale_is_edited
+    and ended_outages_stay
+    and after.masts.all_old_rows(before.masts, _ => false)
     and after.handovers.all_old_rows(before.handovers, _ => false)
-    and after.sales.all_changes(
-      before.sales,
-      (_, old_sale, sale) => old_sale is none or sale is none,
-    )
     and after.thefts.all_old_rows(before.thefts, _ => false)
-    and after.outages.all_old_rows(before.outages, outage => outage.end is none)
     and after.codes.all_old_rows(before.codes, _ => false)
     and after.statements.all_old_rows(before.statements, _ => false)
     and after.lines.all_old_rows(before.lines, _ => false)
 }
+
+// ## Sheets and handovers
 
 fn staff_issue(before: State, after: State, tx: Tx) -> Bool {
   access.is_staff(tx.role)
@@ -174,6 +198,8 @@ fn trails_match(before: State, after: State, tx: Tx) -> Bool {
 
   moves_are_recorded and records_are_true
 }
+
+// ## Sales and undos
 
 // A sale is credited to the shop that holds the voucher. That shop or staff record it, or else the
 // customer does, by activating it.
@@ -235,6 +261,8 @@ fn bills_are_covered(before: State, after: State) -> Bool {
   })
 }
 
+// ## Thefts
+
 // A stolen sheet stays as it is, apart from being priced, and no sale on it is made or undone.
 fn thefts_are_final(before: State, after: State) -> Bool {
   sheets_stay = after.sheets.all_changes(before.sheets, (_, old_sheet, sheet) => {
@@ -271,6 +299,8 @@ fn stock_is_covered(before: State, after: State) -> Bool {
   })
 }
 
+// ## Outages
+
 // All that can happen to an outage that's still going on is that it ends.
 fn starts_are_fixed(before: State, after: State) -> Bool {
   after.outages.all_changes(before.outages, (_, old_outage, outage) => {
@@ -303,6 +333,8 @@ fn staff_end_long_outages(before: State, after: State, tx: Tx) -> Bool {
   })
 }
 
+// ## Passes
+
 // A pass is for a sold voucher, has its sheet's minutes, and is never removed.
 fn passes_are_paid_for(before: State, after: State) -> Bool {
   after.passes.all_changes(before.passes, (id, old_pass, pass) => {
@@ -331,6 +363,8 @@ fn repayments_add_up(before: State, after: State) -> Bool {
     == after.outages.total_change(before.outages, outage => outage.end?.seconds_repaid else 0)
 }
 
+// ## The daily allowance
+
 // These are the rows that an account could add without end. The rest are limited by the sheets that
 // staff issue, and so is a theft report that cancels something.
 fn allowances_hold(before: State, after: State, tx: Tx) -> Bool {
@@ -353,6 +387,8 @@ fn allowances_hold(before: State, after: State, tx: Tx) -> Bool {
 
   handovers_fit and thefts_fit and outages_fit
 }
+
+// ## Statements and payments
 
 fn staff_bill(before: State, after: State, tx: Tx) -> Bool {
   after.statements.all_changes(before.statements, ((shop, number), _, row) => {
@@ -416,6 +452,8 @@ fn staff_take_payments(before: State, after: State, tx: Tx) -> Bool {
       }
   })
 }
+
+// ## The rules that are only proved
 
 // The change that ends an outage repays every pass for it, and records how many and how much.
 spec fn ended_outages_are_repaid(before: State, after: State, now: Time) -> Bool {

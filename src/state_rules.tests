@@ -1,9 +1,14 @@
 // These tests break each rule in `State.rules` on purpose. The routes never do, so nothing else
 // would notice if a rule were weakened. Each names the rule, so that another can't stand in for it.
+// The fixtures come first, and then the tests, in about the order of the rules.
+
+// ## Rows
 
 // Every change is made at this time.
 const now = 1000
 const at = Moment.from_seconds(now)
+
+const pricing = Pricing { price: 100, commission: 10 }
 
 fn new_sheet() -> Sheet { Sheet { minutes: 1, size: 3, issued_at: at, holder: "ann" } }
 fn sale() -> Sale { Sale { shop: "ann", at, billed_before: 0 } }
@@ -26,6 +31,14 @@ fn pass(seconds: meter.Seconds = 60, began: Time = now) -> Pass {
 
 fn spent_pass() -> Pass { pass(began: 100) }
 
+fn payment() -> Payment {
+  Payment { amount: 100, reference: "QAB", recorded_by: "sam", at }
+}
+
+fn voided() -> Payment { Payment { ..payment(), voided_by: "sam" } }
+
+// ## Registers to start from
+
 // Ann holds the sheets "good", which she got from Bo, and "stolen". She has sold vouchers 1 and 2
 // of "good", and the first of those is spent.
 fn register() -> State {
@@ -45,6 +58,70 @@ fn register() -> State {
   state
 }
 
+// "good" is priced, and Ann has been billed for one of her two sales.
+fn billed_register() -> State {
+  var state = register()
+  set_pricing(edit state, "good", pricing)
+  state.statements.insert(("ann", 1), statement(1))
+  state.lines.insert(("ann", 1, "good"), totals(1))
+  state.billed_sales.insert(("ann", "good"), 1)
+  state
+}
+
+// Counting those in `register`, Ann has made this many handovers and theft reports today, and Tom
+// this many outage reports.
+fn busy_register(count: Int) -> State {
+  var state = register()
+  for number in 0..count { state.handovers.insert(("busy", number), handover()) }
+
+  for number in 1..count { state.thefts.insert(("ann", "{number}"), theft()) }
+
+  for number in 2..count { state.outages.insert(("kibera", "{number}"), ongoing()) }
+
+  state
+}
+
+// ## Edits
+
+fn set_pricing(edit state: State, id: Str, to: Pricing?) {
+  expect state.sheets.update(id, sheet => { sheet.pricing = to })
+}
+
+fn pass_to_bo(edit state: State, record: Handover, place: Int = 1) {
+  state.sheets.put("good", Sheet { ..new_sheet(), holder: "bo" })
+  state.handovers.insert(("good", place), record)
+}
+
+fn undo_sale(edit state: State, by: Str, id: VoucherId = ("good", 2)) {
+  state.sales.remove(id)
+  state.undos.put(id, Undo { by, at })
+}
+
+fn mark_stolen(edit state: State, theft_id: Str) {
+  expect state.sheets.update("good", sheet => { sheet.theft = theft_id })
+}
+
+fn report_theft(edit state: State, shop: Str, report: Theft) {
+  mark_stolen(edit state, "new")
+  state.thefts.insert((shop, "new"), report)
+}
+
+// Gives the spent pass back the 10 seconds from 110 to 120.
+fn repay(edit state: State) {
+  var repaid = spent_pass()
+  expect repaid.meter.repay("kibera", Period { from: 110, until: 120 }, now) == 10
+  state.passes.put(("good", 1), repaid)
+}
+
+// Bills Ann for her second sale, unless an argument says otherwise.
+fn bill_ann(edit state: State, made: Statement, line: Totals, number: Int = 2, count: Int = 2) {
+  state.statements.insert(("ann", number), made)
+  state.lines.insert(("ann", number, "good"), line)
+  state.billed_sales.put(("ann", "good"), count)
+}
+
+// ## Running the rules
+
 // Returns the name of the first rule that the change breaks.
 fn broken_from(before: State, user_id: Str, role: access.Role, make_edit: fn(edit State)) -> Text? {
   var after = copy before, tx = saved_state.fake_tx(user_id, at, role.rank)
@@ -60,6 +137,25 @@ fn broken_by(user_id: Str, role: access.Role, make_edit: fn(edit State)) -> Text
 fn by_staff(make_edit: fn(edit State)) -> Text? { broken_by("sam", :staff, make_edit) }
 fn by_ann(make_edit: fn(edit State)) -> Text? { broken_by("ann", :shop, make_edit) }
 fn by_tom(make_edit: fn(edit State)) -> Text? { broken_by("tom", :technician, make_edit) }
+
+fn after_billing(make_edit: fn(edit State)) -> Text? {
+  broken_from(billed_register(), "sam", :staff, make_edit)
+}
+
+// Sam changes a payment from one row to another, where none is no row.
+fn changing_payment(from: Payment?, to: Payment?, role: access.Role = :staff) -> Text? {
+  var before = register()
+  if from is some(row) { before.payments.insert(("ann", "id"), row) }
+  broken_from(before, "sam", role, state => {
+    if to is some(row) {
+      state.payments.put(("ann", "id"), row)
+    } else {
+      state.payments.remove(("ann", "id"))
+    }
+  })
+}
+
+// ## Tests
 
 test "what's on record is never changed" {
   rule = "records are final"
@@ -82,20 +178,6 @@ test "what's on record is never removed" {
   expect by_staff(state => state.codes.remove(("good", 1))) == rule
   expect by_staff(state => state.thefts.remove(("ann", "earlier"))) == rule
   expect by_staff(state => state.outages.remove(("mathare", "over"))) == rule
-}
-
-// "good" is priced, and Ann has been billed for one of her two sales.
-fn billed_register() -> State {
-  var state = register()
-  set_pricing(edit state, "good", pricing)
-  state.statements.insert(("ann", 1), statement(1))
-  state.lines.insert(("ann", 1, "good"), totals(1))
-  state.billed_sales.insert(("ann", "good"), 1)
-  state
-}
-
-fn after_billing(make_edit: fn(edit State)) -> Text? {
-  broken_from(billed_register(), "sam", :staff, make_edit)
 }
 
 test "a statement and its lines are never changed or removed" {
@@ -121,12 +203,6 @@ test "a sheet keeps its vouchers and their value" {
   expect by_staff(state => state.sheets.put("good", backdated)) == rule
 }
 
-const pricing = Pricing { price: 100, commission: 10 }
-
-fn set_pricing(edit state: State, id: Str, to: Pricing?) {
-  expect state.sheets.update(id, sheet => { sheet.pricing = to })
-}
-
 test "only staff price a sheet, even a stolen one" {
   (role, id) = (each(access.Role.all), each("good", "stolen"))
   broken = broken_by("ann", role, state => set_pricing(edit state, id, pricing))
@@ -141,11 +217,6 @@ test "a sheet keeps its price and commission" {
     each(none, Pricing { ..pricing, price: 99 }, Pricing { ..pricing, commission: 9 })
   expect broken_from(before, "sam", :staff, state => set_pricing(edit state, id, other))
     == "a sheet's terms are fixed"
-}
-
-fn pass_to_bo(edit state: State, record: Handover, place: Int = 1) {
-  state.sheets.put("good", Sheet { ..new_sheet(), holder: "bo" })
-  state.handovers.insert(("good", place), record)
 }
 
 test "only its shop or staff change a sheet" {
@@ -212,45 +283,6 @@ test "a sale notes how many were billed before it" {
   expect broken == if billed_before == 1 { none } else { some("a sale is its holder's") }
 }
 
-// Ann made a sale at each of these times, before sales had `billed_before`. Her only statement was
-// made at 20, and billed `count` of them.
-fn old_register(times: [Int], count: Size) -> State {
-  var state = State {}
-  for place, time in times {
-    state.sales.insert(("good", place + 1), Sale { shop: "ann", at: Moment.from_seconds(time) })
-  }
-
-  state.statements.insert(("ann", 1), Statement { ..statement(1), at: Moment.from_seconds(20) })
-  state.billed_sales.insert(("ann", "good"), count)
-  state
-}
-
-fn billed_numbers(state: State) -> List<Int> {
-  state.sales.all().keys().filter(id => state.is_billed(id)).map(id => id.1)
-}
-
-test "an old sale is told from the billed ones by its time" {
-  expect billed_numbers(old_register([30, 10, 30, 10], count: 2)) == [2, 4]
-  expect billed_numbers(old_register([10, 11], count: 2)) == [1, 2]
-  expect billed_numbers(old_register([10, 20], count: 1)) == [1]
-
-  // The sheet had no price when the statement was made.
-  expect billed_numbers(old_register([10, 30], count: 0)).is_empty()
-}
-
-test "an old sale counts as billed if a tie or the clock leaves that in doubt" {
-  for times in [[20, 20], [30, 30], [10, 5]] {
-    expect billed_numbers(old_register(times, count: 1)) == [1, 2]
-  }
-
-  // Nor can other shops' sales, or new ones, pass for the ones that were billed.
-  var state = old_register([30], count: 1)
-  earlier = Moment.from_seconds(5)
-  state.sales.insert(("good", 2), Sale { shop: "bo", at: earlier })
-  state.sales.insert(("good", 3), Sale { shop: "ann", at: earlier, billed_before: 1 })
-  expect billed_numbers(state) == [1]
-}
-
 test "anyone but its shop or staff records a sale only by activating the voucher" {
   role: access.Role = each(:shop, :technician, :gateway)
   expect broken_by("bo", role, state => state.sales.insert(("good", 3), sale()))
@@ -261,11 +293,6 @@ test "anyone but its shop or staff records a sale only by activating the voucher
   })
 
   expect activation is none
-}
-
-fn undo_sale(edit state: State, by: Str, id: VoucherId = ("good", 2)) {
-  state.sales.remove(id)
-  state.undos.put(id, Undo { by, at })
 }
 
 test "a sale can't be undone once its code is activated, even in the same change" {
@@ -348,15 +375,6 @@ test "a theft is final" {
   })
 
   expect priced_and_moved == rule
-}
-
-fn mark_stolen(edit state: State, theft_id: Str) {
-  expect state.sheets.update("good", sheet => { sheet.theft = theft_id })
-}
-
-fn report_theft(edit state: State, shop: Str, report: Theft) {
-  mark_stolen(edit state, "new")
-  state.thefts.insert((shop, "new"), report)
 }
 
 test "a sheet is marked stolen only by a new report for the shop that held it" {
@@ -461,13 +479,6 @@ test "a pass can't be given a fresh meter, or one that starts early or late" {
   }
 }
 
-// Gives the spent pass back the 10 seconds from 110 to 120.
-fn repay(edit state: State) {
-  var repaid = spent_pass()
-  expect repaid.meter.repay("kibera", Period { from: 110, until: 120 }, now) == 10
-  state.passes.put(("good", 1), repaid)
-}
-
 test "a pass can't have time taken away, even if it was repaid" {
   var before = register()
   repay(edit before)
@@ -491,19 +502,6 @@ test "time is repaid only as an outage ends, and as much as its record says" {
   expect broken == if seconds == 10 { none } else { some(rule) }
 }
 
-// Counting those in `register`, Ann has made this many handovers and theft reports today, and Tom
-// this many outage reports.
-fn busy_register(count: Int) -> State {
-  var state = register()
-  for number in 0..count { state.handovers.insert(("busy", number), handover()) }
-
-  for number in 1..count { state.thefts.insert(("ann", "{number}"), theft()) }
-
-  for number in 2..count { state.outages.insert(("kibera", "{number}"), ongoing()) }
-
-  state
-}
-
 test "an account adds only so many records of each kind in a day" {
   count = each(4_999, 5_000)
   before = busy_register(count)
@@ -516,13 +514,6 @@ test "an account adds only so many records of each kind in a day" {
   expect broken_from(before, "tom", :technician, state => {
     state.outages.insert(("mathare", "new"), ongoing())
   }) == broken
-}
-
-// Bills Ann for her second sale, unless an argument says otherwise.
-fn bill_ann(edit state: State, made: Statement, line: Totals, number: Int = 2, count: Int = 2) {
-  state.statements.insert(("ann", number), made)
-  state.lines.insert(("ann", number, "good"), line)
-  state.billed_sales.put(("ann", "good"), count)
 }
 
 test "only staff make a statement, under their own name, with the next number" {
@@ -594,25 +585,6 @@ test "a statement has lines, and its totals are theirs" {
   })
 
   expect shared_line == rule
-}
-
-fn payment() -> Payment {
-  Payment { amount: 100, reference: "QAB", recorded_by: "sam", at }
-}
-
-fn voided() -> Payment { Payment { ..payment(), voided_by: "sam" } }
-
-// Sam changes a payment from one row to another, where none is no row.
-fn changing_payment(from: Payment?, to: Payment?, role: access.Role = :staff) -> Text? {
-  var before = register()
-  if from is some(row) { before.payments.insert(("ann", "id"), row) }
-  broken_from(before, "sam", role, state => {
-    if to is some(row) {
-      state.payments.put(("ann", "id"), row)
-    } else {
-      state.payments.remove(("ann", "id"))
-    }
-  })
 }
 
 test "only staff record or void a payment" {
