@@ -1,4 +1,11 @@
 // Proves that a code doesn't tell whoever has it where its customer is. Nothing calls this.
+//
+// There are two theorems, and neither follows from the other:
+//
+// - `whereabouts_change_no_later_reply` hides every pass's device and masts, over any number of
+//   requests. This is rule 6 in NOTES.md.
+// - `one_reply_shows_only_time_and_limit` covers just one request, but hides more: a pass's count
+//   of moves and the time of its last entry, as well as its device and masts.
 import error
 import ./passes { PassView }
 import ./state { Pass, State, VoucherId }
@@ -18,37 +25,7 @@ fn outcome_of(edit state: State, question: Question, now: Moment) -> Outcome {
   }
 }
 
-// This is all that a code may tell of its pass: its time, and whether it's at the limit on moves.
-fn look_alike(one: Pass, other: Pass, now: Moment) -> Bool {
-  time = now.seconds()
-  one.meter.seconds_left(time) == other.meter.seconds_left(time)
-    and one.meter.ends_at() == other.meter.ends_at()
-    and one.meter.repaid == other.meter.repaid
-    and max(one.meter.as_of, time) == max(other.meter.as_of, time)
-    and (one.moves >= passes.max_moves) == (other.moves >= passes.max_moves)
-}
-
-// Giving a pass any other device, mast and history of masts changes no reply and no refusal.
-pub fn whereabouts_change_no_reply(
-  edit state: State,
-  id: VoucherId,
-  elsewhere: Pass,
-  question: Question,
-  now: Moment,
-) -> ProofOnly<Bool> fails nothing {
-  claim result
-
-  pass = state.passes.get(id) else return proof_only(true)
-  if not look_alike(pass, elsewhere, now) { return proof_only(true) }
-
-  var original = copy state
-
-  // allow(lost-edit): only the reply is wanted.
-  before = outcome_of(edit original, question, now)
-  state.passes.put(id, elsewhere)
-  after = outcome_of(edit state, question, now)
-  proof_only(identical(before, after))
-}
+// ## Any number of requests
 
 // Whether two requests are the same, apart from the device and which of the masts they name.
 fn are_alike(one: Question, other: Question, state: State) -> Bool {
@@ -96,4 +73,42 @@ pub fn whereabouts_change_no_later_reply(
   }
 
   proof_only(replies_match)
+}
+
+// ## One request
+
+// Whether two passes show the same time at this moment, and are both at the limit on moves or both
+// under it. Unlike `differ_in_whereabouts`, this lets them differ in how many moves they've made,
+// and in when their codes were last entered.
+fn look_alike_now(one: Pass, other: Pass, now: Moment) -> Bool {
+  time = now.seconds()
+  one.meter.seconds_left(time) == other.meter.seconds_left(time)
+    and one.meter.ends_at() == other.meter.ends_at()
+    and one.meter.repaid == other.meter.repaid
+    and max(one.meter.as_of, time) == max(other.meter.as_of, time)
+    and (one.moves >= passes.max_moves) == (other.moves >= passes.max_moves)
+}
+
+// Replacing a pass with any that looks alike now changes neither the next reply nor its refusal.
+// That isn't so of later ones: a run of entries would find how many moves were left, and a clock
+// that's set back would show when the last entry was.
+pub fn one_reply_shows_only_time_and_limit(
+  edit state: State,
+  id: VoucherId,
+  elsewhere: Pass,
+  question: Question,
+  now: Moment,
+) -> ProofOnly<Bool> fails nothing {
+  claim result
+
+  pass = state.passes.get(id) else return proof_only(true)
+  if not look_alike_now(pass, elsewhere, now) { return proof_only(true) }
+
+  var original = copy state
+
+  // allow(lost-edit): only the reply is wanted.
+  before = outcome_of(edit original, question, now)
+  state.passes.put(id, elsewhere)
+  after = outcome_of(edit state, question, now)
+  proof_only(identical(before, after))
 }
