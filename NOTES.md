@@ -42,20 +42,18 @@ README.md explains the words that are used here, and lists the known limits.
 - A theft report covers every sheet that the shop holds at that moment, and can't be withdrawn.
 
 ### Passes
-- A pass runs by the clock from when its code is first entered, whether or not it's in use. An unused
-  voucher never expires.
+- A pass runs by the clock, whether or not it's in use. An unused voucher never expires.
 - Whoever has a code counts as its customer. A second device that enters it takes over the pass.
-- A pass is at the mast where its code was last entered, and works only there. So naming a mast that's
-  down, to be repaid, gets a customer no service elsewhere.
+- A pass works only at its mast. So naming a mast that's down, to be repaid, gets a customer no service
+  elsewhere.
 - A device's id ignores case, but `aa:bb` and `aa-bb` are different devices.
 
 ### Entering a code
 - A code can be entered 120 times an hour at real masts, counting entries that are refused there, and then
   gets 429. One at any other mast doesn't count, and gets 400 `unknown_mast` even past the limit.
   `mistyped` and `unknown_code` come before that.
-- Every accepted entry of a code is a move, including the first, and one that's sent again with the same
-  idempotency key. Refused entries, inquiries and outages aren't. A pass that was saved with no count of
-  moves starts at 0.
+- A code's first entry counts as a move, and so does one that's sent again with the same idempotency key.
+  Refused entries, inquiries and outages don't. A pass that was saved with no count of moves starts at 0.
 - After 5,000 moves, a running pass's code gets 409 `too_many_moves` everywhere, and the pass goes on
   working where it is. A paused pass can be resumed however many moves it has made.
 - Once 70% of the server's memory is used, a running pass's code gets 507 everywhere, to keep rule 6. The
@@ -70,7 +68,7 @@ README.md explains the words that are used here, and lists the known limits.
 - A technician's 72 hours are counted after each time's fraction of a second is dropped, and apply
   whoever reported the outage's start. `needs_staff` comes after the refusals for the caller, the mast,
   the request's form, `ended` and `bad_period`, and before `daily_limit`.
-- An expired pass's repaid time waits until its code is next entered, and never lapses.
+- A paused pass's time never lapses.
 - Repaid time that's lost in another outage is repaid again. Time that's waiting to be used can't be lost.
 - If two passes were running on one device, each is repaid.
 

@@ -1,35 +1,73 @@
 # Hotspot Voucher Register
 
-An HTTP service for a wireless network that sells internet time as printed vouchers. It follows
-sheets of codes from shop to shop, cancels a robbed shop's unsold codes, and gives customers back the
-time that outages took from them. It also says what each shop owes for its sales. NOTES.md has the
-finer rules.
+A wireless network in Kenya sells internet time on paper, through neighborhood shops. This HTTP service
+keeps its records. It knows which shop holds each printed code, and tells the network which devices to let
+on. It cancels a robbed shop's unsold codes, gives customers back the time that outages took from them,
+and says what each shop owes for its sales. SPEC.md is the owner's brief, and NOTES.md has the finer rules.
+
+## The words that it uses
+- A **voucher** is a printed secret code that's worth a number of minutes online.
+- A **sheet** is a numbered set of vouchers of one value. Staff issue it to a shop, which sells the vouchers
+  one at a time, and may hand the whole sheet over to another shop.
+- A **mast** is one of the network's wireless sites. An **outage** is a time when a mast was down, and a
+  technician reports it.
+- A **pass** is the time that a voucher gives. It starts when a customer first enters the code, which
+  *activates* the voucher, and it runs on one device at one mast. An outage *repays* the time that a pass
+  lost. If the pass had expired, it's then *paused* until its code is entered again.
+- A **move** is an accepted entry of a code. It puts the pass on the device and at the mast that it names,
+  and counts as a move even if the pass was there already.
+- A **gateway** is the equipment that lets devices on to the network. It asks the register about each one.
+- A **statement** bills a shop for its sales, and has a *line* for each sheet.
+
+Staff, shops, technicians and gateways have accounts, and the admin is the account above staff. A customer
+has no account, and needs only a code.
 
 ## Running it
+Build the server, and start it with a name and a password for the admin:
 
     stet build
     ADMIN_NAME=owner ADMIN_PASSWORD='a long password' tmp/main
 
 It listens on `HOST` (127.0.0.1) and `PORT` (8080), and saves its data in the folder `DATA` (data).
-That folder has the codes in it, so guard it and its backups. Then, in another shell:
+That folder has the codes in it, so guard it and its backups.
 
-    post() { curl -s "127.0.0.1:8080$1" -H "Authorization: Bearer $token" --json "$2"; }
-    get() { curl -s "127.0.0.1:8080$1" -H "Authorization: Bearer $token"; }
+This example follows one voucher from its printing to the shop's bill. Run it in another terminal, against
+a server that has no data yet. It needs bash and curl 7.82 or later, and prints each reply on its own line.
+
+    # send TOKEN METHOD PATH [BODY]
+    send() { curl -s -w '\n' -X "$2" "127.0.0.1:8080$3" -H "Authorization: Bearer $1" --json "$4"; }
     field() { grep -o "\"$1\":\"[^\"]*" | head -1 | cut -d'"' -f4; }
+    log_in() { send '' POST /login '{"name":"'$1'","password":"a long password"}' | field token; }
+    add_account() { send "$admin" POST /accounts '{"name":"'$1'","password":"a long password","role":"'$2'"}'; }
 
-    token=$(post /login '{"name":"owner","password":"a long password"}' | field token)
-    post /masts '{"id":"kibera","place":"Market roof"}'
-    shop=$(post /accounts '{"name":"njeri","password":"her own password","role":"shop"}' | field id)
-    sheet=$(post /sheets '{"shop":"'$shop'","minutes":60,"size":20,"price":2000}' | field id)
-    code=$(get /sheets/$sheet/codes | field code)
+    # The admin adds a mast, a shop, a gateway and a technician, and each account logs in.
+    admin=$(log_in owner)
+    send "$admin" POST /masts '{"id":"kibera","place":"Market roof"}'
+    shop_id=$(add_account njeri shop | field id)
+    add_account gate gateway
+    add_account tom technician
+    shop=$(log_in njeri); gateway=$(log_in gate); technician=$(log_in tom)
 
-    post /pass/connect '{"code":"'$code'","device":"aa:bb:cc:00:11:22","mast":"kibera"}'
+    # The admin issues a sheet of 20 one-hour vouchers, and reads the first code from its printout.
+    sheet=$(send "$admin" POST /sheets '{"shop":"'$shop_id'","minutes":60,"size":20,"price":2000}' | field id)
+    code=$(send "$admin" GET /sheets/$sheet/codes | field code)
+
+    # The shop sells that voucher, its customer enters the code, and the gateway asks about the phone.
+    send "$shop" PUT /sheets/$sheet/vouchers/1/sale                 # "status":"sold"
+    send '' POST /pass/connect '{"code":"'$code'","device":"aa:bb:cc:00:11:22","mast":"kibera"}'
+    send "$gateway" GET /masts/kibera/devices/aa:bb:cc:00:11:22     # "is_allowed":true
+
+    # The mast is down for three seconds, and the shop is robbed.
     from=$(date -u +%FT%TZ); sleep 3; until=$(date -u +%FT%TZ)
-    post /masts/kibera/outages '{"from":"'$from'","until":"'$until'"}'
-    post /shops/$shop/thefts '{}'                # cancels the other 19
-    post /pass/status '{"code":"'$code'"}'       # still running, with the outage repaid
-    post /shops/$shop/statements '{}'            # bills the one that was activated
-    get /shops/$shop/balance                     # owes 2000
+    send "$technician" POST /masts/kibera/outages '{"from":"'$from'","until":"'$until'"}'
+    send "$shop" POST /shops/$shop_id/thefts                        # "canceled":19
+    send '' POST /pass/status '{"code":"'$code'"}'                  # "running", with those seconds repaid
+
+    # The admin bills the shop for its one sale.
+    send "$admin" POST /shops/$shop_id/statements                   # "sold":1
+    send "$shop" GET /shops/$shop_id/balance                        # "owed":2000
+
+To check a change to the code, run `stet prove --thorough`, and then `stet test --thorough --scripts`.
 
 ## Routes
 Bodies are JSON, times are RFC 3339, money is in whole cents, and an error is
