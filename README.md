@@ -184,54 +184,74 @@ gateway has to log in again by itself when it gets 401. Until it does, it can ch
 - If memory runs out, a theft report, a statement or an outage gets 507 or 500. Add memory and send it
   again, which repays and bills nothing twice.
 
-## What's proved
+## What's proved, and what's only tested
+Under each subject, the checks are of three kinds.
+
+- **Proved of every change** means that no route can save a change that breaks the rule, including a route
+  that's added later. These say nothing of rows that were saved before a rule was added. Most are also
+  checked as each change is made, and src/state_rules.stet shows which.
+- **Proved of the functions** means that it holds of the functions that the routes call. That a route passes
+  on what it was sent, and replies with just the answer, is only tested.
+- **Only tested** means that it held in the cases that were tried.
+
 The proofs take the store's word for how it keeps and finds rows, and the server's for who is calling
 and what time it is. They don't rule out a request failing, by a panic or for lack of time or memory. So
 they say what a saved theft report does, but not that every report is saved.
 
-**Of every change that any route saves** (src/state_rules.stet). All but the first four are also
-checked at each change. They say nothing of rows that were saved before a rule was added.
-- When an outage's end is reported, every pass, expired or not, gets back each second of the outage in
-  which it was running at that mast. An overlapping report can't repay those seconds again. The rest of
-  the pass's history stands, and so do its device, its mast and its count of moves. The totals that are
-  saved with the pass and the outage match what was given back.
-- No other change repays anything, or alters when and where a pass has run.
-- No change by a technician, or by anyone else but staff, gives a pass back more than 72 hours.
-- No new payment has the reference, ignoring case, of another that isn't voided, for any shop.
-- A pass is for a sold voucher, and starts with its sheet's minutes. No change removes it, takes time
-  from it, or gives it time that isn't on an outage's record.
-- Only a technician or staff report or end an outage, and never ahead of time. Its start never changes,
-  and it's never removed.
-- Only staff save the end of an outage that's over 72 hours long.
-- A mast, a code, a handover, a theft report, an ended outage, a statement or a line is never changed or
-  removed.
+### Sheets and codes
+Proved of every change:
 - Only staff issue a sheet. Its size and minutes never change, and no code is added to it later.
-- Only staff price a sheet, and then its price and commission never change.
-- Only its shop or staff pass a sheet on. Each move goes on the end of its trail, and nothing else does.
+- Only its shop or staff hand a sheet over. Each handover goes on the end of its trail, and nothing else does.
+- A code or a handover is never changed or removed.
+
+Proved of the functions:
+- Looking up a sheet succeeds for its shop and for staff, and for nobody else.
+- A good code that's typed with one or two characters wrong is refused. One that's typed with the right
+  characters is read as itself, and a lookup never finds a voucher with any other characters.
+
+Only tested:
+- Each character of a new code is random, and a printed code finds its voucher.
+- A code with a character left out or doubled is refused.
+
+### Sales and undos
+Proved of every change:
 - A sale is credited to the shop that held the sheet. That shop or staff record it, or an activation does.
 - A sale never changes, except to be undone. Only the shop that's credited with it, or staff, undo it, and
   only while that shop holds the sheet. Each undo records who made it and when, and nothing else does.
 - A sale is never undone if its code was activated, its sheet was reported stolen, or it's found to be
   on a statement.
-- Only the shop itself, or staff, report a shop's theft. The report marks every sheet that the shop holds
-  as stolen, and nothing else does. A stolen sheet never changes, apart from being priced, and none of its
-  unsold codes is ever sold or activated.
-- Only staff make a statement. It has its shop's next number, and its totals are those of its lines.
-- A statement's line bills the number of sales that the shop has on a sheet, less the number already
-  billed, at the sheet's price and commission.
-- Only staff record or void a payment. It's never removed, and never changes except to be voided once.
-- An account that isn't staff can't add a handover, an outage report or a theft report that cancels
-  nothing, once it's found to have used its daily allowance.
 
-Two of the owner's rules are proved only in part:
-- *Each sale is billed once, to its own shop, and no unsold voucher is billed.* The arithmetic is proved.
-  Counting a shop's own sales is only tested. So is finding whether a sale is on a statement, which is
-  what keeps a billed voucher from being undone, and then sold and billed again.
-- *5,000 records of each kind a day.* The refusal is proved. Counting an account's records for the day,
-  and that the limit is 5,000, are only tested.
+Proved of the functions:
+- An undo from someone who may ask is refused only for the four reasons under Routes, and then it changes
+  nothing. Otherwise it removes that sale. It never touches a pass, a code or another sale.
 
-**Of the functions that the routes call.** That a route passes on what it was sent, and replies with just
-the answer, is only tested. That goes for the secrets below too.
+Only tested:
+- The register finds which sales are on a statement. That's what keeps a billed voucher from being undone,
+  and then sold and billed again. It's also checked at each undo that the shop isn't left billed for more
+  of that sheet's vouchers than it has sold.
+- When 500 undos race their customers' entries, every voucher is left sold, and every pass started
+  (test/busy_shops.stet).
+
+### Thefts
+Proved of every change:
+- Only the shop itself, or staff, report a shop's theft, and a report is never changed or removed.
+- A report marks every sheet that the shop holds as stolen, and nothing else does. A stolen sheet never
+  changes, apart from being priced, and none of its unsold codes is ever sold or activated.
+
+Proved of the functions:
+- A theft report leaves every sold voucher sold, and changes no other shop's vouchers. A voucher whose
+  sale was undone counts as unsold, and is canceled.
+
+Only tested:
+- A report's count of canceled vouchers is right.
+- A report covers 100,000 sheets, while a gateway is answered (test/theft_of_100k_sheets.stet).
+
+### Passes
+Proved of every change:
+- A pass is for a sold voucher, and starts with its sheet's minutes. No change removes it, takes time
+  from it, or gives it time that isn't on an outage's record.
+
+Proved of the functions:
 - A pass's charged time and its remaining time always add up to what was bought, and no moment is
   charged twice.
 - A voucher lets on only the one device that it's saved with, at the mast where it's running.
@@ -240,57 +260,93 @@ the answer, is only tested. That goes for the secrets below too.
   The route also refuses a code that's entered too often in an hour, or when the register is nearly full.
 - Each accepted entry of a code is one move, and a refused one leaves its pass as it was. A pass is out
   of moves only while it's running and has made at least 5,000.
-- An undo from someone who may ask is refused only for the four reasons under Routes, and then it changes
-  nothing. Otherwise it removes that sale. It never touches a pass, a code or another sale.
+
+Only tested:
+- A gateway finds a device's pass, and only entering its code changes a pass's device.
+- A code's 120 entries an hour leave out those at a mast that doesn't exist.
+- A customer's idempotency key isn't saved.
+
+### Outages
+Proved of every change:
+- When an outage's end is reported, every pass, expired or not, gets back each second of the outage in
+  which it was running at that mast. An overlapping report can't repay those seconds again. The rest of
+  the pass's history stands, and so do its device, its mast and its count of moves. The totals that are
+  saved with the pass and the outage match what was given back.
+- No other change repays anything, or alters when and where a pass has run.
+- Only a technician or staff report or end an outage, and never ahead of time. Its start never changes,
+  and it's never removed. A mast, or an outage that has ended, is never changed or removed.
+- Only staff save the end of an outage that's over 72 hours long. No change by anyone else gives a pass
+  back more than 72 hours.
+
+Proved of the functions:
 - An outage's period is accepted, however late, if it's in the past and at most 72 hours long, or 90 days
   for staff.
-- A theft report leaves every sold voucher sold, and changes no other shop's vouchers. A voucher whose
-  sale was undone counts as unsold, and is canceled.
-- A statement misses no priced sheet on which its shop has sales to bill.
-- No route gives an account a role as high as its caller's.
-- Looking up a sheet succeeds for its shop and for staff, and for nobody else.
-- A good code that's typed with one or two characters wrong is refused. One that's typed with the right
-  characters is read as itself, and a lookup never finds a voucher with any other characters.
 
-**Of secrets**
+Only tested:
+- An outage at a mast with 150,000 passes fits in one change (test/busy_mast.stet).
+
+### Money
+Proved of every change:
+- Only staff price a sheet, and then its price and commission never change.
+- Only staff make a statement. It has its shop's next number, and its totals are those of its lines.
+  A statement or a line is never changed or removed.
+- A statement's line bills the number of sales that the shop is found to have on a sheet, less the number
+  already billed, at the sheet's price and commission.
+- Only staff record or void a payment. It's never removed, and never changes except to be voided once.
+- No new payment has the reference, ignoring case, of another that isn't voided, for any shop.
+
+Proved of the functions:
+- A statement misses no priced sheet on which its shop has sales to bill.
+
+Only tested:
+- The register counts just a shop's own sales, and finds which are on a statement. So of the rule that each
+  sale is billed once, to its own shop, and no unsold voucher is billed, only the arithmetic is proved.
+- Each figure of a balance is right, including that a shop owes what's due on its statements less its
+  payments that aren't voided, and that `due` is gross less commission.
+- A shop's 100,000 sales are billed once each, by one statement or by many that race (test/busy_shops.stet).
+
+### Accounts
+Proved of every change:
+- An account that isn't staff can't add a handover, an outage report or a theft report that cancels
+  nothing, once it's found to have used its daily allowance.
+
+Proved of the functions:
+- No route gives an account a role as high as its caller's.
+
+Only tested:
+- An account's records for the day are counted rightly, and the allowance is 5,000 of each kind.
+- Only the right roles may call each route, and manage an account. Each lower role can be created, and then
+  disabled by its creator.
+- A login ends after 30 days, and a 21st ends the one that has gone unused longest.
+
+### Secrets
+Proved of the functions:
 - Only the printout reads the saved codes, and only for staff. Only a customer's two routes look one up.
   This doesn't cover a new way to read them that's added to src/state.stet or its parts.
 - Entering a code or asking its status doesn't reveal its pass's device or mast, however often it's done
-  and whatever the clock does (src/privacy.stet). It does show the time left and repaid, and whether the
-  pass is out of moves. The proof leaves out outages between the requests, the hourly limit, a register
-  that's nearly full, and how long a reply takes.
+  and whatever the clock does. It does show the time left and repaid, and whether the pass is out of moves.
+  One reply, taken alone, shows no more than that of how many moves the pass has made. These two proofs
+  (src/privacy.stet) leave out outages between the requests, the hourly limit, a register that's nearly
+  full, and how long a reply takes.
 
-## What's only tested
-- That each route passes on what it was sent, and reports the answer. A model that lives through each
-  second is compared with the routes over sales, undos, handovers, thefts, activations, outages that are
-  over, still going on or too long, prices, statements, payments, and power failures.
-- Which sales are on a statement, and so can't be undone. It's also checked at each undo that the shop
-  isn't left billed for more of that sheet's vouchers than it has sold.
-- Each figure of a balance, including that a shop owes what's due on its statements less its payments
-  that aren't voided, and that `due` is gross less commission. The model bills voucher by voucher.
-- That no route tells a shop another's statements, payments or balance.
-- That a gateway finds a device's pass, that a printed code finds its voucher, that a code with a
-  character left out or doubled is refused, and a theft report's count of canceled vouchers.
-- That each character of a new code is random, and that only entering its code changes a pass's device.
-- That each signed-in write refuses a query, or a body that it doesn't take, and then changes nothing.
-- That a code's 120 entries an hour leave out those at a mast that doesn't exist.
-- That a customer's idempotency key isn't saved.
-- That a login ends after 30 days, and which one a 21st ends.
-- Who may call each route, and manage an account. That includes that each lower role can be created,
-  and then disabled by its creator.
-- That no route tells a code to anyone but staff, or a pass's device or mast to a shop, a technician or
+Only tested:
+- No route tells a code to anyone but staff, or a pass's device or mast to a shop, a technician or
   whoever has its code. The exception is what a repayment shows (see Known limits).
-- That a register that's short of memory or disk refuses a running pass's code alike at every mast
+- No route tells a shop another's statements, payments or balance.
+- A register that's short of memory or disk refuses a running pass's code alike at every mast
   (test/full_register.stet has the test of memory). One that fills up while an entry waits may not.
-- That each rule which is checked at a change refuses a bad one.
-- That an outage at a mast with 150,000 passes fits in one change (test/busy_mast.stet).
-- That a theft report covers 100,000 sheets, while a gateway is answered (test/theft_of_100k_sheets.stet). The
-  scripts in slow/, which are run by hand, try 250,000, and then a theft report, a statement and an outage
-  of over a million rows each, while nobody else writes.
-- That 100,000 sales are billed once each, by one statement or by many that race (test/busy_shops.stet).
-- That 500 undos which race their customers' entries leave every voucher sold, and every pass started
-  (test/busy_shops.stet).
-- Requests that race, and that an acknowledged write survives a crash or a power failure.
+
+### The server as a whole
+These are only tested:
+- The routes agree with a plain model (src/model/) over sales, undos, handovers, thefts, activations, outages
+  that are over, still going on or too long, prices, statements, payments, and power failures. The model
+  lives through each second, and bills voucher by voucher.
+- Each signed-in write refuses a query, or a body that it doesn't take, and then changes nothing.
+- Each rule that's checked at a change refuses a bad one.
+- Requests that race keep to the rules, and an acknowledged write survives a crash or a power failure.
+- The largest sheet, the longest pass and the longest outage work (test/largest_inputs.stet).
+- The scripts in slow/, which are run by hand, try a theft report on 250,000 sheets, and then a theft report,
+  a statement and an outage of over a million rows each, while nobody else writes.
 
 ## Size
 All of the data is in memory, and nothing but an undone sale is ever deleted. On four cores, a million codes
