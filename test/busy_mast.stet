@@ -1,7 +1,6 @@
 // Runs the built server with far more passes at one mast than a request's usual limits would let it
 // repay. Both ways of ending an outage have to reach them all, since a report can't be split by
 // pass.
-import json
 import tasks
 import web
 import ./support/api { largest_sheet, NewSheet }
@@ -32,8 +31,7 @@ fn main() {
   if past.seconds_repaid != sheets * largest_sheet { panic("the report missed a pass") }
 
   id = api.report_outage(admin, began + 1s, until: none).id
-  end = json.object().put("until", "{began + 2s}").finish()
-  ended = admin.post_json<api.Outage>("/masts/kibera/outages/{id}/end", end)
+  ended = api.end_outage(admin, id, began + 2s)
   if ended.seconds_repaid != sheets * largest_sheet { panic("the end missed a pass") }
 
   server.kill_and_restart()

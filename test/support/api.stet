@@ -82,19 +82,33 @@ pub fn inquire(customer: web.Client, code: Str) -> Pass {
   customer.post_json<Pass>("/pass/status", json.object().put("code", code).finish())
 }
 
+// A request that covers a whole mast or shop may take longer than a client's usual 10 s.
+const bulk_timeout = 5m
+
 pub data Outage is Json { id: Text, passes_extended: Int?, seconds_repaid: Int? }
 
 data Period is Json { from: Moment, until: Moment? }
 
 pub fn report_outage(client: web.Client, from: Moment, until: Moment?) -> Outage {
-  client.post_json<Outage>("/masts/kibera/outages", json.encode(Period { from, until }))
+  post_outage(client, "/masts/kibera/outages", json.encode(Period { from, until }))
+}
+
+pub fn end_outage(client: web.Client, id: Str, until: Moment) -> Outage {
+  body = json.object().put("until", "{until}").finish()
+  post_outage(client, "/masts/kibera/outages/{id}/end", body)
+}
+
+fn post_outage(client: web.Client, path: Url, body: json.Whole) -> Outage {
+  request = web.Request { method: "POST", body: :json(body), timeout: bulk_timeout }
+  client.request(path, request).parse_json<Outage>()
 }
 
 data Theft is Json { canceled: Int }
 
 // Returns how many vouchers were canceled.
 pub fn report_theft(client: web.Client, shop: Str) -> Int {
-  reply = client.request("/shops/{shop}/thefts", web.Request { method: "POST", timeout: 5m })
+  request = web.Request { method: "POST", timeout: bulk_timeout }
+  reply = client.request("/shops/{shop}/thefts", request)
   if reply.status != 201 { panic("a report got {reply.status}") }
   reply.parse_json<Theft>().canceled
 }
