@@ -283,7 +283,7 @@ Proved of the functions:
   for staff.
 
 Only tested:
-- An outage at a mast with 150,000 passes fits in one change (test/busy_mast.stet).
+- An outage at a mast with 80,000 passes fits in one change (test/busy_mast.stet).
 
 ### Money
 Proved of every change:
@@ -303,7 +303,7 @@ Only tested:
   sale is billed once, to its own shop, and no unsold voucher is billed, only the arithmetic is proved.
 - Each figure of a balance is right, including that a shop owes what's due on its statements less its
   payments that aren't voided, and that `due` is gross less commission.
-- A shop's 100,000 sales are billed once each, by one statement or by many that race (test/busy_shops.stet).
+- A shop's 50,000 sales are billed once each, by one statement or by many that race (test/busy_shops.stet).
 
 ### Accounts
 Proved of every change:
@@ -345,8 +345,9 @@ These are only tested:
 - Each rule that's checked at a change refuses a bad one.
 - Requests that race keep to the rules, and an acknowledged write survives a crash or a power failure.
 - The largest sheet, the longest pass and the longest outage work (test/largest_inputs.stet).
-- The scripts in slow/, which are run by hand, try a theft report on 250,000 sheets, and then a theft report,
-  a statement and an outage of over a million rows each, while nobody else writes.
+- The scripts in slow/, which are run by hand, try an outage at a mast with 150,000 passes, the billing of a
+  shop's 100,000 sales, and a theft report on 250,000 sheets. The largest tries a theft report, a statement
+  and an outage of over a million rows each, while nobody else writes.
 
 ## Size
 All of the data is in memory, and nothing but an undone sale is ever deleted. On four cores, a million codes

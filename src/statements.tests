@@ -103,7 +103,7 @@ test "statements that race each other, sales and a price bill each sale once" {
   })
 }
 
-// test/busy_shops.stet does this with 200 sheets of 500, but can't move the clock.
+// test/busy_shops.stet does this with 100 sheets of 500, but can't move the clock.
 test "statements that come two at a time add up and leave no gap, though the clock is set back" {
   set_time_limit(5m)
   with_server(() => {
